@@ -1,0 +1,88 @@
+// Estimates a batch's failure rate and its trend, and says how long a stripe width will stay safe.
+// Rates are fractions of the drives per year, and a climb is the rise in a rate per year.
+import ./history { History, Tally, days_per_year }
+
+// The spans of recent days that are compared. A long one has less noise, and a short one less lag.
+const windows = [8, 16, 32, 64, 128, 256, 512]
+
+// How many standard deviations of chance are allowed for. A rise is looked for every day in every
+// window, so it takes stronger evidence, or chance alone would keep raising the alarm.
+const ceiling_deviations = 2.0
+const rise_deviations = 3.0
+
+const shortest_trend_days = 64
+
+// A cautious view of a batch: its rate is at most `ceiling` today, and rises by at most `climb`.
+pub data Outlook { ceiling: F64, climb: F64 }
+
+// No forecast looks further ahead than this century.
+pub const horizon_days = 100 * days_per_year
+
+// How many whole days there are until the rate may pass `tolerance`.
+pub fn Outlook.days_until(self, tolerance: F64) -> Int {
+  if @ceiling >= tolerance { return 0 }
+  ((tolerance - @ceiling) / @climb * F64(days_per_year)).floor().to_int_clamped(0, horizon_days)
+}
+
+// Wear-out can start at any time, and doesn't show in the counts until it's well under way. So the
+// outlook allows for a climb of `surprise` on top of any that the counts show.
+pub fn outlook(history: History, surprise: F64) -> Outlook {
+  climb = surprise + evident_climb(history)
+  Outlook { ceiling: ceiling(history, climb), climb }
+}
+
+// The steepest climb, from the first half of a window to the second, that chance can't explain.
+fn evident_climb(history: History) -> F64 {
+  age = history.age()
+  var steepest = 0.0
+  for days in windows {
+    if days < shortest_trend_days { continue }
+    if days > age { break }
+    earlier = history.between(age - days, age - days / 2)
+    later = history.between(age - days / 2, age)
+    if later.drive_days == 0 { continue }
+
+    rise = mean_rate(later) - mean_rate(earlier)
+    variance = mean_rate(later) / later.drive_years() + mean_rate(earlier) / earlier.drive_years()
+    steepest = max(steepest, (rise - ceiling_deviations * variance.sqrt()) / years(days / 2))
+  }
+
+  steepest
+}
+
+// Each window gives a ceiling for today: the most that its mean rate could be, plus the climb since
+// its middle. The lowest of them wins, unless a shorter window shows that the rate is already above
+// it. Then the rate has jumped, and only the window that shows the jump best is believed.
+fn ceiling(history: History, climb: F64) -> F64 {
+  age = history.age()
+  var lowest = F64.infinity(), floor = 0.0, after_jump = F64.infinity()
+  for window in windows {
+    days = min(window, age)
+    recent = history.between(age - days, age)
+    if recent.drive_days == 0 { break }
+
+    bound = highest_rate(recent) + climb * years(days) / 2.0
+    if bound < floor { return after_jump }
+    lowest = min(lowest, bound)
+    least = lowest_rate(recent)
+    if least > floor { (floor, after_jump) = (least, bound) }
+  }
+
+  lowest
+}
+
+fn years(days: Int) -> F64 { F64(days) / F64(days_per_year) }
+
+fn mean_rate(tally: Tally) -> F64 { F64(tally.failures) / tally.drive_years() }
+
+// Failures are a Poisson count, whose square root has a standard deviation of about a half,
+// whatever its mean. These two bounds come from that.
+fn highest_rate(tally: Tally) -> F64 {
+  root = F64(tally.failures + 1).sqrt() + ceiling_deviations / 2.0
+  root * root / tally.drive_years()
+}
+
+fn lowest_rate(tally: Tally) -> F64 {
+  root = max(F64(tally.failures).sqrt() - rise_deviations / 2.0, 0.0)
+  root * root / tally.drive_years()
+}
