@@ -1,0 +1,118 @@
+// The batches that are in service, and the only code that changes their parity. A planner proposes
+// orders, and this module carries out as much of them as the rules allow, whatever they say.
+import ./history { Drives, History }
+import ./stripes { Bytes, DataBytes, ParityPieces, Traffic, Width }
+
+// New parity that's being written beside the old. `done` counts the bytes read and written for it.
+pub data Conversion { to: Width, done: Bytes }
+
+pub type Batch {
+  pub readonly id: Size,
+  pub readonly data: DataBytes,
+  pub readonly parity: ParityPieces,
+  pub readonly history: History,
+  pub readonly first_width: Width,
+  pub readonly width: Width,  // The width of the complete parity, which is what protects the data.
+  pub readonly conversion: Conversion? = none,
+  pub readonly traffic: Traffic = Traffic {},  // What its conversions moved on the latest day.
+}
+  // Without enough history, a batch is neither on wider stripes than it came with, nor on its way.
+  claim @history.is_enough() or @width <= @first_width
+  claim if @conversion is some(work) { @history.is_enough() or work.to <= @width }
+  claim if @conversion is some(work) { work.done < @cost(work.to) }
+
+pub fn Batch.new(
+  id: Size,
+  drives: Drives,
+  data: DataBytes,
+  width: Width,
+  parity: ParityPieces,
+) -> Batch {
+  Batch { id, data, parity, history: History.new(drives), first_width: width, width }
+}
+
+// The bytes to read and write for a whole conversion.
+pub fn Batch.cost(self, to: Width) -> Int { stripes.price(@data, to, @parity).total() }
+
+// The bytes already moved toward this width.
+pub fn Batch.progress(self, to: Width) -> Bytes {
+  if @conversion is some(work) and work.to == to { work.done } else { 0 }
+}
+
+// The space taken by the data, its parity, and as much of any new parity as has been written.
+pub fn Batch.stored(self) -> i128 {
+  unfinished = if @conversion is some(work) { @traffic_of(work.to, work.done).written } else { 0 }
+  i128(@data) + stripes.parity_bytes(@data, @width, @parity) + unfinished
+}
+
+// Splits the first `done` bytes of a conversion into reads and writes, which advance in step.
+fn Batch.traffic_of(self, to: Width, done: Bytes) -> Traffic {
+  price = stripes.price(@data, to, @parity)
+  written = Int(i128(done) * price.written / price.total())
+  Traffic { read: done - written, written }
+}
+
+// Spends a day, and at most `budget` bytes, on getting to the width `goal`. Unfinished parity of
+// any other width is thrown away.
+fn Batch.work(edit self, goal: Width, budget: Bytes) {
+  claim @traffic.total() <= budget
+
+  // The old parity only goes when the whole price of the new has been paid.
+  claim @width == old @width or @width == goal
+  claim if @width != old @width { (old self).progress(goal) + @traffic.total() == @cost(goal) }
+  claim if @conversion is some(work) {
+    work.done == (old self).progress(work.to) + @traffic.total()
+  }
+
+  claim if not (old @history).is_enough() { @width <= old @width }
+
+  // An order that's allowed gets all of the budget that it can use.
+  claim if goal < old @width or (goal > old @width and (old @history).is_enough()) {
+    @traffic.total() == min(budget, @cost(goal) - (old self).progress(goal))
+      and (@width == goal) == ((old self).progress(goal) + budget >= @cost(goal))
+  }
+
+  if goal == @width or (goal > @width and not @history.is_enough()) {
+    @conversion = none
+    @traffic = Traffic {}
+    return
+  }
+
+  cost = @cost(goal)
+  before = @progress(goal)
+  done = before + min(budget, cost - before)
+  written = @traffic_of(goal, done).written - @traffic_of(goal, before).written
+  @traffic = Traffic { read: done - before - written, written }
+  if done == cost {
+    @conversion = none
+    @width = goal
+  } else {
+    @conversion = if done > 0 { Conversion { to: goal, done } } else { none }
+  }
+}
+
+// Ends a day.
+pub fn Batch.record(edit self, failures: Drives) {
+  require failures <= @history.working
+
+  @history.record(failures)
+}
+
+// What a planner wants of one batch for one day. To leave a batch alone, or to abandon its
+// conversion, the goal is the width that it has.
+pub data Order { goal: Width, bytes: Bytes }
+
+// Carries out one order for each batch.
+pub fn run_day(edit batches: [Batch], orders: [Order], allowance: Bytes) {
+  require orders.size == batches.size
+  claim batches.sum(batch => batch.traffic.read + batch.traffic.written) <= allowance
+
+  var left = allowance
+  for at, order in orders {
+    invariant left
+      == allowance - batches[..at].sum(batch => batch.traffic.read + batch.traffic.written)
+
+    batches[at].work(order.goal, min(order.bytes, left))
+    left -= batches[at].traffic.total()
+  }
+}
