@@ -1,0 +1,78 @@
+import ./helpers { smooth_failures }
+
+const petabyte = 1_000_000_000_000_000
+
+// These widths can stand 16%, 7.07% and 2.24% a year.
+fn policy_with(allowance: Allowance) -> Policy {
+  Policy { ladder: Ladder.new([6, 10, 20], 3, 0.16), allowance, surprise: 0.02 }
+}
+
+// Runs batches of 10 PB on 200,000 drives through the same failure rates, and returns all of their
+// widths on each day.
+fn widths_by_day(
+  count: Size,
+  policy: Policy,
+  days: Size,
+  rate_at: fn(Int) -> F64,
+) -> List<List<Width>> {
+  var batches = List.filled_by(count, id => Batch.new(id, 200_000, 10 * petabyte, 6, 3))
+  var widths = List<List<Width>>()
+  for failures in smooth_failures(200_000, days, rate_at) {
+    widths.push(batches.map(batch => batch.width))
+    orders = plan(batches, policy)
+    expect orders.sum(order => order.bytes) <= policy.allowance
+    pool.run_day(edit batches, orders, policy.allowance)
+    for edit batch in batches { batch.record(failures) }
+  }
+
+  widths
+}
+
+// Half a percent for 500 days, and then a climb of 4% a year.
+fn wearing(age: Int) -> F64 { 0.005 + 0.04 * F64(max(age - 500, 0)) / 365.0 }
+
+test "a dependable batch is widened as soon as it has enough history, and then left alone" {
+  widths = widths_by_day(1, policy_with(petabyte), 600, _ => 0.005)
+
+  // The 11.5 PB take days 90 to 101.
+  expect widths[..102].all(day => day == [6]) and widths[102..].all(day => day == [20])
+}
+
+test "a batch that fails often is never widened" {
+  expect widths_by_day(1, policy_with(petabyte), 600, _ => 0.07).all(day => day == [6])
+}
+
+test "batches that wear out together all retreat in time" {
+  policy = policy_with(each(petabyte / 2, petabyte, 10 * petabyte))
+  widths = widths_by_day(4, policy, 1300, wearing)
+  expect widths[499].all(width => width > 6) and widths[1299].all(width => width == 6)
+  for age, day in widths {
+    expect day.all(width => wearing(age) <= policy.ladder.tolerance(width))
+  }
+}
+
+test "a smaller allowance starts the retreat sooner" {
+  slow = widths_by_day(4, policy_with(petabyte), 1300, wearing)
+  fast = widths_by_day(4, policy_with(10 * petabyte), 1300, wearing)
+  expect slow.count(day => day.all(width => width == 20)) > 0
+  expect (slow.find_last_where(day => day.all(width => width == 20)) else 0)
+    < (fast.find_last_where(day => day.all(width => width == 20)) else 0)
+}
+
+test "nothing is widened if there wouldn't be time to come back" {
+  expect widths_by_day(1, policy_with(petabyte / 50), 1000, _ => 0.005).all(day => day == [6])
+}
+
+test "a widening is abandoned when failures jump" {
+  widths = widths_by_day(1, policy_with(petabyte), 200, age => if age < 93 { 0.005 } else { 0.1 })
+  expect widths.all(day => day == [6])
+}
+
+test "a small gain isn't worth a conversion" {
+  policy = Policy { ..policy_with(petabyte), ladder: Ladder.new([6, 19, 20], 3, 0.16) }
+  var batches: List<Batch> = [Batch.new(0, 200_000, petabyte, each(6, 19), 3)]
+  for _ in 0..200 { batches[0].record(0) }
+  expect plan(batches, policy)[0].goal == if batches[0].width == 6 { 20 } else { 19 }
+}
+
+test "an empty pool needs no orders" { expect plan([], policy_with(1)).is_empty() }
