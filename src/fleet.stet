@@ -1,0 +1,179 @@
+// A fleet's daily failure counts, and the text file that holds them. README.md has the format.
+import settings { SizeBase }
+import time { Date, DayNumber }
+import ./curve { Curve, Point }
+import ./history { Drives }
+import ./planner { Allowance }
+import ./stripes { DataBytes }
+
+// One batch's whole life. It's in service from the day it arrives, for as many days as it has
+// counts.
+pub data BatchLog {
+  name: Text,
+  arrives: DayNumber,
+  drives: Drives,
+  data: DataBytes,
+  rates: Curve? = none,
+  failures: List<Drives> = [],
+}
+
+// The day after its last.
+pub fn BatchLog.retires(self) -> Int { @arrives + @failures.size }
+
+pub data Fleet { allowance: Allowance, batches: List<BatchLog> }
+
+pub table Problem   | message: Str {
+  not_utf8          | "it isn't UTF-8"
+  unknown_line      | "a line has to begin with allowance, batch, rates or failures"
+  bad_allowance     | "expected a size of at least 1 byte, as in: allowance 2PB"
+  second_allowance  | "the allowance was already given"
+  bad_batch         | "expected a name, a date, drives and data, as in: batch ash 2020-01-06 5000 30PB"
+  bad_date          | "expected a date, such as 2020-01-06"
+  bad_drives        | "a batch has from 1 to 1,000,000,000 drives"
+  bad_data          | "a batch holds from 1 byte to 1000PB"
+  same_name         | "another batch has this name"
+  outside_batch     | "a batch line has to come first"
+  bad_rates         | "expected AGE:PERCENT pairs with rising ages, as in: rates 0:4.5 90:1"
+  second_rates      | "this batch's rates were already given"
+  bad_count         | "a failure count has to be a whole number, 0 or more"
+  too_many_failures | "more drives fail than the batch has"
+  too_late          | "the counts go past the year 9999"
+  no_counts         | "this batch has no failure counts"
+  no_allowance      | "there's no allowance line"
+  no_batches        | "there's no batch line"
+}
+
+// A problem with the file as a whole has no line.
+pub data Invalid { line: Int?, problem: Problem }
+
+Invalid is Shown {
+  fn text(self) -> Text {
+    if @line is some(line) { "line {line}: {@problem.message}" } else { @problem.message }
+  }
+}
+
+pub fn parse_allowance(text: Str) -> Allowance? {
+  Allowance.of(try SizeBase.decimal.parse_size(text))
+}
+
+pub fn parse(input: [u8]) -> Fleet {
+  var parser = Parser {}, number = 0
+  unmarked = input.strip_prefix("\u{feff}") else input
+  for line in unmarked.split('\n') {
+    number += 1
+    parser.read_line(line.cut('#').0, number) catch problem {
+      fail Invalid { line: number, problem }
+    }
+  }
+
+  if parser.batches.first_where(batch => batch.failures.is_empty()) is some(batch) {
+    fail Invalid { line: parser.name_lines.get(batch.name), problem: :no_counts }
+  }
+
+  if parser.batches.is_empty() { fail Invalid { line: none, problem: :no_batches } }
+  allowance = parser.allowance else fail Invalid { line: none, problem: :no_allowance }
+  Fleet { allowance, batches: take parser.batches }
+}
+
+type Parser {
+  allowance: Allowance? = none,
+  batches: List<BatchLog> = [],
+  name_lines: Map<Text, Int> = Map(),
+  working: Drives = 0,  // The latest batch's drives that haven't failed yet.
+}
+
+fn Parser.read_line(edit self, line: [u8], number: Int) {
+  text = line.utf8() else fail Problem.not_utf8
+  words = text.words().list()
+  keyword = words.first() else return
+  values = words[1..]
+  match keyword {
+    "allowance" => @read_allowance(values)
+    "batch" => @read_batch(values, number)
+    "rates" => @read_rates(values)
+    "failures" => @read_failures(values)
+    else => fail Problem.unknown_line
+  }
+}
+
+fn Parser.read_allowance(edit self, values: [Str]) {
+  if @allowance is not none { fail Problem.second_allowance }
+  [size] = values else fail Problem.bad_allowance
+  allowance = parse_allowance(size) else fail Problem.bad_allowance
+  @allowance = allowance
+}
+
+fn Parser.read_batch(edit self, values: [Str], number: Int) {
+  [name, date, count, size] = values else fail Problem.bad_batch
+  arrives = Date.parse(date) else fail Problem.bad_date
+  drives = count.parse_digits(10) else fail Problem.bad_drives
+  if drives == 0 { fail Problem.bad_drives }
+  @working = Drives.of(drives) else fail Problem.bad_drives
+  bytes = SizeBase.decimal.parse_size(size) else fail Problem.bad_data
+  data = DataBytes.of(bytes) else fail Problem.bad_data
+  if @name_lines.has(name) { fail Problem.same_name }
+
+  @name_lines[name] = number
+  @batches.push(BatchLog { name, arrives: arrives.day_number(), drives: @working, data })
+}
+
+fn Parser.read_rates(edit self, values: [Str]) {
+  edit batch = @batches.last() else fail Problem.outside_batch
+  if batch.rates is not none { fail Problem.second_rates }
+  points = values.map(pair => parse_point(pair) else fail Problem.bad_rates)
+  rates = Curve.of_points(points) else fail Problem.bad_rates
+  batch.rates = rates
+}
+
+fn parse_point(pair: Str) -> Point? {
+  (age, percent) = pair.cut(':')
+  Point { age: try Size.of(try age.parse_digits(10)), percent: try (try percent).to_float() }
+}
+
+fn Parser.read_failures(edit self, values: [Str]) {
+  edit batch = @batches.last() else fail Problem.outside_batch
+  for value in values {
+    count = value.parse_digits(10) else fail Problem.bad_count
+    if count > @working { fail Problem.too_many_failures }
+    @working -= count
+    batch.failures.push(count)
+  }
+
+  if DayNumber.of(batch.retires() - 1) is none and not values.is_empty() { fail Problem.too_late }
+}
+
+const counts_per_line = 40
+
+// The fleet as a file that `parse` reads back.
+pub fn Fleet.file_text(self) -> Text {
+  var text = "allowance {exact_size(@allowance)}\n"
+  for batch in @batches {
+    arrives = Date.from_day_number(batch.arrives)
+    text.add("\nbatch {batch.name} {arrives} {batch.drives} {exact_size(batch.data)}\n")
+    if batch.rates is some(rates) {
+      text.add("rates")
+      for point in rates.points { text.add(" {point.age}:{point.percent}") }
+      text.push('\n')
+    }
+
+    for counts in batch.failures.chunks(counts_per_line) {
+      text.add("failures")
+      for count in counts { text.add(" {count}") }
+      text.push('\n')
+    }
+  }
+
+  text
+}
+
+// A size in the largest unit that divides it.
+fn exact_size(bytes: Int) -> Text {
+  var count = bytes, unit = ""
+  for larger in ["kB", "MB", "GB", "TB", "PB"] {
+    if count % 1000 != 0 { break }
+    count /= 1000
+    unit = larger
+  }
+
+  "{count}{unit}"
+}

@@ -1,0 +1,77 @@
+const sample = """
+  allowance 1500TB
+
+  batch ash 1970-01-11 100 30PB
+  rates 0:4.5 90:1
+  failures 0 2 98
+
+  batch birch 1970-01-01 7 1234
+  failures 1
+
+  """
+
+test "a file is read, and written back the same" {
+  fleet = parse(sample)
+  expect fleet.allowance == 1_500_000_000_000_000
+  expect fleet.batches[0].failures == [0, 2, 98] and fleet.batches[0].retires() == 13
+  expect fleet.batches[0].rates?.rate_at(90) == 0.01
+  expect fleet.batches[1]
+    == BatchLog { name: "birch", arrives: 0, drives: 7, data: 1234, failures: [1] }
+  expect fleet.file_text() == sample
+}
+
+test "comments, spacing and line endings don't matter, and counts go on over lines" {
+  fleet =
+    parse("\u{feff}# hi\r\n batch\ta 2020-01-01 9 1 # b\r\nfailures 1\r\nfailures  2\nallowance 1")
+  expect fleet.batches[0].failures == [1, 2]
+}
+
+// The lines come after a valid file of three lines.
+fn problem_after(lines: Str) -> Problem? {
+  _ = parse("allowance 1\nbatch a 9999-12-29 5 1\nfailures 1\n{lines}") catch invalid {
+    expect invalid.line == 3 + lines.lines().size
+    return invalid.problem
+  }
+
+  none
+}
+
+test problem_after {
+  "failures 2 2"                    => none
+  "failures 2 3"                    => :too_many_failures
+  "failures 0 0 0"                  => :too_late
+  "failures -1"                     => :bad_count
+  "failures 99999999999999999999"   => :bad_count
+  "failure 1"                       => :unknown_line
+  "allowance 2"                     => :second_allowance
+  "batch b 2020-01-01 5"            => :bad_batch
+  "batch b 2020-02-30 5 1"          => :bad_date
+  "batch b 2020-01-01 0 1"          => :bad_drives
+  "batch b 2020-01-01 1000000001 1" => :bad_drives
+  "batch b 2020-01-01 5 0"          => :bad_data
+  "batch b 2020-01-01 5 1001PB"     => :bad_data
+  "batch a 2020-01-01 5 1"          => :same_name
+  "batch b 2020-01-01 5 1"          => :no_counts
+  "rates"                           => :bad_rates
+  "rates 5:1 5:2"                   => :bad_rates
+  "rates 0:-1"                      => :bad_rates
+  "rates 0:1e999"                   => :bad_rates
+  "rates 0"                         => :bad_rates
+  "rates 0:1\nrates 0:1"            => :second_rates
+}
+
+test "problems with the start of a file, or all of it" {
+  expect parse("") fails Invalid { line: none, problem: :no_batches }
+  expect parse("batch a 2020-01-01 5 1\nfailures 0") fails Invalid { problem: :no_allowance, .. }
+  expect parse(each("allowance 0", "allowance", "allowance lots")) fails Invalid {
+    problem: :bad_allowance,
+    ..,
+  }
+
+  expect parse(each("failures 0", "rates 0:1")) fails Invalid { problem: :outside_batch, .. }
+  expect parse([0xff]) fails Invalid { problem: :not_utf8, .. }
+}
+
+test "every size is written exactly" (bytes: Allowance) {
+  expect parse_allowance(exact_size(bytes)) == bytes
+}
