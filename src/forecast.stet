@@ -42,8 +42,8 @@ fn evident_climb(history: History) -> F64 {
     later = history.between(age - days / 2, age)
     if later.drive_days == 0 { continue }
 
-    rise = mean_rate(later) - mean_rate(earlier)
-    variance = mean_rate(later) / later.drive_years() + mean_rate(earlier) / earlier.drive_years()
+    rise = later.rate() - earlier.rate()
+    variance = later.rate() / later.drive_years() + earlier.rate() / earlier.drive_years()
     steepest = max(steepest, (rise - ceiling_deviations * variance.sqrt()) / years(days / 2))
   }
 
@@ -72,8 +72,6 @@ fn ceiling(history: History, climb: F64) -> F64 {
 }
 
 fn years(days: Int) -> F64 { F64(days) / F64(days_per_year) }
-
-fn mean_rate(tally: Tally) -> F64 { F64(tally.failures) / tally.drive_years() }
 
 // Failures are a Poisson count, whose square root has a standard deviation of about a half,
 // whatever its mean. These two bounds come from that.

@@ -12,6 +12,9 @@ pub data Tally { failures: Int = 0, drive_days: Int = 0 }
 
 pub fn Tally.drive_years(self) -> F64 { F64(@drive_days) / F64(days_per_year) }
 
+// Failures for each drive-year.
+pub fn Tally.rate(self) -> F64 { F64(@failures) / @drive_years() }
+
 // `totals[age]` is the tally of the batch's first `age` days.
 pub type History { pub readonly working: Drives, totals: List<Tally> } where totals.size > 0
 

@@ -1,0 +1,34 @@
+// Judges a batch's protection after the fact. Unlike the planner, this may look at its whole life.
+import ./fleet { BatchLog }
+import ./history { History }
+import ./stripes { Ladder, Width }
+
+// With this many failures, an estimated rate is good to about a tenth.
+const enough_failures = 100
+const shortest_reach_days = 8
+
+// The yearly failure rate that the batch really had on each of its days.
+pub fn actual_rates(log: BatchLog) -> List<F64> {
+  if log.rates is some(rates) {
+    return List.filled_by(log.failures.size, age => rates.rate_at(age))
+  }
+
+  var whole_life = History.new(log.drives)
+  for failures in log.failures { whole_life.record(failures) }
+  List.filled_by(log.failures.size, age => rate_in_hindsight(whole_life, age))
+}
+
+// The mean rate on both sides of a day, reaching out until there are enough failures to go by.
+fn rate_in_hindsight(whole_life: History, age: Size) -> F64 {
+  var reach = shortest_reach_days
+  loop {
+    around = whole_life.between(max(age - reach, 0), min(age + reach + 1, whole_life.age()))
+    if around.failures >= enough_failures or reach >= whole_life.age() { return around.rate() }
+    reach *= 2
+  }
+}
+
+// A stripe is also below the target if there are too few drives to give each piece its own.
+pub fn is_below_target(ladder: Ladder, width: Width, rate: F64, working: Int) -> Bool {
+  rate > ladder.tolerance(width) or working < width + ladder.parity
+}

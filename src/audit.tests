@@ -1,0 +1,33 @@
+import ./curve { Curve, Point }
+import ./helpers { smooth_failures }
+
+fn log_of(drives: Int, failures: List<history.Drives>) -> BatchLog {
+  BatchLog { name: "a", arrives: 0, drives, data: 1, failures }
+}
+
+test "true rates are used when the file has them" {
+  rates = Curve.of_points([Point { age: 0, percent: 50.0 }, Point { age: 2, percent: 0.0 }])
+  expect actual_rates(BatchLog { ..log_of(9, [0, 0, 9]), rates }) == [0.5, 0.25, 0.0]
+}
+
+test "hindsight follows a climb without lag" {
+  rates = actual_rates(log_of(50_000, smooth_failures(50_000, 600, age => F64(age) / 10_000.0)))
+  for age in 100..550 { expect rates[age].is_near(F64(age) / 10_000.0, 0.001) }
+}
+
+test "hindsight doesn't take a small batch's one failure for a crisis" {
+  var failures = List.filled(730, history.Drives(0))
+  failures[400] = 1
+  expect actual_rates(log_of(100, failures)).all(rate => rate.is_near(0.005, 0.0001))
+}
+
+test "hindsight has a rate for the days after every drive has failed" {
+  expect actual_rates(log_of(200, [200] + List.filled(50, 0))).all(rate => rate == 365.0)
+}
+
+test "the target is met at a width's tolerance, with a drive for each piece" {
+  ladder = Ladder.new([6, 10], 3, 0.16)
+  expect not is_below_target(ladder, 6, 0.16, 9)
+  expect is_below_target(ladder, 6, 0.1601, 9) and is_below_target(ladder, 6, 0.0, 8)
+  expect is_below_target(ladder, 10, 0.071, 99) and not is_below_target(ladder, 10, 0.07, 99)
+}
