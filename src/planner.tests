@@ -21,7 +21,7 @@ fn widths_by_day(
     widths.push(batches.map(batch => batch.width))
     orders = plan(batches, policy)
     expect orders.sum(order => order.bytes) <= policy.allowance
-    pool.run_day(edit batches, orders, policy.allowance)
+    _ = pool.run_day(edit batches, orders, policy.allowance)
     for edit batch in batches { batch.record(failures) }
   }
 

@@ -45,6 +45,11 @@ pub fn Batch.stored(self) -> i128 {
   i128(@data) + stripes.parity_bytes(@data, @width, @parity) + unfinished
 }
 
+// The space that it took when it arrived.
+pub fn Batch.first_stored(self) -> i128 {
+  i128(@data) + stripes.parity_bytes(@data, @first_width, @parity)
+}
+
 // Splits the first `done` bytes of a conversion into reads and writes, which advance in step.
 fn Batch.traffic_of(self, to: Width, done: Bytes) -> Traffic {
   price = stripes.price(@data, to, @parity)
@@ -102,17 +107,21 @@ pub fn Batch.record(edit self, failures: Drives) {
 // conversion, the goal is the width that it has.
 pub data Order { goal: Width, bytes: Bytes }
 
-// Carries out one order for each batch.
-pub fn run_day(edit batches: [Batch], orders: [Order], allowance: Bytes) {
+// Carries out one order for each batch, and returns all that was read and written.
+pub fn run_day(edit batches: [Batch], orders: [Order], allowance: Bytes) -> Traffic {
   require orders.size == batches.size
-  claim batches.sum(batch => batch.traffic.read + batch.traffic.written) <= allowance
+  claim result.read + result.written <= allowance
+  claim result.read == batches.sum(batch => batch.traffic.read)
+  claim result.written == batches.sum(batch => batch.traffic.written)
 
-  var left = allowance
+  var spent = Traffic {}
   for at, order in orders {
-    invariant left
-      == allowance - batches[..at].sum(batch => batch.traffic.read + batch.traffic.written)
+    invariant spent.read == batches[..at].sum(batch => batch.traffic.read)
+    invariant spent.written == batches[..at].sum(batch => batch.traffic.written)
 
-    batches[at].work(order.goal, min(order.bytes, left))
-    left -= batches[at].traffic.total()
+    batches[at].work(order.goal, min(order.bytes, allowance - spent.total()))
+    spent.add(batches[at].traffic)
   }
+
+  spent
 }

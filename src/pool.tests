@@ -42,7 +42,8 @@ test "an order to widen a batch with too little history is refused" {
 
 test "orders that ask for too much are cut to the allowance" {
   var batches: List<Batch> = [batch_aged(90), batch_aged(90), batch_aged(90)]
-  run_day(edit batches, List.filled(3, Order { goal: 20, bytes: 1_000_000_000 }), 100_000_000)
+  orders = List.filled(3, Order { goal: 20, bytes: 1_000_000_000 })
+  expect run_day(edit batches, orders, 100_000_000).total() == 100_000_000
   expect batches.map(batch => batch.traffic.total()) == [69_000_000, 31_000_000, 0]
   expect batches.map(batch => batch.width) == [20, 6, 6]
 }

@@ -17,6 +17,11 @@ pub data Traffic { read: Bytes = 0, written: Bytes = 0 }
 
 pub fn Traffic.total(self) -> Int { @read + @written }
 
+pub fn Traffic.add(edit self, other: Traffic) {
+  @read += other.read
+  @written += other.written
+}
+
 // A last stripe that's only partly filled still needs all of its parity.
 pub fn parity_bytes(data: DataBytes, width: Width, parity: ParityPieces) -> Bytes {
   data.ceil_div(width * piece_bytes) * parity * piece_bytes
