@@ -1,11 +1,18 @@
 // The command line. This is the only module that reads or writes anything.
 import cli
 import io
+import system
+import ./fleet
 import ./make_up { BatchCount, Years }
+import ./planner { Policy }
+import ./replay
+import ./report
+import ./stripes { Ladder, ParityPieces, Width }
 
 // Adjusts stripe widths as batches of drives age.
 type Command =
-  | make_up(MakeUp)  // print a made-up fleet's daily failure counts
+  | make_up(MakeUp)                        // print a made-up fleet's daily failure counts
+  | replay(file: cli.FileOrDash?, Replay)  // plan a fleet's conversions, and report how they went
 
 data MakeUp {
   seed: Int = 1,            // the same seed gives the same fleet
@@ -14,13 +21,66 @@ data MakeUp {
   shocks: Size = 0,         // how many have a sudden jump in failures
 } where shocks <= batches, "--shocks is more than --batches"
 
+data Replay {
+  allowance: Text?,  // bytes that may be read and written each day, in place of the file's
+  widths: Text = "6,10,14,20,30",  // the numbers of data pieces that a stripe may have
+  parity: ParityPieces = 3,  // parity pieces in each stripe
+  target: Percent = 16.0,  // be as safe as the narrowest stripe is at this yearly failure rate
+  surprise: Percent = 2.0,  // how far a failure rate may climb in a year with no warning
+  daily: Bool,  // print a CSV row for each day, in place of the report
+}
+
+type Percent = F64 where 0.0 <= it <= 100.0, "has to be from 0 to 100"
+
 Command is cli.Cli
 
-fn main() -> u8 {
-  command = cli.read<Command>("parity") catch e { return cli.report(e) }
-  output = match command {
+Replay is cli.Cli {
+  allowance as "--allowance SIZE",
+  widths as "--widths LIST",
+  target as "--target PERCENT",
+  surprise as "--surprise PERCENT"
+}
+
+fn parse_widths(list: Str) -> List<Width>? {
+  var widths = List<Width>()
+  for word in list.split(',') { widths.push(try Width.of(try word.parse_digits(10))) }
+  widths
+}
+
+fn run_replay(file: cli.FileOrDash?, options: Replay) -> Text {
+  widths = parse_widths(options.widths)
+    else fail cli.invalid("parity", "--widths has to be numbers from 1 to 250, as in 6,10,20")
+  allowance = options.allowance.map(
+    size => fleet.parse_allowance(size)
+      else fail cli.invalid("parity", "--allowance has to be a size of at least 1 byte, as in 2PB")
+  )
+
+  loaded = fleet.parse(io.reader_or_stdin(file?.path()).read_all())
+  policy = Policy {
+    ladder: Ladder.new(widths, options.parity, options.target / 100.0),
+    allowance: allowance else loaded.allowance,
+    surprise: options.surprise / 100.0,
+  }
+
+  outcome = replay.replay(loaded.batches, policy)
+  if options.daily { report.daily(outcome) } else { report.report(loaded.batches, policy, outcome) }
+}
+
+fn run() -> Text {
+  match cli.read<Command>("parity") {
     :make_up(options) =>
       make_up.make_up(options.seed, options.batches, options.years, options.shocks).file_text()
+    :replay(file, options) => run_replay(file, options)
+  }
+}
+
+fn main() -> u8 {
+  output = run() catch e {
+    return match e {
+      cli.Error(reason) => cli.report(reason)
+      fleet.Invalid(reason) => io.report(1, "parity: {system.unquoted_line(reason.text())}")
+      io.Error(reason) => io.report(2, "parity: {reason}")
+    }
   }
 
   io.with_stdout(add => add(output)) catch e { return io.report(3, "parity: output was lost: {e}") }

@@ -1,5 +1,5 @@
 // These tests run the real main on a simulated machine.
-import server/scenarios { CommandResult, run_command, start_command }
+import server/scenarios { CommandResult, run_command, start_command, write_file }
 
 fn with_tool(scene: fn()) { scenarios.run(main, autostart: false, scene) }
 
@@ -24,5 +24,76 @@ test "a reader that goes away ends the tool with 141" with scenarios {
     process = start_command("make-up --batches 1")
     process.close_output()
     expect process.wait_for_exit(1m) == 141
+  })
+}
+
+// 60 TB whose failure rate jumps from 0.5% to 10% at the age of 120 days, and a tiny batch.
+fn shocked_fleet() -> Text {
+  """
+    allowance 23TB
+    batch ash 2020-01-01 365000 60TB
+    rates 119:0.5 120:10
+    failures{" 5".repeat(120)}
+    failures{" 400".repeat(30)}
+    batch fir 2020-02-01 9 6TB  # It has no drive to spare.
+    failures 0 1 0 0
+    """
+}
+
+const shocked_report: [u8] = embed "golden/shocked.txt"
+
+test "the whole report, from standard input or a file" with scenarios {
+  with_tool(() => {
+    expected = CommandResult { stdout: shocked_report.utf8_lossy() }
+    expect run_command("replay --widths 6,10,20", input: shocked_fleet()) == expected
+    write_file("fleet", shocked_fleet())
+    expect run_command("replay fleet --widths 20,6,10") == expected
+  })
+}
+
+test "the daily rows, with another allowance and parity" with scenarios {
+  with_tool(() => {
+    rows = run_command(
+      "replay - --daily --allowance 11TB --widths 6,20 --parity 2",
+      input: shocked_fleet(),
+    ).stdout.lines()
+    expect rows.size == 151
+    expect rows[0] == "date,read,written,stored,baseline,batches_below_target"
+    expect rows[90] == "2020-03-30,0,0,80000000000000,80000000000000,0"
+    expect rows[91] == "2020-03-31,10000000000000,1000000000000,81000000000000,80000000000000,0"
+  })
+}
+
+test "a stricter target, or a greater surprise, leaves the batch on narrow stripes" with scenarios {
+  with_tool(() => {
+    for option in ["--target 1", "--surprise 50"] {
+      expect run_command("replay {option}", input: shocked_fleet()).stdout
+        .contains("calendar\nnone\n")
+    }
+  })
+}
+
+test "a bad fleet exits with 1, and a missing one with 2" with scenarios {
+  with_tool(() => {
+    expect run_command("replay", input: "allowance 1\nbatch a 2020-01-01 5 1\nfailures 6")
+      == CommandResult {
+        exit_code: 1,
+        stderr: "parity: line 3: more drives fail than the batch has\n",
+      }
+
+    expect run_command("replay x")
+      == CommandResult { exit_code: 2, stderr: "parity: \"x\": no such file or folder\n" }
+  })
+}
+
+test "a wrong option for a replay is named" with scenarios {
+  with_tool(() => {
+    for option in [
+      "--widths 6,,7", "--widths 251", "--allowance 0", "--parity 7", "--target 101",
+      "--surprise=-1",
+    ] {
+      result = run_command("replay {option}", input: shocked_fleet())
+      expect result.exit_code == 2 and result.stderr.contains(option.first_bytes(8))
+    }
   })
 }

@@ -1,0 +1,187 @@
+// Puts a replay's outcome into words and tables.
+import time { Date, DayNumber }
+import unicode
+import ./fleet { BatchLog }
+import ./planner { Policy }
+import ./replay { Entry, Outcome, Space }
+import ./stripes { Ladder, Width }
+
+pub fn report(logs: [BatchLog], policy: Policy, outcome: Outcome) -> Text {
+  sections = [
+    "Stripes\n{stripes_table(policy.ladder)}",
+    "Conversion calendar\n{calendar_table(logs, policy.ladder, outcome)}",
+    "Batches\n{batches_table(logs, outcome)}",
+    "Days below the protection target\n{lapses_table(logs, policy.ladder, outcome)}",
+    "Summary\n{summary(policy, outcome)}",
+  ]
+
+  sections.join("\n")
+}
+
+// One CSV row for each day, with exact numbers of bytes.
+pub fn daily(outcome: Outcome) -> Text {
+  var text = "date,read,written,stored,baseline,batches_below_target\n"
+  for day in outcome.days {
+    text.add("{date(day.number)},{day.traffic.read},{day.traffic.written},")
+    text.add("{day.space.stored},{day.space.baseline},{day.batches_below_target}\n")
+  }
+
+  text
+}
+
+fn stripes_table(ladder: Ladder) -> Text {
+  var rows: List<List<Text>> = [["stripe", "overhead", "safe up to"]]
+  for rung in ladder.rungs {
+    overhead = percent(F64(ladder.parity) / F64(rung.width))
+    rows.push([stripe(ladder, rung.width), overhead, "{rate(rung.tolerance)} a year"])
+  }
+
+  unicode.format_table(rows, [:right, :right, :right])
+}
+
+fn calendar_table(logs: [BatchLog], ladder: Ladder, outcome: Outcome) -> Text {
+  if outcome.calendar.is_empty() { return "none\n" }
+  var rows: List<List<Text>> = [["start", "end", "batch", "from", "to", "read", "written", "note"]]
+  for entry in outcome.calendar {
+    rows.push([
+      date(entry.first_day),
+      date(entry.last_day),
+      logs[entry.batch].name,
+      stripe(ladder, entry.from),
+      stripe(ladder, entry.to),
+      size(F64(entry.traffic.read)),
+      size(F64(entry.traffic.written)),
+      note(entry),
+    ])
+  }
+
+  unicode.format_table(rows, [:left, :left, :left, :right, :right, :right, :right])
+}
+
+fn note(entry: Entry) -> Text {
+  reason: Text = if entry.to > entry.from {
+    "saves space"
+  } else if entry.days_in_hand == 0 {
+    "due at once"
+  } else {
+    "due in {entry.days_in_hand.with_noun("day", "days")}"
+  }
+
+  match entry.ending else panic("every batch has retired, so every conversion has ended") {
+    :finished => reason
+    :abandoned => "abandoned: the forecast worsened"
+    :retired => "unfinished: the batch's counts end"
+  }
+}
+
+fn batches_table(logs: [BatchLog], outcome: Outcome) -> Text {
+  var rows: List<List<Text>> = [
+    ["batch", "arrives", "days", "drives", "failed", "data", "space saved", "days below target"],
+  ]
+  for at, log in logs {
+    score = outcome.scores[at]
+    rows.push([
+      log.name,
+      date(log.arrives),
+      log.failures.size.with_commas(),
+      log.drives.with_commas(),
+      log.failures.sum(count => Int(count)).with_commas(),
+      size(F64(log.data)),
+      share_saved(score.space),
+      score.lapses.sum(lapse => lapse.days).with_commas(),
+    ])
+  }
+
+  unicode.format_table(rows, [:left, :left, :right, :right, :right, :right, :right, :right])
+}
+
+fn lapses_table(logs: [BatchLog], ladder: Ladder, outcome: Outcome) -> Text {
+  var rows: List<List<Text>> = [["start", "end", "batch", "days", "stripe", "worst rate", "note"]]
+  for at, log in logs {
+    for lapse in outcome.scores[at].lapses {
+      note = if lapse.worst_rate <= ladder.tolerance(lapse.width) {
+        "fewer drives than pieces"
+      } else if log.rates is none {
+        "rate estimated in hindsight"
+      } else {
+        ""
+      }
+
+      rows.push([
+        date(lapse.first_day),
+        date(lapse.first_day + lapse.days - 1),
+        log.name,
+        lapse.days.with_commas(),
+        stripe(ladder, lapse.width),
+        rate(lapse.worst_rate),
+        note,
+      ])
+    }
+  }
+
+  if rows.size == 1 { return "none\n" }
+  unicode.format_table(rows, [:left, :left, :left, :right, :right, :right])
+}
+
+fn summary(policy: Policy, outcome: Outcome) -> Text {
+  var space = Space {}, read = i128(0), written = i128(0), busiest = 0
+  for day in outcome.days {
+    space.add(day.space)
+    read += day.traffic.read
+    written += day.traffic.written
+    busiest = max(busiest, day.traffic.total())
+  }
+
+  days = outcome.days.size
+  saved = size(F64(space.baseline - space.stored) / F64(days))
+  narrowest = stripe(policy.ladder, policy.ladder.narrowest())
+  finished = outcome.calendar.count(entry => entry.ending == :finished)
+  below = outcome.days.count(day => day.batches_below_target > 0)
+  unicode.format_table(
+    [
+      [
+        "space saved",
+        "{share_saved(space)} against {narrowest} throughout, or {saved} on an average day",
+      ],
+      [
+        "conversions",
+        "{finished.with_commas()} finished, {(outcome.calendar.size - finished).with_commas()} cut short",
+      ],
+      ["traffic", "{size(F64(read))} read, {size(F64(written))} written"],
+      ["busiest day", "{size(F64(busiest))} of the {size(F64(policy.allowance))} allowed"],
+      ["below target", "{below.with_commas()} of {days.with_noun("day", "days")}"],
+    ],
+    [],
+  )
+}
+
+fn share_saved(space: Space) -> Text {
+  percent(F64(space.baseline - space.stored) / F64(space.baseline))
+}
+
+fn date(day: DayNumber) -> Text { "{Date.from_day_number(day)}" }
+fn stripe(ladder: Ladder, width: Width) -> Text { "{width}+{ladder.parity}" }
+fn percent(share: F64) -> Text { "{(100.0 * share).to_fixed(1)}%" }
+fn rate(share: F64) -> Text { "{(100.0 * share).to_fixed(2)}%" }
+
+// This takes a float because a fleet's totals can be too large for an Int.
+fn size(bytes: F64) -> Text {
+  if bytes.abs() < 999.5 { return "{bytes.to_fixed(0)} B" }
+  var scaled = bytes / 1000.0, unit = "kB"
+  for larger in ["MB", "GB", "TB", "PB", "EB", "ZB"] {
+    if scaled.abs() < 999.95 { break }
+    scaled /= 1000.0
+    unit = larger
+  }
+
+  "{scaled.to_fixed(1)} {unit}"
+}
+
+test size {
+  0.0       => "0 B"
+  999.0     => "999 B"
+  1000.0    => "1.0 kB"
+  999_960.0 => "1.0 MB"
+  -2.5e15   => "-2.5 PB"
+  3e22      => "30.0 ZB"
+}
