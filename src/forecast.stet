@@ -5,12 +5,17 @@ import ./history { History, Tally, days_per_year }
 // The spans of recent days that are compared. A long one has less noise, and a short one less lag.
 const windows = [8, 16, 32, 64, 128, 256, 512]
 
-// How many standard deviations of chance are allowed for. A rise is looked for every day in every
+// How many standard deviations of chance are allowed for. A jump is looked for every day in every
 // window, so it takes stronger evidence, or chance alone would keep raising the alarm.
 const ceiling_deviations = 2.0
-const rise_deviations = 3.0
+const jump_deviations = 3.0
 
-const shortest_trend_days = 64
+// The windows in which a climb is looked for, each with the standard deviations that it must pass.
+// Chance alone makes steep climbs in a short one, and acting on those would waste conversions.
+const trend_windows = [(64, 3.5), (128, 3.0), (256, 1.5), (512, 1.5)]
+
+// How many standard deviations of a climb that has passed are still put down to chance.
+const climb_deviations = 1.5
 
 // A cautious view of a batch: its rate is at most `ceiling` today, and rises by at most `climb`.
 pub data Outlook { ceiling: F64, climb: F64 }
@@ -35,8 +40,7 @@ pub fn outlook(history: History, surprise: F64) -> Outlook {
 fn evident_climb(history: History) -> F64 {
   age = history.age()
   var steepest = 0.0
-  for days in windows {
-    if days < shortest_trend_days { continue }
+  for (days, deviations) in trend_windows {
     if days > age { break }
     earlier = history.between(age - days, age - days / 2)
     later = history.between(age - days / 2, age)
@@ -44,7 +48,10 @@ fn evident_climb(history: History) -> F64 {
 
     rise = later.rate() - earlier.rate()
     variance = later.rate() / later.drive_years() + earlier.rate() / earlier.drive_years()
-    steepest = max(steepest, (rise - ceiling_deviations * variance.sqrt()) / years(days / 2))
+    noise = variance.sqrt()
+    if rise > deviations * noise {
+      steepest = max(steepest, (rise - climb_deviations * noise) / years(days / 2))
+    }
   }
 
   steepest
@@ -81,6 +88,6 @@ fn highest_rate(tally: Tally) -> F64 {
 }
 
 fn lowest_rate(tally: Tally) -> F64 {
-  root = max(F64(tally.failures).sqrt() - rise_deviations / 2.0, 0.0)
+  root = max(F64(tally.failures).sqrt() - jump_deviations / 2.0, 0.0)
   root * root / tally.drive_years()
 }

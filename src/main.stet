@@ -26,7 +26,7 @@ data Replay {
   widths: Text = "6,10,14,20,30",  // the numbers of data pieces that a stripe may have
   parity: ParityPieces = 3,  // parity pieces in each stripe
   target: Percent = 16.0,  // be as safe as the narrowest stripe is at this yearly failure rate
-  surprise: Percent = 2.0,  // how far a failure rate may climb in a year with no warning
+  surprise: Percent = 3.0,  // how far a failure rate may climb in a year with no warning
   daily: Bool,  // print a CSV row for each day, in place of the report
 }
 

@@ -112,8 +112,8 @@ fn Policy.pressing(self, retreats: [Retreat], backlog: i128) -> List<Retreat> {
   copy queue[..urgent] + queue[urgent..].filter(retreat => retreat.is_started)
 }
 
-// Of the batches that have no other work, the one whose widening frees the most space for each byte
-// that it moves, and the width to give it.
+// Of the batches that have no other work and show no sign of wear, the one whose widening frees the
+// most space for each byte that it moves, and the width to give it.
 fn Policy.best_widening(
   self,
   batches: [Batch],
@@ -124,7 +124,8 @@ fn Policy.best_widening(
   var best: (Size, Width)? = none, best_yield = 0.0
   for at, batch in batches {
     is_busy = batch.conversion is not none or orders[at].goal != batch.width
-    if is_busy or not batch.history.is_enough() { continue }
+    is_wearing = outlooks[at].climb > @surprise
+    if is_busy or is_wearing or not batch.history.is_enough() { continue }
     goal = @lasting_width(batch, outlooks[at], backlog)
     if goal <= batch.width { continue }
 

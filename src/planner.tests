@@ -76,3 +76,12 @@ test "a small gain isn't worth a conversion" {
 }
 
 test "an empty pool needs no orders" { expect plan([], policy_with(1)).is_empty() }
+
+test "a batch whose rate is climbing isn't widened, even while it's low" {
+  var batches: List<Batch> = [Batch.new(0, 2_000_000, petabyte, 6, 3)]
+  for failures in smooth_failures(2_000_000, 200, age => 0.005 + 0.00002 * F64(age)) {
+    batches[0].record(failures)
+  }
+
+  expect plan(batches, policy_with(petabyte)) == [Order { goal: 6, bytes: 0 }]
+}
