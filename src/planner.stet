@@ -15,6 +15,9 @@ const margin_days = 7
 // A new width has to be expected to last this many days, so that noise doesn't undo it at once.
 const hold_days = 120
 
+// After a conversion, a batch waits this many days before it's widened. A retreat never waits.
+const rest_days = 180
+
 pub type Allowance = Int where 1 <= it
 
 // `surprise` is the yearly climb in failure rate that could begin unseen.
@@ -112,8 +115,14 @@ fn Policy.pressing(self, retreats: [Retreat], backlog: i128) -> List<Retreat> {
   copy queue[..urgent] + queue[urgent..].filter(retreat => retreat.is_started)
 }
 
-// Of the batches that have no other work and show no sign of wear, the one whose widening frees the
-// most space for each byte that it moves, and the width to give it.
+fn Policy.may_widen(self, batch: Batch, outlook: Outlook) -> Bool {
+  is_resting = batch.converted_at is some(age) and batch.history.age() - age < rest_days
+  is_wearing = outlook.climb > @surprise
+  batch.history.is_enough() and not is_resting and not is_wearing
+}
+
+// Of the batches that have no other work, the one whose widening frees the most space for each byte
+// that it moves, and the width to give it.
 fn Policy.best_widening(
   self,
   batches: [Batch],
@@ -124,8 +133,7 @@ fn Policy.best_widening(
   var best: (Size, Width)? = none, best_yield = 0.0
   for at, batch in batches {
     is_busy = batch.conversion is not none or orders[at].goal != batch.width
-    is_wearing = outlooks[at].climb > @surprise
-    if is_busy or is_wearing or not batch.history.is_enough() { continue }
+    if is_busy or not @may_widen(batch, outlooks[at]) { continue }
     goal = @lasting_width(batch, outlooks[at], backlog)
     if goal <= batch.width { continue }
 

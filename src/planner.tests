@@ -85,3 +85,9 @@ test "a batch whose rate is climbing isn't widened, even while it's low" {
 
   expect plan(batches, policy_with(petabyte)) == [Order { goal: 6, bytes: 0 }]
 }
+
+test "a batch rests between one widening and the next" {
+  widths =
+    widths_by_day(1, policy_with(20 * petabyte), 400, age => if age < 90 { 0.03 } else { 0.005 })
+  expect widths[91..271].all(day => day == [10]) and widths[271] == [20]
+}

@@ -13,6 +13,7 @@ pub type Batch {
   pub readonly history: History,
   pub readonly first_width: Width,
   pub readonly width: Width,  // The width of the complete parity, which is what protects the data.
+  pub readonly converted_at: Int? = none,  // Its age when it last changed width.
   pub readonly conversion: Conversion? = none,
   pub readonly traffic: Traffic = Traffic {},  // What its conversions moved on the latest day.
 }
@@ -91,6 +92,7 @@ fn Batch.work(edit self, goal: Width, budget: Bytes) {
   if done == cost {
     @conversion = none
     @width = goal
+    @converted_at = @history.age()
   } else {
     @conversion = if done > 0 { Conversion { to: goal, done } } else { none }
   }
