@@ -25,57 +25,45 @@ pub data Policy { ladder: Ladder, allowance: Allowance, surprise: F64 }
 
 data Retreat { at: Size, due: Int, strain: F64, bytes: Bytes, is_started: Bool }
 
+// A day's plan as it's being made. `backlog` is the bytes that every retreat still has to move.
+data Draft { orders: List<Order>, left: Bytes, backlog: i128 = 0 }
+
 // Returns one order for each batch.
 pub fn plan(batches: [Batch], policy: Policy) -> List<Order> {
   outlooks = batches.map(batch => forecast.outlook(batch.history, policy.surprise))
-  var orders = batches.map(batch => Order { goal: batch.conversion?.to else batch.width, bytes: 0 })
-  var left: Bytes = policy.allowance
-
-  retreats = policy.retreats(batches, outlooks)
-  var backlog = i128(0)
-  for retreat in retreats { backlog += retreat.bytes }
-
-  for retreat in policy.pressing(retreats, backlog) {
-    if left == 0 { break }
-    batch = batches[retreat.at]
-    goal = if retreat.is_started {
-      orders[retreat.at].goal
-    } else {
-      policy.lasting_width(batch, outlooks[retreat.at], backlog, below: batch.width)
-    }
-
-    orders[retreat.at] = fund(batch, goal, edit left)
+  var draft = Draft {
+    orders: batches.map(batch => Order { goal: batch.goal(), bytes: 0 }),
+    left: policy.allowance,
   }
 
-  // A widening that has begun comes before any new one, unless the forecast has turned against it.
-  for at, batch in batches {
-    if orders[at].goal <= batch.width { continue }
-    goal = orders[at].goal
-    is_safe =
-      outlooks[at].days_until(policy.ladder.tolerance(goal)) >= policy.lead(batch, goal, backlog)
-    orders[at] = if is_safe {
-      fund(batch, goal, edit left)
-    } else {
-      Order { goal: batch.width, bytes: 0 }
-    }
-
-    if is_safe { backlog += policy.added_retreat(batch) }
-  }
-
-  while left > 0 {
-    (at, goal) = policy.best_widening(batches, outlooks, orders, backlog) else break
-    orders[at] = fund(batches[at], goal, edit left)
-    backlog += policy.added_retreat(batches[at])
-  }
-
-  orders
+  policy.plan_retreats(batches, outlooks, edit draft)
+  policy.continue_widenings(batches, outlooks, edit draft)
+  if draft.left > 0 { policy.start_widenings(batches, outlooks, edit draft) }
+  take draft.orders
 }
 
 // Gives a conversion as much of what's left of the allowance as it can use.
-fn fund(batch: Batch, goal: Width, edit left: Bytes) -> Order {
-  bytes = min(left, batch.cost(goal) - batch.progress(goal))
-  left -= bytes
-  Order { goal, bytes }
+fn Draft.fund(edit self, at: Size, batch: Batch, goal: Width) {
+  bytes = min(@left, batch.remaining(goal))
+  @left -= bytes
+  @orders[at] = Order { goal, bytes }
+}
+
+fn Policy.plan_retreats(self, batches: [Batch], outlooks: [Outlook], edit draft: Draft) {
+  retreats = @retreats(batches, outlooks)
+  for retreat in retreats { draft.backlog += retreat.bytes }
+
+  for retreat in @pressing(retreats, draft.backlog) {
+    if draft.left == 0 { break }
+    batch = batches[retreat.at]
+    goal = if retreat.is_started {
+      batch.goal()
+    } else {
+      @lasting_width(batch, outlooks[retreat.at], draft.backlog, below: batch.width)
+    }
+
+    draft.fund(retreat.at, batch, goal)
+  }
 }
 
 // A retreat that hasn't started is priced at the dearest that it could be.
@@ -83,14 +71,13 @@ fn Policy.retreats(self, batches: [Batch], outlooks: [Outlook]) -> List<Retreat>
   var retreats = List<Retreat>()
   for at, batch in batches {
     if batch.width == @ladder.narrowest() { continue }
-    is_started = batch.conversion is some(work) and work.to < batch.width
-    goal = if is_started { batch.conversion?.to else batch.width } else { @ladder.narrowest() }
+    is_started = batch.goal() < batch.width
     tolerance = @ladder.tolerance(batch.width)
     retreats.push(Retreat {
       at,
       due: outlooks[at].days_until(tolerance),
       strain: outlooks[at].ceiling / tolerance,
-      bytes: batch.cost(goal) - batch.progress(goal),
+      bytes: batch.remaining(if is_started { batch.goal() } else { @ladder.narrowest() }),
       is_started,
     })
   }
@@ -115,36 +102,53 @@ fn Policy.pressing(self, retreats: [Retreat], backlog: i128) -> List<Retreat> {
   copy queue[..urgent] + queue[urgent..].filter(retreat => retreat.is_started)
 }
 
-fn Policy.may_widen(self, batch: Batch, outlook: Outlook) -> Bool {
-  is_resting = batch.converted_at is some(age) and batch.history.age() - age < rest_days
-  is_wearing = outlook.climb > @surprise
-  batch.history.is_enough() and not is_resting and not is_wearing
+// A widening that has begun comes before any new one, unless the forecast has turned against it.
+fn Policy.continue_widenings(self, batches: [Batch], outlooks: [Outlook], edit draft: Draft) {
+  for at, batch in batches {
+    goal = draft.orders[at].goal
+    if goal <= batch.width { continue }
+    if outlooks[at].days_until(@ladder.tolerance(goal)) >= @lead(batch, goal, draft.backlog) {
+      draft.fund(at, batch, goal)
+      draft.backlog += @added_retreat(batch)
+    } else {
+      draft.orders[at].goal = batch.width
+    }
+  }
 }
 
-// Of the batches that have no other work, the one whose widening frees the most space for each byte
-// that it moves, and the width to give it.
-fn Policy.best_widening(
-  self,
-  batches: [Batch],
-  outlooks: [Outlook],
-  orders: [Order],
-  backlog: i128,
-) -> (Size, Width)? {
-  var best: (Size, Width)? = none, best_yield = 0.0
+// Those that free the most space for each byte that they move go first.
+fn Policy.start_widenings(self, batches: [Batch], outlooks: [Outlook], edit draft: Draft) {
+  var queue = List<(Size, F64)>()
   for at, batch in batches {
-    is_busy = batch.conversion is not none or orders[at].goal != batch.width
-    if is_busy or not @may_widen(batch, outlooks[at]) { continue }
-    goal = @lasting_width(batch, outlooks[at], backlog)
-    if goal <= batch.width { continue }
-
-    // Reading all of the data isn't worth it for less than a tenth of the parity.
-    parity = stripes.parity_bytes(batch.data, batch.width, batch.parity)
-    freed = parity - stripes.parity_bytes(batch.data, goal, batch.parity)
-    yield = F64(freed) / F64(batch.cost(goal))
-    if freed >= parity / 10 and yield > best_yield { (best, best_yield) = ((at, goal), yield) }
+    is_idle = batch.conversion is none and draft.orders[at].goal == batch.width
+    if is_idle and @widening(batch, outlooks[at], draft.backlog) is some(goal) {
+      queue.push(
+        (at, F64(batch.parity_size(batch.width) - batch.parity_size(goal)) / F64(batch.cost(goal)))
+      )
+    }
   }
 
-  best
+  queue.sort_by(((_, yield)) => -yield)
+  for (at, _) in queue {
+    if draft.left == 0 { break }
+
+    // The widenings ahead of this one have added to the backlog, so it may no longer go as far.
+    goal = @widening(batches[at], outlooks[at], draft.backlog) else continue
+    draft.fund(at, batches[at], goal)
+    draft.backlog += @added_retreat(batches[at])
+  }
+}
+
+// The wider width that a batch should move to, if there is one.
+fn Policy.widening(self, batch: Batch, outlook: Outlook, backlog: i128) -> Width? {
+  is_resting = batch.converted_at is some(age) and batch.history.age() - age < rest_days
+  is_wearing = outlook.climb > @surprise
+  if is_resting or is_wearing or not batch.history.is_enough() { return none }
+
+  // Reading all of the data isn't worth it for less than a tenth of the parity.
+  goal = @lasting_width(batch, outlook, backlog)
+  parity = batch.parity_size(batch.width)
+  if parity - batch.parity_size(goal) >= parity / 10 { goal } else { none }
 }
 
 // The widest width under `below` that the batch can reach, hold and leave again in time. If there's
@@ -169,8 +173,7 @@ fn Policy.lasting_width(
 
 // The days needed to reach `goal` and then retreat from it, behind every other retreat.
 fn Policy.lead(self, batch: Batch, goal: Width, backlog: i128) -> i128 {
-  there = batch.cost(goal) - batch.progress(goal)
-  @days_to_move(backlog + there + @added_retreat(batch)) + margin_days
+  @days_to_move(backlog + batch.remaining(goal) + @added_retreat(batch)) + margin_days
 }
 
 // What a widening adds to the backlog, which already counts a batch that isn't at the narrowest.

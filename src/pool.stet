@@ -32,24 +32,31 @@ pub fn Batch.new(
   Batch { id, data, parity, history: History.new(drives), first_width: width, width }
 }
 
+// The width that it's being converted to, or else the one that it has.
+pub fn Batch.goal(self) -> Width { @conversion?.to else @width }
+
+pub fn Batch.parity_size(self, width: Width) -> Bytes {
+  stripes.parity_bytes(@data, width, @parity)
+}
+
 // The bytes to read and write for a whole conversion.
 pub fn Batch.cost(self, to: Width) -> Int { stripes.price(@data, to, @parity).total() }
 
 // The bytes already moved toward this width.
-pub fn Batch.progress(self, to: Width) -> Bytes {
+fn Batch.progress(self, to: Width) -> Bytes {
   if @conversion is some(work) and work.to == to { work.done } else { 0 }
 }
+
+pub fn Batch.remaining(self, to: Width) -> Bytes { @cost(to) - @progress(to) }
 
 // The space taken by the data, its parity, and as much of any new parity as has been written.
 pub fn Batch.stored(self) -> i128 {
   unfinished = if @conversion is some(work) { @traffic_of(work.to, work.done).written } else { 0 }
-  i128(@data) + stripes.parity_bytes(@data, @width, @parity) + unfinished
+  i128(@data) + @parity_size(@width) + unfinished
 }
 
 // The space that it took when it arrived.
-pub fn Batch.first_stored(self) -> i128 {
-  i128(@data) + stripes.parity_bytes(@data, @first_width, @parity)
-}
+pub fn Batch.first_stored(self) -> i128 { i128(@data) + @parity_size(@first_width) }
 
 // Splits the first `done` bytes of a conversion into reads and writes, which advance in step.
 fn Batch.traffic_of(self, to: Width, done: Bytes) -> Traffic {

@@ -136,7 +136,7 @@ fn update_calendar(
   today: DayNumber,
   policy: Policy,
 ) {
-  to = batch.conversion?.to else batch.width
+  to = batch.goal()
   if open is some(at) and calendar[at].to != to {
     calendar[at].ending = :abandoned
     open = none
