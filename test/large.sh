@@ -1,0 +1,19 @@
+#!/bin/sh
+# Replays the largest fleets that can be made up, and one with very many batches.
+set -eu
+
+for years in 0 100; do
+  "$PROGRAM" make-up --batches 2000 --years "$years" --shocks 20 > fleet
+  "$PROGRAM" replay fleet > report
+  grep -q '^pine200 ' report
+  grep -q '^space saved   1[0-9]\.' report
+done
+
+# These can all be widened on the same day.
+awk 'BEGIN {
+  for (day = 0; day < 100; day++) counts = counts " 0"
+  print "allowance 1000PB"
+  for (i = 0; i < 30000; i++) print "batch b" i " 2020-01-01 20000 " 1 + i % 50 "TB\nfailures" counts
+}' > fleet
+"$PROGRAM" replay fleet > report
+grep -q '^conversions   30,000 finished' report
