@@ -108,6 +108,7 @@ fn Batch.work(edit self, goal: Width, budget: Bytes) {
 // Ends a day.
 pub fn Batch.record(edit self, failures: Drives) {
   require failures <= @history.working
+  claim @width == old @width and @conversion == old @conversion
 
   @history.record(failures)
 }
@@ -116,17 +117,36 @@ pub fn Batch.record(edit self, failures: Drives) {
 // conversion, the goal is the width that it has.
 pub data Order { goal: Width, bytes: Bytes }
 
+// What a day's work may do to a batch. Progress only comes from the day's traffic, and the old
+// parity only goes when the traffic toward the new width adds up to all of the data, and enough
+// parity to cover it. Without enough history, the stripes get no wider.
+spec fn is_safe_day(before: Batch, after: Batch) -> Bool {
+  moved = after.traffic.read + after.traffic.written
+  paid = before.progress(after.width) + moved
+  (if after.conversion is some(work) { work.done == before.progress(work.to) + moved })
+    and (after.width == before.width
+      or (paid - before.data) * after.width >= before.data * before.parity)
+    and (after.width <= before.width
+      or (before.history.age() >= 90 and before.history.drive_days() >= 365_000))
+    and after.data == before.data
+}
+
 // Carries out one order for each batch, and returns all that was read and written.
 pub fn run_day(edit batches: [Batch], orders: [Order], allowance: Bytes) -> Traffic {
   require orders.size == batches.size
   claim result.read + result.written <= allowance
   claim result.read == batches.sum(batch => batch.traffic.read)
   claim result.written == batches.sum(batch => batch.traffic.written)
+  claim batches.size == old batches.size
+  claim every at in 0..batches.size { is_safe_day((old batches)[at], batches[at]) }
 
   var spent = Traffic {}
   for at, order in orders {
     invariant spent.read == batches[..at].sum(batch => batch.traffic.read)
     invariant spent.written == batches[..at].sum(batch => batch.traffic.written)
+
+    invariant every done in 0..at { is_safe_day((old batches)[done], batches[done]) }
+    invariant every next in at..batches.size { identical(batches[next], (old batches)[next]) }
 
     batches[at].work(order.goal, min(order.bytes, allowance - spent.total()))
     spent.add(batches[at].traffic)

@@ -42,6 +42,8 @@ pub data Day { number: DayNumber, traffic: Traffic, space: Space, batches_below_
 pub data Outcome { days: List<Day> = [], calendar: List<Entry> = [], scores: List<Score> }
 
 pub fn replay(logs: [BatchLog], policy: Policy) -> Outcome {
+  claim every day in result.days { day.traffic.read + day.traffic.written <= policy.allowance }
+
   var arrivals = List.filled_by(logs.size, id => id)
   arrivals.sort_by_int(id => logs[id].arrives)
   var run = Run {

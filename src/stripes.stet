@@ -24,6 +24,8 @@ pub fn Traffic.add(edit self, other: Traffic) {
 
 // A last stripe that's only partly filled still needs all of its parity.
 pub fn parity_bytes(data: DataBytes, width: Width, parity: ParityPieces) -> Bytes {
+  claim result * width >= data * parity
+
   data.ceil_div(width * piece_bytes) * parity * piece_bytes
 }
 
