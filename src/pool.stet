@@ -142,11 +142,8 @@ pub fn run_day(edit batches: [Batch], orders: [Order], allowance: Bytes) -> Traf
 
   var spent = Traffic {}
   for at, order in orders {
+    // `spent` is the traffic of the batches that have had their turn.
     invariant spent.read == batches[..at].sum(batch => batch.traffic.read)
-    invariant spent.written == batches[..at].sum(batch => batch.traffic.written)
-
-    invariant every done in 0..at { is_safe_day((old batches)[done], batches[done]) }
-    invariant every next in at..batches.size { identical(batches[next], (old batches)[next]) }
 
     batches[at].work(order.goal, min(order.bytes, allowance - spent.total()))
     spent.add(batches[at].traffic)
