@@ -48,6 +48,8 @@ test problem_after {
   "batch b 2020-02-30 5 1"          => :bad_date
   "batch b 2020-01-01 0 1"          => :bad_drives
   "batch b 2020-01-01 1000000001 1" => :bad_drives
+  "batch b 2020-01-01 x 1"          => :bad_drives
+  "batch b 2020-01-01 5 x"          => :bad_data
   "batch b 2020-01-01 5 0"          => :bad_data
   "batch b 2020-01-01 5 1001PB"     => :bad_data
   "batch a 2020-01-01 5 1"          => :same_name
