@@ -16,3 +16,22 @@ SPEC.md is a brief, so these are decisions that its owner may want to change.
 4. A batch with too little history is never moved to weaker protection.
 5. A batch whose wear-out could be foreseen is back on narrower stripes before it needs them.
 6. The report is honest: it counts every day below the target, and every byte that's moved or stored.
+
+## Other rules
+- Every batch arrives on the narrowest stripe. Space saved is measured against staying there, and
+  counts unfinished parity as used.
+- Failed drives aren't replaced, and the batch's data stays the same size. Repair traffic isn't
+  charged to the allowance.
+- New parity protects a batch from the day after it's finished.
+- A day is also below the target if the batch has fewer working drives than its stripe has pieces.
+- The summary counts a day once, however many batches were below the target, and leaves out days on
+  which no batch was in service.
+- The planner doesn't know when a batch will retire, so a conversion may be left unfinished.
+- A conversion to narrower stripes is always carried on to its end, even if another has to follow.
+  One to wider stripes is abandoned if the forecast worsens.
+- A batch isn't widened while its rate is climbing, within 180 days of its last conversion, or to save
+  less than a tenth of its parity. A new width has to be expected to last for 120 days.
+- "Due in" in the calendar is the forecast on the day that the conversion started.
+- Pieces are 1 MB, and a partly filled stripe has all of its parity. Units are powers of 1,000, unless
+  they're written as in TiB.
+- A batch has at most a billion drives and 1000PB of data, which keeps byte counts exact.
