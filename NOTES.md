@@ -31,6 +31,8 @@ SPEC.md is a brief, so these are decisions that its owner may want to change.
   One to wider stripes is abandoned if the forecast worsens.
 - A batch isn't widened while its rate is climbing, within 180 days of its last conversion, or to save
   less than a tenth of its parity. A new width has to be expected to last for 120 days.
+- A few quiet weeks aren't enough to widen a batch. Its last 256 days, or the later half of a shorter
+  life, have to support the new width too.
 - "Due in" in the calendar is the forecast on the day that the conversion started.
 - Pieces are 1 MB, and a partly filled stripe has all of its parity. Units are powers of 1,000, unless
   they're written as in TiB.

@@ -17,6 +17,9 @@ const trend_windows = [(64, 3.5), (128, 3.0), (256, 1.5), (512, 1.5)]
 // How many standard deviations of a climb that has passed are still put down to chance.
 const climb_deviations = 1.5
 
+// A batch is widened on the evidence of this many days, or of the later half of a shorter life.
+const record_days = 256
+
 // A cautious view of a batch: its rate is at most `ceiling` today, and rises by at most `climb`.
 pub data Outlook { ceiling: F64, climb: F64 }
 
@@ -34,6 +37,16 @@ pub fn Outlook.days_until(self, tolerance: F64) -> Int {
 pub fn outlook(history: History, surprise: F64) -> Outlook {
   climb = surprise + evident_climb(history)
   Outlook { ceiling: ceiling(history, climb), climb }
+}
+
+// The lowest window is sometimes just lucky, and a batch that's looked at every day will have such
+// a day in the end. That only delays a retreat for a moment, but it would be enough to start a
+// widening. So for one of those, the ceiling is no lower than the batch's longer record allows.
+pub fn Outlook.for_widening(self, history: History) -> Outlook {
+  age = history.age()
+  record = history.between(age - min(age / 2, record_days), age)
+  ceiling = if record.drive_days == 0 { F64.infinity() } else { highest_rate(record) }
+  Outlook { ..self, ceiling: max(@ceiling, ceiling) }
 }
 
 // The steepest climb, from the first half of a window to the second, that chance can't explain.

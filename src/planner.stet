@@ -146,7 +146,7 @@ fn Policy.widening(self, batch: Batch, outlook: Outlook, backlog: i128) -> Width
   if is_resting or is_wearing or not batch.history.is_enough() { return none }
 
   // Reading all of the data isn't worth it for less than a tenth of the parity.
-  goal = @lasting_width(batch, outlook, backlog)
+  goal = @lasting_width(batch, outlook.for_widening(batch.history), backlog)
   parity = batch.parity_size(batch.width)
   if parity - batch.parity_size(goal) >= parity / 10 { goal } else { none }
 }

@@ -91,3 +91,14 @@ test "a batch rests between one widening and the next" {
     widths_by_day(1, policy_with(20 * petabyte), 400, age => if age < 90 { 0.03 } else { 0.005 })
   expect widths[91..271].all(day => day == [10]) and widths[271] == [20]
 }
+
+test "a few quiet weeks don't get a worn batch widened" {
+  // After years at 8%, 64 days that average 2% are enough to bring today's ceiling under 7.07%.
+  var batches: List<Batch> = [Batch.new(0, 2000, petabyte, 6, 3)]
+  for failures in smooth_failures(2000, 1064, age => if age < 1000 { 0.08 } else { 0.02 }) {
+    batches[0].record(failures)
+  }
+
+  expect forecast.outlook(batches[0].history, 0.02).ceiling < 0.06
+  expect plan(batches, policy_with(petabyte)) == [Order { goal: 6, bytes: 0 }]
+}
