@@ -44,9 +44,15 @@ pub fn outlook(history: History, surprise: F64) -> Outlook {
 // widening. So for one of those, the ceiling is no lower than the batch's longer record allows.
 pub fn Outlook.for_widening(self, history: History) -> Outlook {
   age = history.age()
-  record = history.between(age - min(age / 2, record_days), age)
-  ceiling = if record.drive_days == 0 { F64.infinity() } else { highest_rate(record) }
-  Outlook { ..self, ceiling: max(@ceiling, ceiling) }
+  days = min(age / 2, record_days)
+  record = history.between(age - days, age)
+  if record.drive_days == 0 { return Outlook { ..self, ceiling: F64.infinity() } }
+
+  // A batch that fails more often than it used to may have gone on climbing since the middle of
+  // those days.
+  is_worn = record.rate() > history.between(0, age).rate()
+  lag = if is_worn { @climb * years(days) / 2.0 } else { 0.0 }
+  Outlook { ..self, ceiling: max(@ceiling, highest_rate(record) + lag) }
 }
 
 // The steepest climb, from the first half of a window to the second, that chance can't explain.

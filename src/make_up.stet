@@ -67,7 +67,7 @@ fn point(age: Size, hundredths: Int) -> Point { Point { age, percent: F64(hundre
 
 // Each working drive fails independently. Drawing the number that survive between one failure and
 // the next takes a random number for each failure, and not for each drive.
-fn draw_failures(edit rng: Rng, drives: Drives, days: Size, rates: Curve) -> List<Drives> {
+pub fn draw_failures(edit rng: Rng, drives: Drives, days: Size, rates: Curve) -> List<Drives> {
   var counts = List<Drives>(), working = drives
   for age in 0..days {
     log_survival = (-rates.rate_at(age) / F64(days_per_year)).log1p()

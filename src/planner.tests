@@ -1,4 +1,10 @@
+import random
+import ./curve { Curve, Point }
+import ./fleet { BatchLog }
 import ./helpers { smooth_failures }
+import ./history { Drives }
+import ./make_up
+import ./replay
 
 const petabyte = 1_000_000_000_000_000
 
@@ -101,4 +107,31 @@ test "a few quiet weeks don't get a worn batch widened" {
 
   expect forecast.outlook(batches[0].history, 0.02).ceiling < 0.06
   expect plan(batches, policy_with(petabyte)) == [Order { goal: 6, bytes: 0 }]
+}
+
+// Four batches of 10 PB that fail by chance at 1% a year for 500 days, and then all climb by
+// `climb` percent a year until they reach 9%.
+fn wearing_together(seed: Int, drives: Drives, climb: F64) -> List<BatchLog> {
+  days = 500 + (8.0 / climb * 365.0).to_int_clamped(1, 36_500)
+  rates = Curve.of_points([Point { age: 500, percent: 1.0 }, Point { age: days, percent: 9.0 }])
+    else panic("it's valid")
+  List.filled_by(4, id => {
+    var rng = random.stream(seed, id)
+    failures = make_up.draw_failures(edit rng, drives, days, rates)
+    BatchLog { name: "a", arrives: 0, drives, data: 10 * petabyte, rates, failures }
+  })
+}
+
+// The policy allows for a climb of 2% a year, so neither of these is a surprise. All four retreats
+// together take 6, 60 or 240 days. test/wear.sh tries many more fleets, and smaller batches.
+test "on noisy counts, batches that wear out together all retreat in time" {
+  set_time_limit(120s)
+  logs = wearing_together(each(1, 2), each(10_000, 50_000), each(1.0, 2.0))
+  for allowance in [10 * petabyte, petabyte, petabyte / 4] {
+    outcome = replay.replay(logs, policy_with(allowance))
+    expect outcome.scores.all(score => score.lapses.is_empty())
+
+    // It's no good being safe by never widening.
+    expect outcome.scores.all(score => score.space.stored * 100 < score.space.baseline * 97)
+  }
 }
