@@ -27,6 +27,7 @@ SPEC.md is a brief, so these are decisions that its owner may want to change.
 - The summary counts a day once, however many batches were below the target, and leaves out days on
   which no batch was in service.
 - The planner doesn't know when a batch will retire, so a conversion may be left unfinished.
+- A batch also goes back to narrower stripes before it's expected to have too few drives for its own.
 - A conversion to narrower stripes is always carried on to its end, even if another has to follow.
   One to wider stripes is abandoned if the forecast worsens.
 - A batch isn't widened while its rate is climbing, within 180 days of its last conversion, or to save

@@ -32,6 +32,20 @@ pub fn Outlook.days_until(self, tolerance: F64) -> Int {
   ((tolerance - @ceiling) / @climb * F64(days_per_year)).floor().to_int_clamped(0, horizon_days)
 }
 
+// How many whole days there are until fewer than `needed` drives may be working, if they fail at no
+// more than `rate`. It looks no further than `limit` days ahead.
+pub fn days_until_too_few(working: Int, needed: Int, rate: F64, limit: Int) -> Int {
+  // This is the usual case, and it saves a logarithm for each batch on each day.
+  if working >= 4 * needed + 100 and rate * F64(limit) < F64(days_per_year) / 2.0 { return limit }
+
+  root = F64(max(working - needed, 0)).sqrt() - ceiling_deviations / 2.0
+  if root <= 0.0 { return 0 }
+
+  // If root² failures are expected, chance could make those as many as there are drives to spare.
+  survivors = 1.0 - root * root / F64(working)
+  (-survivors.ln() / rate * F64(days_per_year)).floor().to_int_clamped(0, limit)
+}
+
 // Wear-out can start at any time, and doesn't show in the counts until it's well under way. So the
 // outlook allows for a climb of `surprise` on top of any that the counts show.
 pub fn outlook(history: History, surprise: F64) -> Outlook {

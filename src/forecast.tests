@@ -54,3 +54,17 @@ test "the bound on a count is close to the exact one" {
     expect exact < highest_rate(Tally { failures, drive_days: 365 }) < exact + 0.3
   }
 }
+
+// With 100 to spare, 81 failures are allowed for, and ln(200 / 119) / 0.5 years is 379 days.
+test days_until_too_few {
+  200, 100, 0.5, 1000 => 379
+  200, 100, 0.5, 300  => 300
+  200, 100, 0.0, 1000 => 1000
+  101, 100, 0.0, 1000 => 0
+  0, 100, 0.5, 1000   => 0
+}
+
+test "how far ahead it looks makes no other difference" (working: u16, needed: u8, limit: u16) {
+  expect days_until_too_few(working, needed, 0.5, limit)
+    == min(days_until_too_few(working, needed, 0.5, 100_000), limit)
+}

@@ -2,9 +2,9 @@
 // it can't see a failure that hasn't happened yet, or know when a batch will retire.
 //
 // Every batch on wide stripes has a retreat ahead of it: a conversion to narrower ones, which is
-// due on the day that its forecast passes what its width can stand. Retreats get the allowance
-// first, and start when waiting would make one of them late. What's left goes to widening, but only
-// as far as leaves time for every retreat.
+// due on the day that its forecast passes what its width can stand, or leaves it too few drives.
+// Retreats get the allowance first, and start when waiting would make one of them late. What's left
+// goes to widening, but only as far as leaves time for every retreat.
 import ./forecast { Outlook }
 import ./pool { Batch, Order }
 import ./stripes { Bytes, Ladder, Width }
@@ -42,6 +42,13 @@ pub fn plan(batches: [Batch], policy: Policy) -> List<Order> {
   take draft.orders
 }
 
+// How many days the batch is expected to meet the target at this width.
+pub fn Policy.days_safe(self, batch: Batch, outlook: Outlook, width: Width) -> Int {
+  tolerance = @ladder.tolerance(width)
+  days = outlook.days_until(tolerance)
+  forecast.days_until_too_few(batch.history.working, width + batch.parity, tolerance, days)
+}
+
 // Gives a conversion as much of what's left of the allowance as it can use.
 fn Draft.fund(edit self, at: Size, batch: Batch, goal: Width) {
   bytes = min(@left, batch.remaining(goal))
@@ -72,11 +79,10 @@ fn Policy.retreats(self, batches: [Batch], outlooks: [Outlook]) -> List<Retreat>
   for at, batch in batches {
     if batch.width == @ladder.narrowest() { continue }
     is_started = batch.goal() < batch.width
-    tolerance = @ladder.tolerance(batch.width)
     retreats.push(Retreat {
       at,
-      due: outlooks[at].days_until(tolerance),
-      strain: outlooks[at].ceiling / tolerance,
+      due: @days_safe(batch, outlooks[at], batch.width),
+      strain: outlooks[at].ceiling / @ladder.tolerance(batch.width),
       bytes: batch.remaining(if is_started { batch.goal() } else { @ladder.narrowest() }),
       is_started,
     })
@@ -107,7 +113,7 @@ fn Policy.continue_widenings(self, batches: [Batch], outlooks: [Outlook], edit d
   for at, batch in batches {
     goal = draft.orders[at].goal
     if goal <= batch.width { continue }
-    if outlooks[at].days_until(@ladder.tolerance(goal)) >= @lead(batch, goal, draft.backlog) {
+    if @days_safe(batch, outlooks[at], goal) >= @lead(batch, goal, draft.backlog) {
       draft.fund(at, batch, goal)
       draft.backlog += @added_retreat(batch)
     } else {
@@ -161,11 +167,9 @@ fn Policy.lasting_width(
   below: Int = 256,
 ) -> Width {
   for rung in reverse @ladder.rungs {
-    if rung.width >= below or rung.width + batch.parity > batch.history.working { continue }
-    days = outlook.days_until(rung.tolerance)
-    if days > hold_days and days >= @lead(batch, rung.width, backlog) + hold_days {
-      return rung.width
-    }
+    if rung.width >= below or outlook.days_until(rung.tolerance) <= hold_days { continue }
+    days = @days_safe(batch, outlook, rung.width)
+    if days >= @lead(batch, rung.width, backlog) + hold_days { return rung.width }
   }
 
   @ladder.narrowest()

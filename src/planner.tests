@@ -135,3 +135,17 @@ test "on noisy counts, batches that wear out together all retreat in time" {
     expect outcome.scores.all(score => score.space.stored * 100 < score.space.baseline * 97)
   }
 }
+
+test "a batch retreats before it has too few drives for its stripes" {
+  // 5% a year is far less than either width can stand, but it leaves under 123 drives in 18 years.
+  rates = Curve.of_points([Point { age: 0, percent: 5.0 }]) else panic("it's valid")
+  var rng = random.new(each(1, 2, 3))
+  failures = make_up.draw_failures(edit rng, 300, 8200, rates)
+  log = BatchLog { name: "a", arrives: 0, drives: 300, data: petabyte, rates, failures }
+  policy = Policy { ..policy_with(petabyte / 10), ladder: Ladder.new([80, 120], 3, 0.6) }
+  outcome = replay.replay([log], policy)
+
+  expect 83 <= 300 - failures.sum(count => Int(count)) < 123
+  expect outcome.calendar.map(entry => (entry.from, entry.to)) == [(80, 120), (120, 80)]
+  expect outcome.scores[0].lapses.is_empty()
+}

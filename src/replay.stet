@@ -148,7 +148,7 @@ fn update_calendar(
   at = open else calendar.size
   if open is none {
     outlook = forecast.outlook(batch.history, policy.surprise)
-    days_in_hand = outlook.days_until(policy.ladder.tolerance(from))
+    days_in_hand = policy.days_safe(batch, outlook, from)
     calendar.push(Entry {
       batch: batch.id,
       from,
