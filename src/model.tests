@@ -1,0 +1,210 @@
+// Compares the whole of a replay's outcome with a plain version's, to the byte. The plain version
+// asks the real planner what to do, but works out the rest by itself, so keep it apart from the
+// code.
+import random { Rng }
+import ./curve { Curve, Point }
+import ./fleet { BatchLog }
+import ./forecast
+import ./make_up
+import ./planner { Policy }
+import ./pool { Batch, Order }
+import ./replay { Day, Entry, Lapse, Outcome, Score, Space }
+import ./stripes { Ladder, Traffic, Width }
+
+fn plain_parity(log: BatchLog, width: Int, policy: Policy) -> Int {
+  stripe_count = (log.data + width * 1_000_000 - 1) / (width * 1_000_000)
+  stripe_count * policy.ladder.parity * 1_000_000
+}
+
+fn plain_width(calendar: [Entry], id: Size, policy: Policy) -> Int {
+  latest = calendar.last_where(entry => entry.batch == id and entry.ending == :finished)
+  latest?.to else policy.ladder.rungs[0].width
+}
+
+// Carries out an order on the calendar, and returns what it moved.
+fn plain_work(
+  edit calendar: List<Entry>,
+  log: BatchLog,
+  batch: Batch,
+  order: Order,
+  today: Int,
+  policy: Policy,
+) -> Traffic {
+  for edit entry in calendar {
+    if entry.batch == batch.id and entry.ending is none and entry.to != order.goal {
+      entry.ending = :abandoned
+    }
+  }
+
+  from = plain_width(calendar, batch.id, policy)
+  if order.goal == from or order.bytes == 0 { return Traffic {} }
+  if not calendar.any(entry => entry.batch == batch.id and entry.ending is none) {
+    outlook = forecast.outlook(batch.history, policy.surprise)
+    calendar.push(Entry {
+      batch: batch.id,
+      from,
+      to: order.goal,
+      first_day: today,
+      last_day: today,
+      days_in_hand: policy.days_safe(batch, outlook, from),
+    })
+  }
+
+  edit entry = calendar.last_where(each => each.batch == batch.id) else panic("it has one")
+  before = entry.traffic
+  parity = plain_parity(log, entry.to, policy)
+  done = before.read + before.written + order.bytes
+  written = Int(i128(done) * parity / (log.data + parity))
+  entry.traffic = Traffic { read: done - written, written }
+  entry.last_day = today
+  if done == log.data + parity { entry.ending = :finished }
+  Traffic { read: entry.traffic.read - before.read, written: written - before.written }
+}
+
+fn plain_space(calendar: [Entry], id: Size, log: BatchLog, policy: Policy) -> Space {
+  unfinished = calendar.filter(entry => entry.batch == id and entry.ending is none)
+  Space {
+    stored: log.data
+      + plain_parity(log, plain_width(calendar, id, policy), policy)
+      + unfinished.sum(entry => entry.traffic.written),
+    baseline: log.data + plain_parity(log, policy.ladder.rungs[0].width, policy),
+  }
+}
+
+// Joins single days below the target into runs.
+fn joined(days: [Lapse]) -> List<Lapse> {
+  var runs = List<Lapse>()
+  for at, day in days {
+    if at == 0 or days[at - 1].first_day != day.first_day - 1 or days[at - 1].width != day.width {
+      runs.push(Lapse { ..day, days: 0 })
+    }
+
+    edit run = runs[runs.size - 1]
+    run.days += 1
+    run.worst_rate = max(run.worst_rate, day.worst_rate)
+  }
+
+  runs
+}
+
+// Every batch has to have its true rates, and to be in service only between days 0 and 999.
+fn plain_replay(logs: [BatchLog], policy: Policy) -> Outcome {
+  var outcome = Outcome { scores: List.filled(logs.size, Score {}) }
+  var batches = List<Batch>()  // These are only for the planner to look at.
+  for today in 0..1000 {
+    for id, log in logs {
+      if log.arrives != today { continue }
+      narrowest = policy.ladder.rungs[0].width
+      batches.push(Batch.new(id, log.drives, log.data, narrowest, policy.ladder.parity))
+    }
+
+    batches.retain(batch => today < logs[batch.id].retires())
+    if batches.is_empty() { continue }
+
+    orders = planner.plan(batches, policy)
+    var day = Day { number: today, traffic: Traffic {}, space: Space {}, batches_below_target: 0 }
+    for at, batch in batches {
+      log = logs[batch.id]
+      age = today - log.arrives
+      width = plain_width(outcome.calendar, batch.id, policy)
+      rate = log.rates?.rate_at(age) else panic("it has its true rates")
+      working = log.drives - log.failures[..age].sum(count => Int(count))
+      edit score = outcome.scores[batch.id]
+      if rate > policy.ladder.tolerance(width) or working < width + policy.ladder.parity {
+        score.lapses.push(Lapse { first_day: today, days: 1, width, worst_rate: rate })
+        day.batches_below_target += 1
+      }
+
+      moved = plain_work(edit outcome.calendar, log, batch, orders[at], today, policy)
+      day.traffic.read += moved.read
+      day.traffic.written += moved.written
+
+      space = plain_space(outcome.calendar, batch.id, log, policy)
+      day.space.stored += space.stored
+      day.space.baseline += space.baseline
+      score.space.stored += space.stored
+      score.space.baseline += space.baseline
+    }
+
+    outcome.days.push(day)
+    for edit entry in outcome.calendar {
+      if entry.ending is none and logs[entry.batch].retires() == today + 1 {
+        entry.ending = :retired
+      }
+    }
+
+    _ = pool.run_day(edit batches, orders, policy.allowance)
+    for edit batch in batches {
+      batch.record(logs[batch.id].failures[today - logs[batch.id].arrives])
+    }
+  }
+
+  for edit score in outcome.scores { score.lapses = joined(score.lapses) }
+  outcome
+}
+
+// A batch with noisy counts, whose rate changes twice, and whose data ends partway through a
+// stripe.
+fn any_log(edit rng: Rng) -> BatchLog {
+  var points = List<Point>(), age = 0
+  for is_first in [true, false, false] {
+    percent = [0.3, 1.0, 3.0, 10.0, 40.0][rng.below(if is_first { 3 } else { 5 })]
+    points.push(Point { age, percent })
+    age += if is_first { rng.between(85, 150) } else { rng.between(1, 120) }
+    points.push(Point { age, percent })
+    age += 1
+  }
+
+  rates = Curve.of_points(points) else panic("the ages rise")
+  drives = [9, 3000, 40_000, 40_000][rng.below(4)]
+  BatchLog {
+    name: "a",
+    arrives: [0, 0, rng.below(40), rng.below(600)][rng.below(4)],
+    drives,
+    data: rng.between(1, 1_000_000_000_000),
+    failures: make_up.draw_failures(edit rng, drives, age, rates),
+    rates,
+  }
+}
+
+pub fn any_fleet(seed: Int) -> (List<BatchLog>, Policy) {
+  var rng = random.new(seed)
+  logs = List.filled_by(rng.between(1, 5), _ => any_log(edit rng))
+  widths = List.filled_by(rng.between(2, 5), _ => Width(rng.between(1, 30)))
+  policy = Policy {
+    ladder: Ladder.new(widths, rng.between(1, 6), F64(rng.between(5, 60)) / 100.0),
+    allowance: rng.between(1, 200_000_000_000),
+    surprise: F64(rng.below(4)) / 100.0,
+  }
+
+  (logs, policy)
+}
+
+// Checks one fleet, and returns its outcome.
+fn compare(seed: Int) -> Outcome {
+  (logs, policy) = any_fleet(seed)
+  outcome = replay.replay(logs, policy)
+  plain = plain_replay(logs, policy)
+  expect outcome.calendar == plain.calendar
+  expect outcome.days == plain.days
+  expect outcome.scores == plain.scores
+  outcome
+}
+
+test "a replay agrees with the plain version, for any widths, parity and target" (seed: Int) {
+  _ = compare(seed)
+}
+
+test "and on fleets that between them have every kind of conversion and lapse" {
+  set_time_limit(120s)
+  outcomes = List.filled_by(60, seed => compare(seed))
+  entries = outcomes.flat_map(outcome => outcome.calendar)
+  for ending in replay.Ending.all {
+    expect entries.any(entry => entry.ending == ending and entry.to > entry.from)
+    expect entries.any(entry => entry.ending == ending and entry.to < entry.from)
+      == (ending != :abandoned)
+  }
+
+  expect outcomes.any(outcome => outcome.days.any(day => day.batches_below_target > 1))
+  expect outcomes.any(outcome => outcome.scores.any(score => score.lapses.size > 1))
+}
