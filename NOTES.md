@@ -30,7 +30,7 @@ SPEC.md is a brief, so these are decisions that its owner may want to change.
 - A batch also goes back to narrower stripes before it's expected to have too few drives for its own.
 - A conversion to narrower stripes is always carried on to its end, even if another has to follow.
   One to wider stripes is abandoned if the forecast worsens.
-- A batch isn't widened while its rate is climbing, within 180 days of its last conversion, or to save
+- A batch isn't widened while its rate is climbing, within 180 days of a change of width, or to save
   less than a tenth of its parity. A new width has to be expected to last for 120 days.
 - A few quiet weeks aren't enough to widen a batch. Its last 256 days, or the later half of a shorter
   life, have to support the new width too.

@@ -4,6 +4,7 @@ import ./fleet { BatchLog }
 import ./helpers { smooth_failures }
 import ./history { Drives }
 import ./make_up
+import ./model
 import ./replay
 
 const petabyte = 1_000_000_000_000_000
@@ -148,4 +149,25 @@ test "a batch retreats before it has too few drives for its stripes" {
   expect 83 <= 300 - failures.sum(count => Int(count)) < 123
   expect outcome.calendar.map(entry => (entry.from, entry.to)) == [(80, 120), (120, 80)]
   expect outcome.scores[0].lapses.is_empty()
+}
+
+test "on any fleet, conversions keep to the ladder and to the rules in NOTES.md" (seed: Int) {
+  (logs, policy) = model.any_fleet(seed)
+  calendar = replay.replay(logs, policy).calendar
+  for at, entry in calendar {
+    expect policy.ladder.rungs.any(rung => rung.width == entry.to)
+    if entry.to < entry.from {
+      expect entry.ending != :abandoned
+      continue
+    }
+
+    before = stripes.parity_bytes(logs[entry.batch].data, entry.from, policy.ladder.parity)
+    after = stripes.parity_bytes(logs[entry.batch].data, entry.to, policy.ladder.parity)
+    expect 10 * after <= 9 * before
+    for earlier in calendar[..at] {
+      if earlier.batch == entry.batch and earlier.ending == :finished {
+        expect entry.first_day - earlier.last_day >= 180
+      }
+    }
+  }
 }

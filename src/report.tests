@@ -1,4 +1,5 @@
 import ./history { Drives }
+import ./model
 import ./planner { Allowance }
 import ./stripes { DataBytes, ParityPieces }
 
@@ -47,4 +48,54 @@ test "each kind of entry has its note" {
   expect note(entry) == "due in 1 day"
   expect note(Entry { ..entry, ending: :abandoned }) == "abandoned: the forecast worsened"
   expect note(Entry { ..entry, ending: :retired }) == "unfinished: the batch's counts end"
+}
+
+// The words of each line in one of the report's tables, without its title and heading.
+fn rows_of(section: Str) -> List<List<Text>> {
+  lines = section.lines()
+  lines[min(2, lines.size)..].map(line => line.words().map(word => Text(word)))
+}
+
+test "the report leaves out no conversion, no day below the target and no byte" (seed: Int) {
+  (logs, policy) = model.any_fleet(seed)
+  outcome = replay.replay(logs, policy)
+  text = report(logs, policy, outcome)
+  [_, calendar, batches, lapses, totals] = text.split_text("\n\n").list() else panic("it has five")
+
+  expect rows_of(calendar).map(row => row[..9].join(" ")) == outcome.calendar.map(entry => {
+    dates = "{Date.from_day_number(entry.first_day)} {Date.from_day_number(entry.last_day)}"
+    widths = "{entry.from}+{policy.ladder.parity} {entry.to}+{policy.ladder.parity}"
+    "{dates} a {widths} {size(F64(entry.traffic.read))} {size(F64(entry.traffic.written))}"
+  })
+
+  // The daily rows are the standard for the other numbers.
+  days = daily(outcome).lines()[1..].map(line => line.split(',').filter_map(cell => cell.to_int()))
+  expect days == outcome.days.map(
+    day => List<Int>() + [
+      day.traffic.read,
+      day.traffic.written,
+      Int(day.space.stored),
+      Int(day.space.baseline),
+      day.batches_below_target,
+    ]
+  )
+
+  batch_days = days.sum(day => day[4])
+  expect rows_of(lapses).sum(row => row[3].to_int() else -1) == batch_days
+  expect rows_of(batches).sum(row => row[8].to_int() else -1) == batch_days
+
+  (read, written) = (days.sum(day => day[0]), days.sum(day => day[1]))
+  (saved, baseline) = (days.sum(day => day[3] - day[2]), days.sum(day => day[3]))
+  busiest = days.map(day => day[0] + day[1]).max() else 0
+  finished = outcome.calendar.count(entry => entry.ending == :finished)
+  for phrase in [
+    "space saved   {percent(F64(saved) / F64(baseline))} against",
+    "or {size(F64(saved) / F64(days.size))} on an average day",
+    " {finished} finished, {outcome.calendar.size - finished} cut short",
+    " {size(F64(read))} read, {size(F64(written))} written",
+    "busiest day   {size(F64(busiest))} of",
+    "below target  {days.count(day => day[4] > 0)} of {days.size} days",
+  ] {
+    expect totals.contains(phrase)
+  }
 }
