@@ -2,13 +2,15 @@
 // asks the real planner what to do, but works out the rest by itself, so keep it apart from the
 // code.
 import random { Rng }
+import ./calendar { Ending, Entry }
 import ./curve { Curve, Point }
 import ./fleet { BatchLog }
 import ./forecast
 import ./make_up
 import ./planner { Policy }
 import ./pool { Batch, Order }
-import ./replay { Day, Entry, Lapse, Outcome, Score, Space }
+import ./replay { Day, Lapse, Outcome, Score }
+import ./schedule { Space }
 import ./stripes { Ladder, Traffic, Width }
 
 fn plain_parity(log: BatchLog, width: Int, policy: Policy) -> Int {
@@ -199,7 +201,7 @@ test "and on fleets that between them have every kind of conversion and lapse" {
   set_time_limit(120s)
   outcomes = List.filled_by(60, seed => compare(seed))
   entries = outcomes.flat_map(outcome => outcome.calendar)
-  for ending in replay.Ending.all {
+  for ending in Ending.all {
     expect entries.any(entry => entry.ending == ending and entry.to > entry.from)
     expect entries.any(entry => entry.ending == ending and entry.to < entry.from)
       == (ending != :abandoned)

@@ -1,34 +1,13 @@
-// Replays a fleet one day at a time, and records what happens.
+// Replays a fleet one day at a time: tells the schedule each day's failures once that day is over,
+// and judges how well the batches were protected.
 import time { DayNumber }
 import ./audit
+import ./calendar { Entry }
 import ./fleet { BatchLog }
-import ./forecast
 import ./planner { Policy }
 import ./pool { Batch }
+import ./schedule { Arrival, News, Schedule, Space }
 import ./stripes { Traffic, Width }
-
-pub type Ending = finished | abandoned | retired
-
-// One conversion in the calendar. `batch` is a position in the fleet.
-pub data Entry {
-  batch: Size,
-  from: Width,
-  to: Width,
-  first_day: DayNumber,
-  last_day: DayNumber,  // The last on which it moved any bytes.
-  days_in_hand: Int,    // When it began, how long the old width was expected to stay safe.
-  traffic: Traffic = Traffic {},
-  ending: Ending? = none,
-}
-
-// The space used, and the space that would have been if no batch had left the narrowest width.
-// Over several days, these are in byte-days.
-pub data Space { stored: i128 = 0, baseline: i128 = 0 }
-
-pub fn Space.add(edit self, other: Space) {
-  @stored += other.stored
-  @baseline += other.baseline
-}
 
 // Days in a row that a batch spent below the target, on one width.
 pub data Lapse { first_day: DayNumber, days: Int, width: Width, worst_rate: F64 }
@@ -44,126 +23,60 @@ pub data Outcome { days: List<Day> = [], calendar: List<Entry> = [], scores: Lis
 pub fn replay(logs: [BatchLog], policy: Policy) -> Outcome {
   claim every day in result.days { day.traffic.read + day.traffic.written <= policy.allowance }
 
-  var arrivals = List.filled_by(logs.size, id => id)
-  arrivals.sort_by_int(id => logs[id].arrives)
-  var run = Run {
-    outcome: Outcome { scores: List.filled(logs.size, Score {}) },
-    open_entries: List.filled(logs.size, none),
-    rates: List.filled(logs.size, []),
-  }
-
-  var arrived = 0, today = 0
-  while arrived < logs.size or not run.batches.is_empty() {
-    today = if run.batches.is_empty() { logs[arrivals[arrived]].arrives } else { today + 1 }
-    while arrived < logs.size and logs[arrivals[arrived]].arrives == today {
-      run.admit(arrivals[arrived], logs[arrivals[arrived]], policy)
-      arrived += 1
-    }
-
-    run.work(today, policy)
-    run.end_day(logs)
-  }
-
-  take run.outcome
-}
-
-// `batches` are those in service. The other two lists have an item for each batch in the fleet.
-type Run {
-  outcome: Outcome,
-  batches: List<Batch> = [],
-  open_entries: List<Size?>,  // Where its unfinished conversion is in the calendar.
-  rates: List<List<F64>>,     // Its actual failure rate at each age, which is only for scoring.
-}
-
-fn Run.admit(edit self, id: Size, log: BatchLog, policy: Policy) {
-  @batches.push(
-    Batch.new(id, log.drives, log.data, policy.ladder.narrowest(), policy.ladder.parity)
-  )
-  @rates[id] = audit.actual_rates(log)
-}
-
-// Plans and carries out a day's conversions. Today's failures haven't been recorded yet.
-fn Run.work(edit self, today: DayNumber, policy: Policy) {
-  // New parity that's completed today doesn't count as protection until tomorrow.
-  widths = @batches.map(batch => batch.width)
-  orders = planner.plan(@batches, policy)
-  traffic = pool.run_day(edit @batches, orders, policy.allowance)
-
-  var day = Day { number: today, traffic, space: Space {}, batches_below_target: 0 }
-  for at, batch in @batches {
-    update_calendar(
-      edit @outcome.calendar,
-      edit @open_entries[batch.id],
-      batch,
-      widths[at],
-      today,
-      policy,
-    )
-
-    edit score = @outcome.scores[batch.id]
-    space = Space { stored: batch.stored(), baseline: batch.first_stored() }
-    score.space.add(space)
-    day.space.add(space)
-
-    rate = @rates[batch.id][batch.history.age()]
-    if audit.is_below_target(policy.ladder, widths[at], rate, batch.history.working) {
-      score.add_lapse(today, widths[at], rate)
-      day.batches_below_target += 1
-    }
-  }
-
-  @outcome.days.push(day)
-}
-
-// Shows each batch the day's failures, and retires those that have come to the end of their counts.
-fn Run.end_day(edit self, logs: [BatchLog]) {
-  for edit batch in @batches {
-    failures = logs[batch.id].failures
-    batch.record(failures[batch.history.age()])
-    if batch.history.age() == failures.size {
-      @rates[batch.id] = []
-      if @open_entries[batch.id] is some(open) { @outcome.calendar[open].ending = :retired }
-    }
-  }
-
-  @batches.retain(batch => batch.history.age() < logs[batch.id].failures.size)
-}
-
-// Writes down what the pool did today with a batch that began the day at the width `from`.
-fn update_calendar(
-  edit calendar: List<Entry>,
-  edit open: Size?,
-  batch: Batch,
-  from: Width,
-  today: DayNumber,
-  policy: Policy,
-) {
-  to = batch.goal()
-  if open is some(at) and calendar[at].to != to {
-    calendar[at].ending = :abandoned
-    open = none
-  }
-
-  if batch.traffic.total() == 0 { return }
-  at = open else calendar.size
-  if open is none {
-    outlook = forecast.outlook(batch.history, policy.surprise)
-    days_in_hand = policy.days_safe(batch, outlook, from)
-    calendar.push(Entry {
-      batch: batch.id,
-      from,
-      to,
-      first_day: today,
-      last_day: today,
-      days_in_hand,
+  var schedule = Schedule.new(arrivals_in(logs), policy), days = List<Day>()
+  var judge = Judge { rates: List.filled(logs.size, []), scores: List.filled(logs.size, Score {}) }
+  while not schedule.batches.is_empty() {
+    days.push(Day {
+      number: schedule.today,
+      traffic: schedule.work.traffic,
+      space: schedule.work.space,
+      batches_below_target: judge.count_below_target(schedule, logs),
     })
+
+    schedule.next_day(news_of(schedule.batches, logs))
   }
 
-  edit entry = calendar[at]
-  entry.last_day = today
-  entry.traffic.add(batch.traffic)
-  if batch.width == to { entry.ending = :finished }
-  open = if batch.width == to { none } else { at }
+  for id, space in schedule.spaces { judge.scores[id].space = space }
+  Outcome { days, calendar: schedule.calendar.entries, scores: take judge.scores }
+}
+
+// This and `news_of` are all that the schedule learns from the logs.
+fn arrivals_in(logs: [BatchLog]) -> List<Arrival> {
+  logs.map(log => Arrival { day: log.arrives, drives: log.drives, data: log.data })
+}
+
+fn news_of(batches: [Batch], logs: [BatchLog]) -> List<News> {
+  batches.map(batch => {
+    failures = logs[batch.id].failures
+    age = batch.history.age()
+    News { failures: failures[age], is_last_day: age + 1 == failures.size }
+  })
+}
+
+// Each list has an item for each batch in the fleet.
+type Judge {
+  rates: List<List<F64>>,  // While it's in service, its actual failure rate at each age.
+  scores: List<Score>,
+}
+
+// Notes each batch that's below the target today, and returns how many there are.
+fn Judge.count_below_target(edit self, schedule: Schedule, logs: [BatchLog]) -> Int {
+  var count = 0
+  for at, batch in schedule.batches {
+    edit rates = @rates[batch.id]
+    age = batch.history.age()
+    if age == 0 { rates = audit.actual_rates(logs[batch.id]) }
+
+    width = schedule.work.widths[at]
+    if audit.is_below_target(schedule.policy.ladder, width, rates[age], batch.history.working) {
+      @scores[batch.id].add_lapse(schedule.today, width, rates[age])
+      count += 1
+    }
+
+    if age + 1 == rates.size { rates = [] }
+  }
+
+  count
 }
 
 fn Score.add_lapse(edit self, today: DayNumber, width: Width, rate: F64) {

@@ -1,3 +1,4 @@
+import ./calendar { Ending }
 import ./curve { Curve, Point }
 import ./helpers { smooth_failures }
 import ./history { Drives }

@@ -1,9 +1,11 @@
 // Puts a replay's outcome into words and tables.
 import time { Date, DayNumber }
 import unicode
+import ./calendar { Entry }
 import ./fleet { BatchLog }
 import ./planner { Policy }
-import ./replay { Entry, Outcome, Space }
+import ./replay { Outcome }
+import ./schedule { Space }
 import ./stripes { Ladder, Width }
 
 pub fn report(logs: [BatchLog], policy: Policy, outcome: Outcome) -> Text {
