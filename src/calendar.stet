@@ -19,6 +19,21 @@ pub data Entry {
   ending: Ending? = none,
 }
 
+pub spec fn has_same_start(a: Entry, b: Entry) -> Bool {
+  a.batch == b.batch
+    and a.from == b.from
+    and a.to == b.to
+    and a.first_day == b.first_day
+    and a.days_in_hand == b.days_in_hand
+}
+
+// `later` has all of the entries of `earlier`, and any others began after `day`.
+pub spec fn continues(earlier: [Entry], later: [Entry], day: Int) -> Bool {
+  earlier.size <= later.size
+    and (every at, entry in earlier { has_same_start(entry, later[at]) })
+    and every at in earlier.size..later.size { later[at].first_day > day }
+}
+
 pub type Calendar {
   pub readonly entries: List<Entry>,  // In the order that they began.
   open: List<Size?>,                  // For each batch in the fleet, where its unfinished entry is.
@@ -30,6 +45,9 @@ pub fn Calendar.new(batch_count: Size) -> Calendar {
 
 // Writes down what the pool did today with a batch that began the day at the width `from`.
 pub fn Calendar.note(edit self, batch: Batch, from: Width, today: DayNumber, policy: Policy) {
+  claim continues(old @entries, @entries, today - 1)
+  claim every at in old @entries.size..@entries.size { @entries[at].first_day == today }
+
   to = batch.goal()
   if @open[batch.id] is some(at) and @entries[at].to != to { @end(batch.id, :abandoned) }
   if batch.traffic.total() == 0 { return }

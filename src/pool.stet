@@ -129,6 +129,8 @@ spec fn is_safe_day(before: Batch, after: Batch) -> Bool {
     and (after.width <= before.width
       or (before.history.age() >= 90 and before.history.drive_days() >= 365_000))
     and after.data == before.data
+    and after.id == before.id
+    and identical(after.history, before.history)
 }
 
 // Carries out one order for each batch, and returns all that was read and written.

@@ -1,5 +1,7 @@
 // Replays a fleet one day at a time: tells the schedule each day's failures once that day is over,
 // and judges how well the batches were protected.
+part no_foresight
+
 import time { DayNumber }
 import ./audit
 import ./calendar { Entry }
@@ -23,9 +25,20 @@ pub data Outcome { days: List<Day> = [], calendar: List<Entry> = [], scores: Lis
 pub fn replay(logs: [BatchLog], policy: Policy) -> Outcome {
   claim every day in result.days { day.traffic.read + day.traffic.written <= policy.allowance }
 
+  // The days are in order, and each is what the schedule did. no_foresight.stet goes on from here.
+  claim is_rising(result.days)
+  claim is_replay(result, logs, policy)
+
   var schedule = Schedule.new(arrivals_in(logs), policy), days = List<Day>()
   var judge = Judge { rates: List.filled(logs.size, []), scores: List.filled(logs.size, Score {}) }
   while not schedule.batches.is_empty() {
+    invariant identical(schedule.policy, policy)
+    invariant schedule_after(logs, policy, days.size) is some(now) and identical(now, schedule)
+    invariant follows(days, schedule.calendar.entries, logs, policy)
+    invariant is_rising(days)
+    invariant every day in days { day.number < schedule.today or schedule.batches.is_empty() }
+    invariant every day in days { day.traffic.read + day.traffic.written <= policy.allowance }
+
     days.push(Day {
       number: schedule.today,
       traffic: schedule.work.traffic,
@@ -38,6 +51,20 @@ pub fn replay(logs: [BatchLog], policy: Policy) -> Outcome {
 
   for id, space in schedule.spaces { judge.scores[id].space = space }
   Outcome { days, calendar: schedule.calendar.entries, scores: take judge.scores }
+}
+
+spec fn is_rising(days: [Day]) -> Bool {
+  every later in 0..days.size {
+    every earlier in 0..later { days[earlier].number < days[later].number }
+  }
+}
+
+spec fn has_arrivals(arrivals: [Arrival], logs: [BatchLog]) -> Bool {
+  arrivals.size == logs.size and every id, log in logs {
+    arrivals[id].day == log.arrives
+      and arrivals[id].drives == log.drives
+      and arrivals[id].data == log.data
+  }
 }
 
 // This and `news_of` are all that the schedule learns from the logs.

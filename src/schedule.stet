@@ -1,7 +1,7 @@
 // Runs a fleet's conversions from one day to the next. All that's decided is decided in here, and
 // this module is never given a batch's log: it's told each day's failures once that day is over.
 import time { DayNumber }
-import ./calendar { Calendar }
+import ./calendar { Calendar, Entry, continues, has_same_start }
 import ./history { Drives }
 import ./planner { Policy }
 import ./pool { Batch }
@@ -35,6 +35,27 @@ pub type Schedule {
   pub readonly spaces: List<Space>,  // Each batch's total so far.
   pub readonly work: Work = Work {},
 }
+  claim @work.traffic.read + @work.traffic.written <= @policy.allowance
+  claim is_queue(@queue, @arrivals) and @arrived <= @queue.size
+  claim every at in @arrived..@queue.size { day_of(@arrivals, @queue[at]) > @today }
+  claim every entry in @calendar.entries { entry.first_day <= @today }
+
+  // A batch's history ends yesterday.
+  claim every batch in @batches { is_up_to_date(batch, @arrivals, @today) }
+
+spec fn day_of(arrivals: [Arrival], id: Int) -> Int { arrivals.get(id)?.day else 0 }
+
+spec fn is_queue(queue: [Size], arrivals: [Arrival]) -> Bool {
+  every later in 0..queue.size {
+    every earlier in 0..later {
+      day_of(arrivals, queue[earlier]) <= day_of(arrivals, queue[later])
+    }
+  }
+}
+
+spec fn is_up_to_date(batch: Batch, arrivals: [Arrival], today: Int) -> Bool {
+  batch.id < arrivals.size and arrivals[batch.id].day + batch.history.age() == today
+}
 
 // What was done today. `widths` are those that the batches began the day with, since new parity
 // doesn't count as protection until the day after it's finished.
@@ -42,6 +63,8 @@ pub data Work { widths: List<Width> = [], traffic: Traffic = Traffic {}, space: 
 
 // Starts on the day that the first batch arrives.
 pub fn Schedule.new(take arrivals: List<Arrival>, take policy: Policy) -> Schedule {
+  claim result.arrivals == old arrivals and identical(result.policy, old policy)
+
   var queue = List.filled_by(arrivals.size, id => Size(id))
   queue.sort_by_int(id => arrivals[id].day)
   today = if queue.first() is some(id) { arrivals[id].day } else { 0 }
@@ -58,12 +81,19 @@ pub fn Schedule.new(take arrivals: List<Arrival>, take policy: Policy) -> Schedu
 // batch is in service.
 pub fn Schedule.next_day(edit self, news: [News]) {
   require news.size == @batches.size
+  claim @arrivals == old @arrivals and identical(@policy, old @policy)
+  claim @today > old @today or (@today == old @today and @batches.is_empty())
+  claim continues(old @calendar.entries, @calendar.entries, old @today)
 
   @turn_day(news)
   @convert()
 }
 
 fn Schedule.turn_day(edit self, news: [News]) {
+  require news.size == @batches.size
+  claim @today > old @today or (@today == old @today and @batches.is_empty())
+  claim has_same_starts(old @calendar.entries, @calendar.entries)
+
   record(edit @batches, edit @calendar, news)
   if not @batches.is_empty() {
     @today += 1
@@ -74,10 +104,32 @@ fn Schedule.turn_day(edit self, news: [News]) {
   @arrived = admit(edit @batches, @arrivals, @queue, @arrived, @today, @policy)
 }
 
+spec fn has_same_starts(a: [Entry], b: [Entry]) -> Bool {
+  a.size == b.size and every at, entry in a { has_same_start(entry, b[at]) }
+}
+
+spec fn is_day_older(before: Batch, after: Batch) -> Bool {
+  after.id == before.id and after.history.age() == before.history.age() + 1
+}
+
 // Shows each batch its failures, and retires those that have had their last day.
 fn record(edit batches: List<Batch>, edit calendar: Calendar, news: [News]) {
+  require news.size == batches.size
+  claim has_same_starts(old calendar.entries, calendar.entries)
+  claim every batch in batches {
+    any at in 0..news.size { is_day_older((old batches)[at], batch) }
+  }
+
   var kept = 0
   for at, item in news {
+    invariant 0 <= kept <= at and batches.size == news.size
+    invariant every later in at..news.size { identical(batches[later], (old batches)[later]) }
+    invariant every place in 0..kept {
+      any was in 0..at { is_day_older((old batches)[was], batches[place]) }
+    }
+
+    invariant has_same_starts(old calendar.entries, calendar.entries)
+
     batches[at].record(item.failures)
     if item.is_last_day {
       calendar.retire(batches[at].id)
@@ -99,6 +151,14 @@ fn admit(
   today: DayNumber,
   policy: Policy,
 ) -> Size {
+  proved require is_queue(queue, arrivals) and arrived <= queue.size
+  proved require every at in arrived..queue.size { day_of(arrivals, queue[at]) >= today }
+  proved require every batch in batches { is_up_to_date(batch, arrivals, today) }
+  claim arrived <= result <= queue.size
+  claim every at in result..queue.size { day_of(arrivals, queue[at]) > today }
+  claim every batch in batches { is_up_to_date(batch, arrivals, today) }
+  claim if result == arrived { identical(batches, old batches) }
+
   var next = arrived
   while next < queue.size and arrivals[queue[next]].day == today {
     arrival = arrivals[queue[next]]
@@ -114,10 +174,21 @@ fn admit(
 
 // Plans and carries out today's conversions.
 fn Schedule.convert(edit self) {
+  claim continues(old @calendar.entries, @calendar.entries, @today - 1)
+  claim @batches.size == old @batches.size
+  claim if @batches.is_empty() { @calendar.entries == old @calendar.entries }
+
   widths = @batches.map(batch => batch.width)
   orders = planner.plan(@batches, @policy)
   traffic = pool.run_day(edit @batches, orders, @policy.allowance)
-  for at, batch in @batches { @calendar.note(batch, widths[at], @today, @policy) }
+  for at, batch in @batches {
+    invariant continues(old @calendar.entries, @calendar.entries, @today - 1)
+    invariant every entry in @calendar.entries { entry.first_day <= @today }
+    invariant if at == 0 { @calendar.entries == old @calendar.entries }
+
+    @calendar.note(batch, widths[at], @today, @policy)
+  }
+
   space = measure(@batches, edit @spaces)
   @work = Work { widths, traffic, space }
 }
