@@ -27,6 +27,10 @@ pub spec fn has_same_start(a: Entry, b: Entry) -> Bool {
     and a.days_in_hand == b.days_in_hand
 }
 
+pub spec fn is_cut_short(before: Entry, after: Entry) -> Bool {
+  after == Entry { ..before, ending: :retired }
+}
+
 // `later` has all of the entries of `earlier`, and any others began after `day`.
 pub spec fn continues(earlier: [Entry], later: [Entry], day: Int) -> Bool {
   earlier.size <= later.size
@@ -34,19 +38,99 @@ pub spec fn continues(earlier: [Entry], later: [Entry], day: Int) -> Bool {
     and every at in earlier.size..later.size { later[at].first_day > day }
 }
 
+// The width that a batch is left on by the first `count` entries: only a finished one changes it.
+pub spec fn width_after(entries: [Entry], count: Int, id: Int, first_width: Int) -> Int {
+  if count <= 0 or count > entries.size { return first_width }
+  last = entries[count - 1]
+  if last.batch == id and last.ending is some(:finished) { return last.to }
+  width_after(entries, count - 1, id, first_width)
+}
+
+// Each conversion starts from the width that the batch's last finished one left, on a later day
+// than any of its others was worked on.
+pub spec fn is_unbroken(entries: [Entry], first_width: Int) -> Bool {
+  every at, entry in entries {
+    entry.from == width_after(entries, at, entry.batch, first_width)
+      and entry.first_day <= entry.last_day
+      and every earlier in 0..at {
+        entries[earlier].batch != entry.batch or entries[earlier].last_day < entry.first_day
+      }
+  }
+}
+
+// A conversion is only finished once it has read all of the data, and written parity for all of it.
+pub spec fn is_paid_for(entry: Entry, data: Int, parity: Int) -> Bool {
+  if entry.ending is some(:finished) {
+    entry.traffic.read == data and entry.traffic.written * entry.to >= data * parity
+  }
+}
+
 pub type Calendar {
+  pub readonly first_width: Width,    // The one that every batch arrives on.
   pub readonly entries: List<Entry>,  // In the order that they began.
   open: List<Size?>,                  // For each batch in the fleet, where its unfinished entry is.
 }
+  claim is_unbroken(@entries, @first_width)
 
-pub fn Calendar.new(batch_count: Size) -> Calendar {
-  Calendar { entries: [], open: List.filled(batch_count, none) }
+  // An unfinished entry is its batch's latest.
+  claim every id, place in @open {
+    if place is some(at) {
+      at < @entries.size
+        and @entries[at].batch == id
+        and @entries[at].ending is none
+        and every later in at + 1..@entries.size { @entries[later].batch != id }
+    }
+  }
+
+pub spec fn Calendar.width_of(self, id: Int) -> Int {
+  width_after(@entries, @entries.size, id, @first_width)
 }
 
-// Writes down what the pool did today with a batch that began the day at the width `from`.
-pub fn Calendar.note(edit self, batch: Batch, from: Width, today: DayNumber, policy: Policy) {
+pub spec fn Calendar.open_entry(self, id: Int) -> Entry? { @entries.get(try try @open.get(id)) }
+
+// The calendar has the batch on the width that it's really on, and as far along as it really is.
+pub spec fn Calendar.shows(self, batch: Batch) -> Bool {
+  @width_of(batch.id) == batch.width and match @open_entry(batch.id) {
+    some(entry) =>
+      batch.conversion is some(work) and work.to == entry.to and entry.traffic == batch.unfinished()
+    none => batch.conversion is none
+  }
+}
+
+// Nothing has changed about any batch but `id`.
+pub spec fn Calendar.differs_only_in(self, before: Calendar, id: Int) -> Bool {
+  @first_width == before.first_width
+    and (every other: Size {
+      other == id
+        or (@width_of(other) == before.width_of(other)
+          and @open_entry(other) == before.open_entry(other))
+    })
+    and every at, entry in @entries { entry.batch == id or before.entries.get(at) == entry }
+}
+
+pub fn Calendar.new(batch_count: Size, first_width: Width) -> Calendar {
+  Calendar { first_width, entries: [], open: List.filled(batch_count, none) }
+}
+
+// Writes down what the pool did today with a batch that began the day as `morning`, at the width
+// `from`.
+pub fn Calendar.note(
+  edit self,
+  batch: Batch,
+  from: Width,
+  today: DayNumber,
+  policy: Policy,
+  morning: ProofOnly<Batch>,
+) {
+  proved require @shows(morning) and morning.id == batch.id and morning.width == from
+  proved require pool.is_accounted_for(morning, batch)
+  proved require every entry in @entries { entry.batch != batch.id or entry.last_day < today }
+  claim @shows(batch) and @differs_only_in(old self, batch.id)
   claim continues(old @entries, @entries, today - 1)
-  claim every at in old @entries.size..@entries.size { @entries[at].first_day == today }
+  claim every at, entry in @entries {
+    (old @entries).get(at) == entry
+      or (entry.last_day <= today and is_paid_for(entry, batch.data, batch.parity))
+  }
 
   to = batch.goal()
   if @open[batch.id] is some(at) and @entries[at].to != to { @end(batch.id, :abandoned) }
@@ -62,21 +146,90 @@ pub fn Calendar.note(edit self, batch: Batch, from: Width, today: DayNumber, pol
 }
 
 // Cuts short any conversion of a batch that has left service.
-pub fn Calendar.retire(edit self, id: Size) { @end(id, :retired) }
+pub fn Calendar.retire(edit self, id: Size) {
+  claim @differs_only_in(old self, id)
+
+  @end(id, :retired)
+}
 
 fn Calendar.begin(edit self, entry: Entry) {
+  proved require entry.ending is none and entry.first_day <= entry.last_day
+  proved require entry.from == @width_of(entry.batch)
+  proved require every other in @entries {
+    other.batch != entry.batch or other.last_day < entry.first_day
+  }
+
+  claim @differs_only_in(old self, entry.batch) and @width_of(entry.batch) == entry.from
+
   @open[entry.batch] = @entries.size
   @entries.push(entry)
+  prove every id: Size {
+    keeps_widths(old @entries, @entries, old @entries.size, id, @first_width)
+  } by {
+    same_widths(old @entries, @entries, old @entries.size, id, @first_width)
+  }
 }
 
 fn Calendar.add(edit self, id: Size, traffic: Traffic, today: DayNumber) {
+  proved require every entry in @entries { entry.batch != id or entry.first_day <= today }
+  claim @differs_only_in(old self, id) and @width_of(id) == (old self).width_of(id)
+
   at = @open[id] else panic("the batch has an unfinished entry")
   @entries[at].last_day = today
   @entries[at].traffic.add(traffic)
+  prove every other: Size {
+    keeps_widths(old @entries, @entries, @entries.size, other, @first_width)
+  } by {
+    same_widths(old @entries, @entries, @entries.size, other, @first_width)
+  }
 }
 
 fn Calendar.end(edit self, id: Size, ending: Ending) {
+  claim @differs_only_in(old self, id)
+  claim @width_of(id)
+    == if ending is :finished and (old self).open_entry(id) is some(entry) {
+      entry.to
+    } else {
+      (old self).width_of(id)
+    }
+
   at = @open[id] else return
   @entries[at].ending = ending
   @open[id] = none
+  prove every other: Size {
+    if other != id or ending is not :finished {
+      keeps_widths(old @entries, @entries, @entries.size, other, @first_width)
+    }
+  } by {
+    same_widths(old @entries, @entries, @entries.size, other, @first_width)
+  }
+
+  proof same_widths(old @entries, @entries, at, id, @first_width)
+  proof width_lasts(@entries, at + 1, @entries.size, id, @first_width)
+}
+
+spec fn keeps_widths(a: [Entry], b: [Entry], count: Int, id: Int, first_width: Int) -> Bool {
+  every some_count in 0..=count {
+    width_after(a, some_count, id, first_width) == width_after(b, some_count, id, first_width)
+  }
+}
+
+spec fn new_width(entry: Entry, id: Int) -> Int? {
+  if entry.batch == id and entry.ending is some(:finished) { entry.to } else { none }
+}
+
+proof fn same_widths(a: [Entry], b: [Entry], count: Int, id: Int, first_width: Int) {
+  require 0 <= count <= a.size and count <= b.size
+  claim if every at in 0..count { new_width(a[at], id) == new_width(b[at], id) } {
+    keeps_widths(a, b, count, id, first_width)
+  }
+
+  if count > 0 { same_widths(a, b, count - 1, id, first_width) }
+}
+
+proof fn width_lasts(entries: [Entry], from: Int, to: Int, id: Int, first_width: Int) {
+  require 0 <= from <= to <= entries.size and every at in from..to { entries[at].batch != id }
+  claim width_after(entries, to, id, first_width) == width_after(entries, from, id, first_width)
+
+  if from < to { width_lasts(entries, from, to - 1, id, first_width) }
 }

@@ -20,7 +20,7 @@ pub type Batch {
   // Without enough history, a batch is neither on wider stripes than it came with, nor on its way.
   claim @history.is_enough() or @width <= @first_width
   claim if @conversion is some(work) { @history.is_enough() or work.to <= @width }
-  claim if @conversion is some(work) { work.done < @cost(work.to) }
+  claim if @conversion is some(work) { work.done < @cost(work.to) and work.to != @width }
 
 pub fn Batch.new(
   id: Size,
@@ -78,6 +78,7 @@ fn Batch.work(edit self, goal: Width, budget: Bytes) {
   }
 
   claim if not (old @history).is_enough() { @width <= old @width }
+  claim is_accounted_for(old self, self)
 
   // An order that's allowed gets all of the budget that it can use.
   claim if goal < old @width or (goal > old @width and (old @history).is_enough()) {
@@ -120,7 +121,7 @@ pub data Order { goal: Width, bytes: Bytes }
 // What a day's work may do to a batch. Progress only comes from the day's traffic, and the old
 // parity only goes when the traffic toward the new width adds up to all of the data, and enough
 // parity to cover it. Without enough history, the stripes get no wider.
-spec fn is_safe_day(before: Batch, after: Batch) -> Bool {
+pub spec fn is_safe_day(before: Batch, after: Batch) -> Bool {
   moved = after.traffic.read + after.traffic.written
   paid = before.progress(after.width) + moved
   (if after.conversion is some(work) { work.done == before.progress(work.to) + moved })
@@ -129,8 +130,35 @@ spec fn is_safe_day(before: Batch, after: Batch) -> Bool {
     and (after.width <= before.width
       or (before.history.age() >= 90 and before.history.drive_days() >= 365_000))
     and after.data == before.data
+    and after.parity == before.parity
     and after.id == before.id
     and identical(after.history, before.history)
+}
+
+// The bytes that have been read and written for the conversion that's under way.
+pub spec fn Batch.unfinished(self) -> Traffic {
+  if @conversion is some(work) { @traffic_of(work.to, work.done) } else { Traffic {} }
+}
+
+// The day's reads and writes all went to one conversion, and if that's over, it has read all of the
+// data and written parity for all of it.
+pub spec fn is_accounted_for(before: Batch, after: Batch) -> Bool {
+  is_resumed = before.conversion is some(work) and work.to == after.goal()
+  read = after.traffic.read + if is_resumed { before.unfinished().read } else { 0 }
+  written = after.traffic.written + if is_resumed { before.unfinished().written } else { 0 }
+  has_moved = after.traffic.read + after.traffic.written > 0
+  if after.width != before.width {
+    after.conversion is none
+      and has_moved
+      and read == after.data
+      and written * after.width >= after.data * after.parity
+  } else if after.conversion is none {
+    not has_moved
+  } else {
+    (is_resumed or has_moved)
+      and read == after.unfinished().read
+      and written == after.unfinished().written
+  }
 }
 
 // Carries out one order for each batch, and returns all that was read and written.
@@ -141,6 +169,7 @@ pub fn run_day(edit batches: [Batch], orders: [Order], allowance: Bytes) -> Traf
   claim result.written == batches.sum(batch => batch.traffic.written)
   claim batches.size == old batches.size
   claim every at in 0..batches.size { is_safe_day((old batches)[at], batches[at]) }
+  claim every at in 0..batches.size { is_accounted_for((old batches)[at], batches[at]) }
 
   var spent = Traffic {}
   for at, order in orders {

@@ -25,6 +25,14 @@ pub data Outcome { days: List<Day> = [], calendar: List<Entry> = [], scores: Lis
 pub fn replay(logs: [BatchLog], policy: Policy) -> Outcome {
   claim every day in result.days { day.traffic.read + day.traffic.written <= policy.allowance }
 
+  // A batch only leaves a width by a finished conversion, and that has read all of its data and
+  // written parity for all of it.
+  claim calendar.is_unbroken(result.calendar, policy.ladder.rungs[0].width)
+  claim every entry in result.calendar {
+    entry.batch < logs.size
+      and calendar.is_paid_for(entry, logs[entry.batch].data, policy.ladder.parity)
+  }
+
   // The days are in order, and each is what the schedule did. no_foresight.stet goes on from here.
   claim is_rising(result.days)
   claim is_replay(result, logs, policy)

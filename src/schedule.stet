@@ -1,7 +1,7 @@
 // Runs a fleet's conversions from one day to the next. All that's decided is decided in here, and
 // this module is never given a batch's log: it's told each day's failures once that day is over.
 import time { DayNumber }
-import ./calendar { Calendar, Entry, continues, has_same_start }
+import ./calendar { Calendar, Entry, continues, is_cut_short, is_paid_for }
 import ./history { Drives }
 import ./planner { Policy }
 import ./pool { Batch }
@@ -38,10 +38,18 @@ pub type Schedule {
   claim @work.traffic.read + @work.traffic.written <= @policy.allowance
   claim is_queue(@queue, @arrivals) and @arrived <= @queue.size
   claim every at in @arrived..@queue.size { day_of(@arrivals, @queue[at]) > @today }
-  claim every entry in @calendar.entries { entry.first_day <= @today }
+  claim every entry in @calendar.entries {
+    entry.last_day <= @today and is_paid(entry, @arrivals, @policy)
+  }
 
   // A batch's history ends yesterday.
-  claim every batch in @batches { is_up_to_date(batch, @arrivals, @today) }
+  claim every batch in @batches { is_up_to_date(batch, @arrivals, @today, @policy) }
+
+  // The calendar agrees with each batch in service, and has nothing on those that are yet to come.
+  claim @calendar.first_width == @policy.ladder.rungs[0].width
+  claim every batch in @batches { @calendar.shows(batch) }
+  claim every at in @arrived..@queue.size { is_waiting(@queue[at], @batches, @calendar) }
+  claim has_no_repeats(@batches)
 
 spec fn day_of(arrivals: [Arrival], id: Int) -> Int { arrivals.get(id)?.day else 0 }
 
@@ -49,12 +57,33 @@ spec fn is_queue(queue: [Size], arrivals: [Arrival]) -> Bool {
   every later in 0..queue.size {
     every earlier in 0..later {
       day_of(arrivals, queue[earlier]) <= day_of(arrivals, queue[later])
+        and queue[earlier] != queue[later]
     }
   }
 }
 
-spec fn is_up_to_date(batch: Batch, arrivals: [Arrival], today: Int) -> Bool {
-  batch.id < arrivals.size and arrivals[batch.id].day + batch.history.age() == today
+spec fn is_up_to_date(batch: Batch, arrivals: [Arrival], today: Int, policy: Policy) -> Bool {
+  batch.id < arrivals.size
+    and arrivals[batch.id].day + batch.history.age() == today
+    and batch.data == arrivals[batch.id].data
+    and batch.parity == policy.ladder.parity
+}
+
+spec fn is_paid(entry: Entry, arrivals: [Arrival], policy: Policy) -> Bool {
+  entry.batch < arrivals.size
+    and is_paid_for(entry, arrivals[entry.batch].data, policy.ladder.parity)
+}
+
+spec fn is_waiting(id: Size, batches: [Batch], calendar: Calendar) -> Bool {
+  calendar.width_of(id) == calendar.first_width
+    and calendar.open_entry(id) is none
+    and every batch in batches { batch.id != id }
+}
+
+spec fn has_no_repeats(batches: [Batch]) -> Bool {
+  every later in 0..batches.size {
+    every earlier in 0..later { batches[earlier].id != batches[later].id }
+  }
 }
 
 // What was done today. `widths` are those that the batches began the day with, since new parity
@@ -69,8 +98,8 @@ pub fn Schedule.new(take arrivals: List<Arrival>, take policy: Policy) -> Schedu
   queue.sort_by_int(id => arrivals[id].day)
   today = if queue.first() is some(id) { arrivals[id].day } else { 0 }
   var batches = List<Batch>()
-  arrived = admit(edit batches, arrivals, queue, 0, today, policy)
-  calendar = Calendar.new(arrivals.size)
+  calendar = Calendar.new(arrivals.size, policy.ladder.narrowest())
+  arrived = admit(edit batches, arrivals, queue, 0, today, policy, proof_only(calendar))
   spaces = List.filled(arrivals.size, Space {})
   var schedule = Schedule { policy, arrivals, queue, arrived, today, batches, calendar, spaces }
   schedule.convert()
@@ -92,7 +121,8 @@ pub fn Schedule.next_day(edit self, news: [News]) {
 fn Schedule.turn_day(edit self, news: [News]) {
   require news.size == @batches.size
   claim @today > old @today or (@today == old @today and @batches.is_empty())
-  claim has_same_starts(old @calendar.entries, @calendar.entries)
+  claim is_at_most_retired(old @calendar.entries, @calendar.entries)
+  claim @batches.is_empty() or every entry in @calendar.entries { entry.last_day < @today }
 
   record(edit @batches, edit @calendar, news)
   if not @batches.is_empty() {
@@ -101,21 +131,29 @@ fn Schedule.turn_day(edit self, news: [News]) {
     @today = @arrivals[@queue[@arrived]].day
   }
 
-  @arrived = admit(edit @batches, @arrivals, @queue, @arrived, @today, @policy)
+  @arrived =
+    admit(edit @batches, @arrivals, @queue, @arrived, @today, @policy, proof_only(@calendar))
 }
 
-spec fn has_same_starts(a: [Entry], b: [Entry]) -> Bool {
-  a.size == b.size and every at, entry in a { has_same_start(entry, b[at]) }
+spec fn is_at_most_retired(a: [Entry], b: [Entry]) -> Bool {
+  a.size == b.size
+    and every at, entry in a { identical(entry, b[at]) or is_cut_short(entry, b[at]) }
 }
 
 spec fn is_day_older(before: Batch, after: Batch) -> Bool {
-  after.id == before.id and after.history.age() == before.history.age() + 1
+  after.id == before.id
+    and after.history.age() == before.history.age() + 1
+    and after.data == before.data
+    and after.parity == before.parity
 }
 
 // Shows each batch its failures, and retires those that have had their last day.
 fn record(edit batches: List<Batch>, edit calendar: Calendar, news: [News]) {
   require news.size == batches.size
-  claim has_same_starts(old calendar.entries, calendar.entries)
+  proved require has_no_repeats(batches) and every batch in batches { calendar.shows(batch) }
+  claim has_no_repeats(batches) and every batch in batches { calendar.shows(batch) }
+  claim is_at_most_retired(old calendar.entries, calendar.entries)
+  claim keeps_waiting(old batches, old calendar, calendar)
   claim every batch in batches {
     any at in 0..news.size { is_day_older((old batches)[at], batch) }
   }
@@ -123,12 +161,22 @@ fn record(edit batches: List<Batch>, edit calendar: Calendar, news: [News]) {
   var kept = 0
   for at, item in news {
     invariant 0 <= kept <= at and batches.size == news.size
-    invariant every later in at..news.size { identical(batches[later], (old batches)[later]) }
+    invariant every later in at..news.size {
+      identical(batches[later], (old batches)[later]) and calendar.shows(batches[later])
+    }
+
     invariant every place in 0..kept {
       any was in 0..at { is_day_older((old batches)[was], batches[place]) }
     }
 
-    invariant has_same_starts(old calendar.entries, calendar.entries)
+    invariant every place in 0..kept {
+      calendar.shows(batches[place])
+        and (every earlier in 0..place { batches[earlier].id != batches[place].id })
+        and every later in at..news.size { (old batches)[later].id != batches[place].id }
+    }
+
+    invariant is_at_most_retired(old calendar.entries, calendar.entries)
+    invariant keeps_waiting(old batches, old calendar, calendar)
 
     batches[at].record(item.failures)
     if item.is_last_day {
@@ -142,6 +190,14 @@ fn record(edit batches: List<Batch>, edit calendar: Calendar, news: [News]) {
   batches.truncate(kept)
 }
 
+spec fn keeps_waiting(batches: [Batch], before: Calendar, after: Calendar) -> Bool {
+  after.first_width == before.first_width and every id: Size {
+    if is_waiting(id, batches, before) {
+      after.width_of(id) == after.first_width and after.open_entry(id) is none
+    }
+  }
+}
+
 // Puts today's arrivals into service, and returns how many of the queue have now arrived.
 fn admit(
   edit batches: List<Batch>,
@@ -150,17 +206,37 @@ fn admit(
   arrived: Size,
   today: DayNumber,
   policy: Policy,
+  calendar: ProofOnly<Calendar>,
 ) -> Size {
   proved require is_queue(queue, arrivals) and arrived <= queue.size
-  proved require every at in arrived..queue.size { day_of(arrivals, queue[at]) >= today }
-  proved require every batch in batches { is_up_to_date(batch, arrivals, today) }
-  claim arrived <= result <= queue.size
-  claim every at in result..queue.size { day_of(arrivals, queue[at]) > today }
-  claim every batch in batches { is_up_to_date(batch, arrivals, today) }
+  proved require calendar.first_width == policy.ladder.rungs[0].width and has_no_repeats(batches)
+  proved require every at in arrived..queue.size {
+    day_of(arrivals, queue[at]) >= today and is_waiting(queue[at], batches, calendar)
+  }
+
+  proved require every batch in batches {
+    is_up_to_date(batch, arrivals, today, policy) and calendar.shows(batch)
+  }
+
+  claim arrived <= result <= queue.size and has_no_repeats(batches)
+  claim every at in result..queue.size {
+    day_of(arrivals, queue[at]) > today and is_waiting(queue[at], batches, calendar)
+  }
+
+  claim every batch in batches {
+    is_up_to_date(batch, arrivals, today, policy) and calendar.shows(batch)
+  }
+
   claim if result == arrived { identical(batches, old batches) }
 
   var next = arrived
   while next < queue.size and arrivals[queue[next]].day == today {
+    invariant has_no_repeats(batches)
+    invariant every at in next..queue.size { is_waiting(queue[at], batches, calendar) }
+    invariant every batch in batches {
+      is_up_to_date(batch, arrivals, today, policy) and calendar.shows(batch)
+    }
+
     arrival = arrivals[queue[next]]
     ladder = policy.ladder
     batches.push(
@@ -174,6 +250,7 @@ fn admit(
 
 // Plans and carries out today's conversions.
 fn Schedule.convert(edit self) {
+  proved require @batches.is_empty() or every entry in @calendar.entries { entry.last_day < @today }
   claim continues(old @calendar.entries, @calendar.entries, @today - 1)
   claim @batches.size == old @batches.size
   claim if @batches.is_empty() { @calendar.entries == old @calendar.entries }
@@ -181,12 +258,25 @@ fn Schedule.convert(edit self) {
   widths = @batches.map(batch => batch.width)
   orders = planner.plan(@batches, @policy)
   traffic = pool.run_day(edit @batches, orders, @policy.allowance)
+  prove has_no_repeats(@batches)
+  prove every batch in @batches { is_up_to_date(batch, @arrivals, @today, @policy) }
   for at, batch in @batches {
     invariant continues(old @calendar.entries, @calendar.entries, @today - 1)
-    invariant every entry in @calendar.entries { entry.first_day <= @today }
-    invariant if at == 0 { @calendar.entries == old @calendar.entries }
+    invariant every entry in @calendar.entries {
+      entry.last_day <= @today and is_paid(entry, @arrivals, @policy)
+    }
 
-    @calendar.note(batch, widths[at], @today, @policy)
+    invariant if at == 0 { @calendar.entries == old @calendar.entries }
+    invariant keeps_waiting(old @batches, old @calendar, @calendar)
+    invariant every done in 0..at { @calendar.shows(@batches[done]) }
+    invariant every later in at..@batches.size { @calendar.shows((old @batches)[later]) }
+    invariant every later in at..@batches.size {
+      every entry in @calendar.entries {
+        entry.batch != @batches[later].id or entry.last_day < @today
+      }
+    }
+
+    @calendar.note(batch, widths[at], @today, @policy, proof_only((old @batches)[at]))
   }
 
   space = measure(@batches, edit @spaces)
