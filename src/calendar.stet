@@ -65,6 +65,14 @@ pub spec fn is_paid_for(entry: Entry, data: Int, parity: Int) -> Bool {
   }
 }
 
+// The entry is this batch's, and it's only for wider stripes if the batch has enough history.
+pub spec fn is_begun_by(entry: Entry, batch: Batch, today: Int) -> Bool {
+  entry.batch == batch.id
+    and entry.first_day == today
+    and (entry.to < entry.from
+      or (batch.history.age() >= 90 and batch.history.drive_days() >= 365_000))
+}
+
 pub type Calendar {
   pub readonly first_width: Width,    // The one that every batch arrives on.
   pub readonly entries: List<Entry>,  // In the order that they began.
@@ -124,9 +132,11 @@ pub fn Calendar.note(
 ) {
   proved require @shows(morning) and morning.id == batch.id and morning.width == from
   proved require pool.is_accounted_for(morning, batch)
+  proved require pool.is_safe_day(morning, batch)
   proved require every entry in @entries { entry.batch != batch.id or entry.last_day < today }
   claim @shows(batch) and @differs_only_in(old self, batch.id)
   claim continues(old @entries, @entries, today - 1)
+  claim every at in old @entries.size..@entries.size { is_begun_by(@entries[at], batch, today) }
   claim every at, entry in @entries {
     (old @entries).get(at) == entry
       or (entry.last_day <= today and is_paid_for(entry, batch.data, batch.parity))

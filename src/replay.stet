@@ -33,6 +33,9 @@ pub fn replay(logs: [BatchLog], policy: Policy) -> Outcome {
       and calendar.is_paid_for(entry, logs[entry.batch].data, policy.ladder.parity)
   }
 
+  // No conversion to wider stripes begins without 90 days and 1,000 drive-years in the batch's log.
+  claim every entry in result.calendar { has_history_for(entry, logs) }
+
   // The days are in order, and each is what the schedule did. no_foresight.stet goes on from here.
   claim is_rising(result.days)
   claim is_replay(result, logs, policy)
@@ -44,6 +47,8 @@ pub fn replay(logs: [BatchLog], policy: Policy) -> Outcome {
     invariant schedule_after(logs, policy, days.size) is some(now) and identical(now, schedule)
     invariant follows(days, schedule.calendar.entries, logs, policy)
     invariant is_rising(days)
+    invariant every batch in schedule.batches { has_history_of(batch, logs) }
+    invariant every entry in schedule.calendar.entries { has_history_for(entry, logs) }
     invariant every day in days { day.number < schedule.today or schedule.batches.is_empty() }
     invariant every day in days { day.traffic.read + day.traffic.written <= policy.allowance }
 
@@ -59,6 +64,27 @@ pub fn replay(logs: [BatchLog], policy: Policy) -> Outcome {
 
   for id, space in schedule.spaces { judge.scores[id].space = space }
   Outcome { days, calendar: schedule.calendar.entries, scores: take judge.scores }
+}
+
+spec fn has_history_for(entry: Entry, logs: [BatchLog]) -> Bool {
+  log = logs.get(entry.batch) else return false
+  age = entry.first_day - log.arrives
+  entry.to < entry.from or (age >= 90 and drive_days(log, age) >= 1000 * 365)
+}
+
+// The drives that are working on the morning of a day, and the total of those on all earlier days.
+spec fn working(log: BatchLog, age: Int) -> Int {
+  if age <= 0 { log.drives } else { working(log, age - 1) - (log.failures.get(age - 1) else 0) }
+}
+
+spec fn drive_days(log: BatchLog, age: Int) -> Int {
+  if age <= 0 { 0 } else { drive_days(log, age - 1) + working(log, age - 1) }
+}
+
+spec fn has_history_of(batch: Batch, logs: [BatchLog]) -> Bool {
+  log = logs.get(batch.id) else return false
+  batch.history.working == working(log, batch.history.age())
+    and batch.history.drive_days() == drive_days(log, batch.history.age())
 }
 
 spec fn is_rising(days: [Day]) -> Bool {

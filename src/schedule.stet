@@ -1,7 +1,7 @@
 // Runs a fleet's conversions from one day to the next. All that's decided is decided in here, and
 // this module is never given a batch's log: it's told each day's failures once that day is over.
 import time { DayNumber }
-import ./calendar { Calendar, Entry, continues, is_cut_short, is_paid_for }
+import ./calendar { Calendar, Entry, continues, is_begun_by, is_cut_short, is_paid_for }
 import ./history { Drives }
 import ./planner { Policy }
 import ./pool { Batch }
@@ -90,9 +90,30 @@ spec fn has_no_repeats(batches: [Batch]) -> Bool {
 // doesn't count as protection until the day after it's finished.
 pub data Work { widths: List<Width> = [], traffic: Traffic = Traffic {}, space: Space = Space {} }
 
+pub spec fn is_new(batch: Batch, arrivals: [Arrival]) -> Bool {
+  batch.history.age() == 0
+    and batch.history.drive_days() == 0
+    and arrivals.get(batch.id)?.drives == batch.history.working
+}
+
+// The batch is one of yesterday's, with its own item of the news added to its history.
+pub spec fn has_had_news(batch: Batch, yesterday: [Batch], news: [News]) -> Bool {
+  any at in 0..min(news.size, yesterday.size) {
+    is_day_older(yesterday[at], batch, news[at].failures)
+  }
+}
+
+pub spec fn Schedule.began_entries_from(self, first: Size) -> Bool {
+  every at in first..@calendar.entries.size {
+    any batch in @batches { is_begun_by(@calendar.entries[at], batch, @today) }
+  }
+}
+
 // Starts on the day that the first batch arrives.
 pub fn Schedule.new(take arrivals: List<Arrival>, take policy: Policy) -> Schedule {
   claim result.arrivals == old arrivals and identical(result.policy, old policy)
+  claim every batch in result.batches { is_new(batch, result.arrivals) }
+  claim result.began_entries_from(0)
 
   var queue = List.filled_by(arrivals.size, id => Size(id))
   queue.sort_by_int(id => arrivals[id].day)
@@ -113,6 +134,11 @@ pub fn Schedule.next_day(edit self, news: [News]) {
   claim @arrivals == old @arrivals and identical(@policy, old @policy)
   claim @today > old @today or (@today == old @today and @batches.is_empty())
   claim continues(old @calendar.entries, @calendar.entries, old @today)
+  claim every batch in @batches {
+    is_new(batch, @arrivals) or has_had_news(batch, old @batches, news)
+  }
+
+  claim @began_entries_from(old @calendar.entries.size)
 
   @turn_day(news)
   @convert()
@@ -122,6 +148,10 @@ fn Schedule.turn_day(edit self, news: [News]) {
   require news.size == @batches.size
   claim @today > old @today or (@today == old @today and @batches.is_empty())
   claim is_at_most_retired(old @calendar.entries, @calendar.entries)
+  claim every batch in @batches {
+    is_new(batch, @arrivals) or has_had_news(batch, old @batches, news)
+  }
+
   claim @batches.is_empty() or every entry in @calendar.entries { entry.last_day < @today }
 
   record(edit @batches, edit @calendar, news)
@@ -140,8 +170,10 @@ spec fn is_at_most_retired(a: [Entry], b: [Entry]) -> Bool {
     and every at, entry in a { identical(entry, b[at]) or is_cut_short(entry, b[at]) }
 }
 
-spec fn is_day_older(before: Batch, after: Batch) -> Bool {
+spec fn is_day_older(before: Batch, after: Batch, failures: Int) -> Bool {
   after.id == before.id
+    and after.history.drive_days() == before.history.drive_days() + before.history.working
+    and after.history.working == before.history.working - failures
     and after.history.age() == before.history.age() + 1
     and after.data == before.data
     and after.parity == before.parity
@@ -154,9 +186,7 @@ fn record(edit batches: List<Batch>, edit calendar: Calendar, news: [News]) {
   claim has_no_repeats(batches) and every batch in batches { calendar.shows(batch) }
   claim is_at_most_retired(old calendar.entries, calendar.entries)
   claim keeps_waiting(old batches, old calendar, calendar)
-  claim every batch in batches {
-    any at in 0..news.size { is_day_older((old batches)[at], batch) }
-  }
+  claim every batch in batches { has_had_news(batch, old batches, news) }
 
   var kept = 0
   for at, item in news {
@@ -166,7 +196,9 @@ fn record(edit batches: List<Batch>, edit calendar: Calendar, news: [News]) {
     }
 
     invariant every place in 0..kept {
-      any was in 0..at { is_day_older((old batches)[was], batches[place]) }
+      any was in 0..at {
+        is_day_older((old batches)[was], batches[place], news[was].failures)
+      }
     }
 
     invariant every place in 0..kept {
@@ -228,6 +260,14 @@ fn admit(
   }
 
   claim if result == arrived { identical(batches, old batches) }
+  claim batches.size >= old batches.size
+  claim every at, batch in batches {
+    if at < old batches.size {
+      identical(batch, (old batches)[at])
+    } else {
+      is_new(batch, arrivals)
+    }
+  }
 
   var next = arrived
   while next < queue.size and arrivals[queue[next]].day == today {
@@ -253,6 +293,8 @@ fn Schedule.convert(edit self) {
   proved require @batches.is_empty() or every entry in @calendar.entries { entry.last_day < @today }
   claim continues(old @calendar.entries, @calendar.entries, @today - 1)
   claim @batches.size == old @batches.size
+  claim every at, batch in @batches { pool.is_safe_day((old @batches)[at], batch) }
+  claim @began_entries_from(old @calendar.entries.size)
   claim if @batches.is_empty() { @calendar.entries == old @calendar.entries }
 
   widths = @batches.map(batch => batch.width)
@@ -268,6 +310,12 @@ fn Schedule.convert(edit self) {
 
     invariant if at == 0 { @calendar.entries == old @calendar.entries }
     invariant keeps_waiting(old @batches, old @calendar, @calendar)
+    invariant every place in old @calendar.entries.size..@calendar.entries.size {
+      any done in 0..at {
+        is_begun_by(@calendar.entries[place], @batches[done], @today)
+      }
+    }
+
     invariant every done in 0..at { @calendar.shows(@batches[done]) }
     invariant every later in at..@batches.size { @calendar.shows((old @batches)[later]) }
     invariant every later in at..@batches.size {
