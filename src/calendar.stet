@@ -73,6 +73,10 @@ pub spec fn is_begun_by(entry: Entry, batch: Batch, today: Int) -> Bool {
       or (batch.history.age() >= 90 and batch.history.drive_days() >= 365_000))
 }
 
+pub spec fn bytes_moved(entries: [Entry]) -> Int {
+  entries.sum(entry => entry.traffic.read + entry.traffic.written)
+}
+
 pub type Calendar {
   pub readonly first_width: Width,    // The one that every batch arrives on.
   pub readonly entries: List<Entry>,  // In the order that they began.
@@ -136,6 +140,8 @@ pub fn Calendar.note(
   proved require every entry in @entries { entry.batch != batch.id or entry.last_day < today }
   claim @shows(batch) and @differs_only_in(old self, batch.id)
   claim continues(old @entries, @entries, today - 1)
+  claim bytes_moved(@entries)
+    == bytes_moved(old @entries) + batch.traffic.read + batch.traffic.written
   claim every at in old @entries.size..@entries.size { is_begun_by(@entries[at], batch, today) }
   claim every at, entry in @entries {
     (old @entries).get(at) == entry
@@ -158,6 +164,7 @@ pub fn Calendar.note(
 // Cuts short any conversion of a batch that has left service.
 pub fn Calendar.retire(edit self, id: Size) {
   claim @differs_only_in(old self, id)
+  claim bytes_moved(@entries) == bytes_moved(old @entries)
 
   @end(id, :retired)
 }
@@ -170,6 +177,8 @@ fn Calendar.begin(edit self, entry: Entry) {
   }
 
   claim @differs_only_in(old self, entry.batch) and @width_of(entry.batch) == entry.from
+  claim bytes_moved(@entries)
+    == bytes_moved(old @entries) + entry.traffic.read + entry.traffic.written
 
   @open[entry.batch] = @entries.size
   @entries.push(entry)
@@ -183,6 +192,7 @@ fn Calendar.begin(edit self, entry: Entry) {
 fn Calendar.add(edit self, id: Size, traffic: Traffic, today: DayNumber) {
   proved require every entry in @entries { entry.batch != id or entry.first_day <= today }
   claim @differs_only_in(old self, id) and @width_of(id) == (old self).width_of(id)
+  claim bytes_moved(@entries) == bytes_moved(old @entries) + traffic.read + traffic.written
 
   at = @open[id] else panic("the batch has an unfinished entry")
   @entries[at].last_day = today
@@ -196,6 +206,7 @@ fn Calendar.add(edit self, id: Size, traffic: Traffic, today: DayNumber) {
 
 fn Calendar.end(edit self, id: Size, ending: Ending) {
   claim @differs_only_in(old self, id)
+  claim bytes_moved(@entries) == bytes_moved(old @entries)
   claim @width_of(id)
     == if ending is :finished and (old self).open_entry(id) is some(entry) {
       entry.to

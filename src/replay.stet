@@ -23,7 +23,10 @@ pub data Day { number: DayNumber, traffic: Traffic, space: Space, batches_below_
 pub data Outcome { days: List<Day> = [], calendar: List<Entry> = [], scores: List<Score> }
 
 pub fn replay(logs: [BatchLog], policy: Policy) -> Outcome {
+  // No day passes the allowance, and the days count every byte that the calendar does.
   claim every day in result.days { day.traffic.read + day.traffic.written <= policy.allowance }
+  claim calendar.bytes_moved(result.calendar)
+    == result.days.sum(day => day.traffic.read + day.traffic.written)
 
   // A batch only leaves a width by a finished conversion, and that has read all of its data and
   // written parity for all of it.
@@ -47,6 +50,7 @@ pub fn replay(logs: [BatchLog], policy: Policy) -> Outcome {
     invariant schedule_after(logs, policy, days.size) is some(now) and identical(now, schedule)
     invariant follows(days, schedule.calendar.entries, logs, policy)
     invariant is_rising(days)
+    invariant schedule.has_moved_since(days.sum(day => day.traffic.read + day.traffic.written))
     invariant every batch in schedule.batches { has_history_of(batch, logs) }
     invariant every entry in schedule.calendar.entries { has_history_for(entry, logs) }
     invariant every day in days { day.number < schedule.today or schedule.batches.is_empty() }

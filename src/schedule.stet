@@ -1,7 +1,9 @@
 // Runs a fleet's conversions from one day to the next. All that's decided is decided in here, and
 // this module is never given a batch's log: it's told each day's failures once that day is over.
 import time { DayNumber }
-import ./calendar { Calendar, Entry, continues, is_begun_by, is_cut_short, is_paid_for }
+import ./calendar {
+  Calendar, Entry, bytes_moved, continues, is_begun_by, is_cut_short, is_paid_for,
+}
 import ./history { Drives }
 import ./planner { Policy }
 import ./pool { Batch }
@@ -109,11 +111,18 @@ pub spec fn Schedule.began_entries_from(self, first: Size) -> Bool {
   }
 }
 
+// Today's traffic is what the calendar has gained since it added up to `bytes`.
+pub spec fn Schedule.has_moved_since(self, bytes: Int) -> Bool {
+  moved = @work.traffic.read + @work.traffic.written
+  bytes_moved(@calendar.entries) == bytes + moved and (moved == 0 or not @batches.is_empty())
+}
+
 // Starts on the day that the first batch arrives.
 pub fn Schedule.new(take arrivals: List<Arrival>, take policy: Policy) -> Schedule {
   claim result.arrivals == old arrivals and identical(result.policy, old policy)
   claim every batch in result.batches { is_new(batch, result.arrivals) }
   claim result.began_entries_from(0)
+  claim result.has_moved_since(0)
 
   var queue = List.filled_by(arrivals.size, id => Size(id))
   queue.sort_by_int(id => arrivals[id].day)
@@ -139,6 +148,7 @@ pub fn Schedule.next_day(edit self, news: [News]) {
   }
 
   claim @began_entries_from(old @calendar.entries.size)
+  claim @has_moved_since(bytes_moved(old @calendar.entries))
 
   @turn_day(news)
   @convert()
@@ -148,6 +158,7 @@ fn Schedule.turn_day(edit self, news: [News]) {
   require news.size == @batches.size
   claim @today > old @today or (@today == old @today and @batches.is_empty())
   claim is_at_most_retired(old @calendar.entries, @calendar.entries)
+  claim bytes_moved(@calendar.entries) == bytes_moved(old @calendar.entries)
   claim every batch in @batches {
     is_new(batch, @arrivals) or has_had_news(batch, old @batches, news)
   }
@@ -185,6 +196,7 @@ fn record(edit batches: List<Batch>, edit calendar: Calendar, news: [News]) {
   proved require has_no_repeats(batches) and every batch in batches { calendar.shows(batch) }
   claim has_no_repeats(batches) and every batch in batches { calendar.shows(batch) }
   claim is_at_most_retired(old calendar.entries, calendar.entries)
+  claim bytes_moved(calendar.entries) == bytes_moved(old calendar.entries)
   claim keeps_waiting(old batches, old calendar, calendar)
   claim every batch in batches { has_had_news(batch, old batches, news) }
 
@@ -209,6 +221,7 @@ fn record(edit batches: List<Batch>, edit calendar: Calendar, news: [News]) {
 
     invariant is_at_most_retired(old calendar.entries, calendar.entries)
     invariant keeps_waiting(old batches, old calendar, calendar)
+    invariant bytes_moved(calendar.entries) == bytes_moved(old calendar.entries)
 
     batches[at].record(item.failures)
     if item.is_last_day {
@@ -295,6 +308,7 @@ fn Schedule.convert(edit self) {
   claim @batches.size == old @batches.size
   claim every at, batch in @batches { pool.is_safe_day((old @batches)[at], batch) }
   claim @began_entries_from(old @calendar.entries.size)
+  claim @has_moved_since(bytes_moved(old @calendar.entries))
   claim if @batches.is_empty() { @calendar.entries == old @calendar.entries }
 
   widths = @batches.map(batch => batch.width)
@@ -310,6 +324,10 @@ fn Schedule.convert(edit self) {
 
     invariant if at == 0 { @calendar.entries == old @calendar.entries }
     invariant keeps_waiting(old @batches, old @calendar, @calendar)
+    invariant bytes_moved(@calendar.entries)
+      == bytes_moved(old @calendar.entries)
+        + @batches[..at].sum(each => each.traffic.read)
+        + @batches[..at].sum(each => each.traffic.written)
     invariant every place in old @calendar.entries.size..@calendar.entries.size {
       any done in 0..at {
         is_begun_by(@calendar.entries[place], @batches[done], @today)
