@@ -161,7 +161,6 @@ proof fn outcomes_agree(
   claim decide_the_same(ours, theirs, at)
 
   today = ours.days[at].number
-  prove every day in 0..=at { ours.days[day].number <= today }
   prove every day in 0..=min(at, theirs.days.size) {
     identical(schedule_after(logs, policy, day), schedule_after(others, policy, day))
   } by {

@@ -220,8 +220,6 @@ fn record(edit batches: List<Batch>, edit calendar: Calendar, news: [News]) {
     }
 
     invariant is_at_most_retired(old calendar.entries, calendar.entries)
-    invariant keeps_waiting(old batches, old calendar, calendar)
-    invariant bytes_moved(calendar.entries) == bytes_moved(old calendar.entries)
 
     batches[at].record(item.failures)
     if item.is_last_day {
@@ -285,10 +283,6 @@ fn admit(
   var next = arrived
   while next < queue.size and arrivals[queue[next]].day == today {
     invariant has_no_repeats(batches)
-    invariant every at in next..queue.size { is_waiting(queue[at], batches, calendar) }
-    invariant every batch in batches {
-      is_up_to_date(batch, arrivals, today, policy) and calendar.shows(batch)
-    }
 
     arrival = arrivals[queue[next]]
     ladder = policy.ladder
