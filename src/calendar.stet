@@ -1,4 +1,6 @@
 // The record of every conversion: when it ran, what it moved and how it ended.
+part proofs/calendar
+
 import time { DayNumber }
 import ./forecast
 import ./planner { Policy }
@@ -19,16 +21,13 @@ pub data Entry {
   ending: Ending? = none,
 }
 
+// These are the parts of an entry that are settled on its first day.
 pub spec fn has_same_start(a: Entry, b: Entry) -> Bool {
   a.batch == b.batch
     and a.from == b.from
     and a.to == b.to
     and a.first_day == b.first_day
     and a.days_in_hand == b.days_in_hand
-}
-
-pub spec fn is_cut_short(before: Entry, after: Entry) -> Bool {
-  after == Entry { ..before, ending: :retired }
 }
 
 // `later` has all of the entries of `earlier`, and any others began after `day`.
@@ -135,8 +134,7 @@ pub fn Calendar.note(
   morning: ProofOnly<Batch>,
 ) {
   proved require @shows(morning) and morning.id == batch.id and morning.width == from
-  proved require pool.is_accounted_for(morning, batch)
-  proved require pool.is_safe_day(morning, batch)
+  proved require pool.is_safe_day(morning, batch) and pool.is_accounted_for(morning, batch)
   proved require every entry in @entries { entry.batch != batch.id or entry.last_day < today }
   claim @shows(batch) and @differs_only_in(old self, batch.id)
   claim continues(old @entries, @entries, today - 1)
@@ -158,6 +156,15 @@ pub fn Calendar.note(
   }
 
   @add(batch.id, batch.traffic, today)
+
+  // If the pool has changed the width, the entry now holds the whole price.
+  prove if batch.width == to {
+    @open_entry(batch.id) is some(entry)
+      and entry.to == batch.width
+      and entry.traffic.read == batch.data
+      and entry.traffic.written * batch.width >= batch.data * batch.parity
+  }
+
   if batch.width == to { @end(batch.id, :finished) }
 }
 
@@ -205,6 +212,11 @@ fn Calendar.add(edit self, id: Size, traffic: Traffic, today: DayNumber) {
 }
 
 fn Calendar.end(edit self, id: Size, ending: Ending) {
+  claim every at, entry in @entries {
+    (old @entries).get(at) == entry
+      or ((old self).open_entry(id) is some(was) and entry == Entry { ..was, ending })
+  }
+
   claim @differs_only_in(old self, id)
   claim bytes_moved(@entries) == bytes_moved(old @entries)
   claim @width_of(id)
@@ -227,30 +239,4 @@ fn Calendar.end(edit self, id: Size, ending: Ending) {
 
   proof same_widths(old @entries, @entries, at, id, @first_width)
   proof width_lasts(@entries, at + 1, @entries.size, id, @first_width)
-}
-
-spec fn keeps_widths(a: [Entry], b: [Entry], count: Int, id: Int, first_width: Int) -> Bool {
-  every some_count in 0..=count {
-    width_after(a, some_count, id, first_width) == width_after(b, some_count, id, first_width)
-  }
-}
-
-spec fn new_width(entry: Entry, id: Int) -> Int? {
-  if entry.batch == id and entry.ending is some(:finished) { entry.to } else { none }
-}
-
-proof fn same_widths(a: [Entry], b: [Entry], count: Int, id: Int, first_width: Int) {
-  require 0 <= count <= a.size and count <= b.size
-  claim if every at in 0..count { new_width(a[at], id) == new_width(b[at], id) } {
-    keeps_widths(a, b, count, id, first_width)
-  }
-
-  if count > 0 { same_widths(a, b, count - 1, id, first_width) }
-}
-
-proof fn width_lasts(entries: [Entry], from: Int, to: Int, id: Int, first_width: Int) {
-  require 0 <= from <= to <= entries.size and every at in from..to { entries[at].batch != id }
-  claim width_after(entries, to, id, first_width) == width_after(entries, from, id, first_width)
-
-  if from < to { width_lasts(entries, from, to - 1, id, first_width) }
 }

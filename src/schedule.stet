@@ -1,9 +1,9 @@
 // Runs a fleet's conversions from one day to the next. All that's decided is decided in here, and
 // this module is never given a batch's log: it's told each day's failures once that day is over.
+part proofs/schedule
+
 import time { DayNumber }
-import ./calendar {
-  Calendar, Entry, bytes_moved, continues, is_begun_by, is_cut_short, is_paid_for,
-}
+import ./calendar { Calendar, Entry, bytes_moved, continues, is_begun_by, is_paid_for }
 import ./history { Drives }
 import ./planner { Policy }
 import ./pool { Batch }
@@ -53,45 +53,11 @@ pub type Schedule {
   claim every at in @arrived..@queue.size { is_waiting(@queue[at], @batches, @calendar) }
   claim has_no_repeats(@batches)
 
-spec fn day_of(arrivals: [Arrival], id: Int) -> Int { arrivals.get(id)?.day else 0 }
-
-spec fn is_queue(queue: [Size], arrivals: [Arrival]) -> Bool {
-  every later in 0..queue.size {
-    every earlier in 0..later {
-      day_of(arrivals, queue[earlier]) <= day_of(arrivals, queue[later])
-        and queue[earlier] != queue[later]
-    }
-  }
-}
-
-spec fn is_up_to_date(batch: Batch, arrivals: [Arrival], today: Int, policy: Policy) -> Bool {
-  batch.id < arrivals.size
-    and arrivals[batch.id].day + batch.history.age() == today
-    and batch.data == arrivals[batch.id].data
-    and batch.parity == policy.ladder.parity
-}
-
-spec fn is_paid(entry: Entry, arrivals: [Arrival], policy: Policy) -> Bool {
-  entry.batch < arrivals.size
-    and is_paid_for(entry, arrivals[entry.batch].data, policy.ladder.parity)
-}
-
-spec fn is_waiting(id: Size, batches: [Batch], calendar: Calendar) -> Bool {
-  calendar.width_of(id) == calendar.first_width
-    and calendar.open_entry(id) is none
-    and every batch in batches { batch.id != id }
-}
-
-spec fn has_no_repeats(batches: [Batch]) -> Bool {
-  every later in 0..batches.size {
-    every earlier in 0..later { batches[earlier].id != batches[later].id }
-  }
-}
-
 // What was done today. `widths` are those that the batches began the day with, since new parity
 // doesn't count as protection until the day after it's finished.
 pub data Work { widths: List<Width> = [], traffic: Traffic = Traffic {}, space: Space = Space {} }
 
+// The batch has only just arrived.
 pub spec fn is_new(batch: Batch, arrivals: [Arrival]) -> Bool {
   batch.history.age() == 0
     and batch.history.drive_days() == 0
@@ -105,6 +71,7 @@ pub spec fn has_had_news(batch: Batch, yesterday: [Batch], news: [News]) -> Bool
   }
 }
 
+// The calendar's entries from `first` on were begun today, by batches that were allowed to.
 pub spec fn Schedule.began_entries_from(self, first: Size) -> Bool {
   every at in first..@calendar.entries.size {
     any batch in @batches { is_begun_by(@calendar.entries[at], batch, @today) }
@@ -176,20 +143,6 @@ fn Schedule.turn_day(edit self, news: [News]) {
     admit(edit @batches, @arrivals, @queue, @arrived, @today, @policy, proof_only(@calendar))
 }
 
-spec fn is_at_most_retired(a: [Entry], b: [Entry]) -> Bool {
-  a.size == b.size
-    and every at, entry in a { identical(entry, b[at]) or is_cut_short(entry, b[at]) }
-}
-
-spec fn is_day_older(before: Batch, after: Batch, failures: Int) -> Bool {
-  after.id == before.id
-    and after.history.drive_days() == before.history.drive_days() + before.history.working
-    and after.history.working == before.history.working - failures
-    and after.history.age() == before.history.age() + 1
-    and after.data == before.data
-    and after.parity == before.parity
-}
-
 // Shows each batch its failures, and retires those that have had their last day.
 fn record(edit batches: List<Batch>, edit calendar: Calendar, news: [News]) {
   require news.size == batches.size
@@ -231,14 +184,6 @@ fn record(edit batches: List<Batch>, edit calendar: Calendar, news: [News]) {
   }
 
   batches.truncate(kept)
-}
-
-spec fn keeps_waiting(batches: [Batch], before: Calendar, after: Calendar) -> Bool {
-  after.first_width == before.first_width and every id: Size {
-    if is_waiting(id, batches, before) {
-      after.width_of(id) == after.first_width and after.open_entry(id) is none
-    }
-  }
 }
 
 // Puts today's arrivals into service, and returns how many of the queue have now arrived.
