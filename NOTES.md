@@ -8,6 +8,9 @@ SPEC.md is a brief, so these are decisions that its owner may want to change.
 - **How much history is too little?** Under 90 days in service, or under 1,000 drive-years.
 - **When is replacement parity complete?** When all of the batch's has been written. Releasing it
   stripe by stripe would need less spare space, but a conversion could no longer be abandoned for free.
+- **Which wear-out could be foreseen?** A climb that's no steeper than `--surprise`, which is 3% a year
+  by default. If batches climb twice as fast together, and the allowance needs a year to bring them all
+  back, they spend about 100 days below the target. A higher default would be safer, and save less.
 
 ## Rules that must always hold
 1. Conversions never read and write more in a day than the daily allowance.

@@ -17,7 +17,7 @@ Here is part of that report. `14+3` means that 14 data pieces share 3 parity pie
     2024-08-01  2024-08-22  ash    14+3  10+3  145.0 PB   43.5 PB  due in 32 days
     2025-01-27  2025-02-20  ash    10+3   6+3  145.0 PB   72.5 PB  due in 31 days
 
-    space saved   13.3% against 6+3 throughout, or 92.3 PB on an average day
+    space saved   12.9% against 6+3 throughout, or 89.6 PB on an average day
     conversions   25 finished, 1 cut short
     traffic       3.0 EB read, 975.2 PB written
     busiest day   8.8 PB of the 8.8 PB allowed
@@ -54,20 +54,38 @@ Without it, each day's rate is estimated in hindsight, which is good to about a 
   goes to widening, but only if the batch could wait for the whole queue and still come back in time.
 
 ## What's proved
-For every fleet, and whatever the planner asks for:
-- No day's reads and writes add up to more than the allowance.
-- A batch's old parity only goes once the traffic spent on the new width is its full price, which
-  covers reading all of the data and writing parity for all of it.
-- A batch with under 90 days or under 1,000 drive-years of history is never moved to wider stripes.
+These hold for a whole replay, with any fleet and any options:
+- **The allowance.** No day's reads and writes add up to more than the allowance, and the days' total
+  is the same as the calendar's.
+- **Old parity.** A batch only leaves a width by a conversion that the calendar lists as finished.
+  That has read all of the batch's data and written parity for all of it, and the batch's next
+  conversion begins on a later day, from the width that it reached.
+- **Too little history.** No conversion to wider stripes begins before the batch's own counts show
+  90 days and 1,000 drive-years.
+- **Only failures already seen.** If two fleets look the same on some morning, they begin the same
+  conversions, and have the same traffic and space, on that day and every earlier one. Their later
+  failures, when their batches will retire and their true rates make no difference. The two fleets
+  have the same batches, including any that are yet to arrive.
 
-These are about the replay's own state. Reading the file and printing the report are only tested.
+The first three are claims on `replay` in src/replay.stet, and hold whatever the planner asks for. The
+last is in src/no_foresight.stet.
+
+The proofs start from the fleet and options as they were read, and stop at the calendar and the days
+that are handed to the report. They cover replays that run to their end: overflow and indexes are
+checked at run time. A planner that never converted anything would keep all four rules.
 
 ## What's only tested
-- Decisions use only failures already seen. The planner is given nothing else, and tests change a
-  fleet's future and check that the decisions up to then stay the same.
-- Conversions finish in time. That's a forecast, so it can't be certain. Over 200 made-up fleets,
-  14% of the space was saved, and some batch was below the target on 42 of 703,452 days.
-- The failure rate that each width can stand, the estimates, and the report's totals.
+- **Conversions finish in time, and save space.** That's a forecast, so it can't be certain.
+  - Over 200 made-up fleets, 14% of the space was saved, and some batch was below the target on 42 of
+    703,452 days.
+  - In fleets whose six batches, of 2,000 to 50,000 drives, wear out together on noisy counts, with 10
+    to 400 days needed for all of their retreats, none of 1.4 million days was below the target when
+    the climb was at most half of `--surprise`, and 6 of 246,136 were when it equaled it.
+  - A steeper climb is often late, the more so with small batches or a tight allowance.
+- **Each day's stored bytes, and the days below the target.** A plain version of the replay has to
+  agree to the byte, on generated fleets with varied widths, parity, targets and allowances. It shares
+  the planner and the rate that each width can stand.
+- That rate, and so that wider stripes are the weaker ones. The estimates, reading the file and the
+  options, and printing the report and its totals.
 
-Overflow and indexes are checked at run time, where they aren't proved. A fleet of 2,000 batches,
-with 4.4 million daily counts, replays in under 2 seconds and 200 MB.
+A fleet of 2,000 batches, with 4.4 million daily counts, replays in under 2 seconds and 200 MB.
