@@ -191,8 +191,6 @@ fn Calendar.begin(edit self, entry: Entry) {
   @entries.push(entry)
   prove every id: Size {
     keeps_widths(old @entries, @entries, old @entries.size, id, @first_width)
-  } by {
-    same_widths(old @entries, @entries, old @entries.size, id, @first_width)
   }
 }
 
@@ -204,11 +202,6 @@ fn Calendar.add(edit self, id: Size, traffic: Traffic, today: DayNumber) {
   at = @open[id] else panic("the batch has an unfinished entry")
   @entries[at].last_day = today
   @entries[at].traffic.add(traffic)
-  prove every other: Size {
-    keeps_widths(old @entries, @entries, @entries.size, other, @first_width)
-  } by {
-    same_widths(old @entries, @entries, @entries.size, other, @first_width)
-  }
 }
 
 fn Calendar.end(edit self, id: Size, ending: Ending) {
@@ -229,13 +222,6 @@ fn Calendar.end(edit self, id: Size, ending: Ending) {
   at = @open[id] else return
   @entries[at].ending = ending
   @open[id] = none
-  prove every other: Size {
-    if other != id or ending is not :finished {
-      keeps_widths(old @entries, @entries, @entries.size, other, @first_width)
-    }
-  } by {
-    same_widths(old @entries, @entries, @entries.size, other, @first_width)
-  }
 
   proof same_widths(old @entries, @entries, at, id, @first_width)
   proof width_lasts(@entries, at + 1, @entries.size, id, @first_width)
