@@ -31,3 +31,25 @@ test "the target is met at a width's tolerance, with a drive for each piece" {
   expect is_below_target(ladder, 6, 0.1601, 9) and is_below_target(ladder, 6, 0.0, 8)
   expect is_below_target(ladder, 10, 0.071, 99) and not is_below_target(ladder, 10, 0.07, 99)
 }
+
+// The ages at which hindsight puts the rate above what 10+3 can stand, which is 7.07% a year.
+fn ages_above_tolerance(drives: Int, days: Size, rate_at: fn(Int) -> F64) -> List<Int> {
+  rates = actual_rates(log_of(drives, smooth_failures(drives, days, rate_at)))
+  List.filled_by(days, age => Int(age)).filter(age => rates[age] > 0.0707)
+}
+
+test "hindsight finds a jump in a batch's last months" {
+  ages = ages_above_tolerance(3650, 1500, age => if age < 1420 { 0.01 } else { 0.12 })
+  expect ages == List.filled_by(80, day => 1420 + day)
+}
+
+test "hindsight doesn't spread a burst over the quiet days around it" {
+  expect ages_above_tolerance(5000, 1500, age => if age == 900 { 4.4 } else { 0.01 }) == [900]
+  expect ages_above_tolerance(1_000_000, 500, age => if 400 <= age < 403 { 0.4 } else { 0.02 })
+    == [400, 401, 402]
+}
+
+test "hindsight doesn't blame the days before a batch was lost" {
+  rates = actual_rates(log_of(20_000, List.filled(200, history.Drives(0)) + [20_000, 0]))
+  expect rates == List.filled(200, 0.0) + [365.0, 365.0]
+}
