@@ -53,3 +53,38 @@ test "hindsight doesn't blame the days before a batch was lost" {
   rates = actual_rates(log_of(20_000, List.filled(200, history.Drives(0)) + [20_000, 0]))
   expect rates == List.filled(200, 0.0) + [365.0, 365.0]
 }
+
+table Level | rate: F64 {
+  low       | 0.005
+  middling  | 0.03
+  high      | 0.1
+  dire      | 0.3
+}
+
+type Days = Int where 1 <= it <= 200
+type Stretches = List<(Level, Days)> where 1 <= it.size <= 6
+
+// The yearly rate on each day of a life that jumps from one level to another.
+fn rates_of(stretches: Stretches, days_at: fn(Level, Days) -> Size) -> List<F64> {
+  stretches.flat_map(((level, days)) => List.filled(days_at(level, days), level.rate))
+}
+
+test "in a large batch, hindsight is good to a tenth on every day, however the rate jumps" (
+  stretches: Stretches,
+) {
+  truth = rates_of(stretches, (_, days) => days)
+  rates = actual_rates(log_of(5_000_000, smooth_failures(5_000_000, truth.size, age => truth[age])))
+  for age, rate in rates { expect rate.is_near(truth[age], truth[age] / 10.0) }
+}
+
+// The counts can't place a jump more exactly than the gaps between failures.
+test "in a small one too, for a rate that lasts 100 failures, but for a few days at each jump" (
+  stretches: Stretches,
+) {
+  truth = rates_of(stretches, (level, days) => days + (4.0 / level.rate).to_int_clamped(0, 800))
+  rates = actual_rates(log_of(10_000, smooth_failures(10_000, truth.size, age => truth[age])))
+  for age, rate in rates {
+    is_near_jump = truth[max(age - 8, 0)..min(age + 9, truth.size)].any(near => near != truth[age])
+    expect is_near_jump or rate.is_near(truth[age], truth[age] / 10.0)
+  }
+}
