@@ -27,6 +27,8 @@ SPEC.md is a brief, so these are decisions that its owner may want to change.
   charged to the allowance.
 - New parity protects a batch from the day after it's finished.
 - A day is also below the target if the batch has fewer working drives than its stripe has pieces.
+- Hindsight takes each count as that day's own failures. A clear burst is judged at its own rate, even
+  if it lasts one day, so a log that puts a week's failures on one day can show that day below target.
 - The summary counts a day once, however many batches were below the target, and leaves out days on
   which no batch was in service.
 - The planner doesn't know when a batch will retire, so a conversion may be left unfinished.

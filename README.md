@@ -40,7 +40,9 @@ The exit code is 1 for an invalid fleet, 2 for a wrong option or unreadable file
     failures 1 0 0 2 0 1 0          # one count for each day, on as many lines as you like
 
 A batch is in service for as many days as it has counts. `rates` is only used to judge the result.
-Without it, each day's rate is estimated in hindsight, which is good to about a tenth in a large batch.
+Without it, each day's rate is estimated in hindsight from the days around it, as far as the nearest
+clear jump or burst. That's good to about a tenth in a large batch, though a slight jump is blurred.
+With a few hundred drives, months can be misjudged either way.
 
 ## How it decides
 - **The target** is to be as safe as the narrowest stripe is at a failure rate of 16% a year. The
@@ -87,5 +89,8 @@ checked at run time. A planner that never converted anything would keep all four
   the planner and the rate that each width can stand.
 - That rate, and so that wider stripes are the weaker ones. The estimates, reading the file and the
   options, and printing the report and its totals.
+- **Hindsight.** Over 100 made-up fleets with three shocks each, 7,401 of 350,272 days were below the
+  target. Without the true rates, it missed a batch on 58 days, and wrongly blamed one on 549.
 
-A fleet of 2,000 batches, with 4.4 million daily counts, replays in under 2 seconds and 200 MB.
+A fleet of 2,000 batches, with 4.4 million daily counts, replays in under 2 seconds and 200 MB, or in
+about 3 seconds and 210 MB without its true rates.

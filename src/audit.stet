@@ -1,6 +1,7 @@
 // Judges a batch's protection after the fact. Unlike the planner, this may look at its whole life.
 import ./fleet { BatchLog }
 import ./history { History }
+import ./jumps { Stretch }
 import ./stripes { Ladder, Width }
 
 // With this many failures, an estimated rate is good to about a tenth.
@@ -15,15 +16,22 @@ pub fn actual_rates(log: BatchLog) -> List<F64> {
 
   var whole_life = History.new(log.drives)
   for failures in log.failures { whole_life.record(failures) }
-  List.filled_by(log.failures.size, age => rate_in_hindsight(whole_life, age))
+  var rates = List<F64>()
+  for stretch in jumps.stretches(whole_life) {
+    for age in stretch.from..stretch.to { rates.push(rate_in_hindsight(whole_life, stretch, age)) }
+  }
+
+  rates
 }
 
-// The mean rate on both sides of a day, reaching out until there are enough failures to go by.
-fn rate_in_hindsight(whole_life: History, age: Size) -> F64 {
+// The mean rate on both sides of a day, reaching out until there are enough failures to go by. It
+// stays within the day's stretch, since what's past a jump says nothing about this day.
+fn rate_in_hindsight(whole_life: History, stretch: Stretch, age: Int) -> F64 {
   var reach = shortest_reach_days
   loop {
-    around = whole_life.between(max(age - reach, 0), min(age + reach + 1, whole_life.age()))
-    if around.failures >= enough_failures or reach >= whole_life.age() { return around.rate() }
+    around = whole_life.between(max(age - reach, stretch.from), min(age + reach + 1, stretch.to))
+    is_whole_stretch = reach >= stretch.to - stretch.from
+    if around.failures >= enough_failures or is_whole_stretch { return around.rate() }
     reach *= 2
   }
 }

@@ -9,6 +9,10 @@ for years in 0 100; do
   grep -q '^space saved   1[0-9]\.' report
 done
 
+# Without the true rates, every batch's life is searched for jumps.
+grep -v '^rates' fleet | "$PROGRAM" replay > report
+grep -q '^pine200 ' report
+
 # These can all be widened on the same day.
 awk 'BEGIN {
   for (day = 0; day < 100; day++) counts = counts " 0"
