@@ -11,6 +11,15 @@ SPEC.md is a brief, so these are decisions that its owner may want to change.
 - **Which wear-out could be foreseen?** A climb that's no steeper than `--surprise`, which is 3% a year
   by default. If batches climb twice as fast together, and the allowance needs a year to bring them all
   back, they spend about 100 days below the target. A higher default would be safer, and save less.
+- **Should small batches need more history?** Their counts can hide even a foreseeable climb, so rule 5
+  is only likely for them. With 30 batches of 500 or 1,000 drives climbing at `--surprise`, about one
+  fleet in four has a late batch, for up to 96 days in all. Asking for more would save less on them.
+- **Should a retreat change course?** One that has begun is finished, even if a jump makes its goal
+  unsafe too. With a jump 4 days into a 130-day retreat, a batch spends 277 days below the target, where
+  going straight to the narrowest stripe would take about 152. But it's on safer stripes 26 days sooner.
+- **Should a jump be acted on sooner?** The forecast's shortest window is 8 days. When a million drives
+  go from 2% to 9% overnight, the retreat starts after 5 days, though one day's count shows the jump.
+  A shorter window would raise more false alarms.
 
 ## Rules that must always hold
 1. Conversions never read and write more in a day than the daily allowance.

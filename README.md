@@ -83,7 +83,8 @@ checked at run time. A planner that never converted anything would keep all four
   - In fleets whose six batches, of 2,000 to 50,000 drives, wear out together on noisy counts, with 10
     to 400 days needed for all of their retreats, none of 1.4 million days was below the target when
     the climb was at most half of `--surprise`, and 6 of 246,136 were when it equaled it.
-  - A steeper climb is often late, the more so with small batches or a tight allowance.
+  - Smaller batches are sometimes months late for a climb that equals `--surprise`. A steeper climb is
+    often late, the more so with small batches or a tight allowance.
 - **Each day's stored bytes, and the days below the target.** A plain version of the replay has to
   agree to the byte, on generated fleets with varied widths, parity, targets and allowances. It shares
   the planner and the rate that each width can stand.
