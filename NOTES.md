@@ -1,35 +1,25 @@
 # Notes
 
 ## Open questions
-SPEC.md is a brief, so these are decisions that its owner may want to change.
-
-- **What is the protection target?** It's taken to be the chance of loss that the narrowest stripe
-  has at a given yearly failure rate. A wider stripe meets it only at a lower rate.
-- **How much history is too little?** Under 90 days in service, or under 1,000 drive-years.
-- **When is replacement parity complete?** When all of the batch's has been written. Releasing it
-  stripe by stripe would need less spare space, but a conversion could no longer be abandoned for free.
-- **Which wear-out could be foreseen?** A climb that's no steeper than `--surprise`, which is 3% a year
-  by default. If batches climb twice as fast together, and the allowance needs a year to bring them all
-  back, they spend about 100 days below the target. A higher default would be safer, and save less.
-- **Should small batches need more history?** Their counts can hide even a foreseeable climb, so rule 5
-  is only likely for them. With 30 batches of 500 or 1,000 drives climbing at `--surprise`, about one
-  fleet in four has a late batch, for up to 96 days in all. Asking for more would save less on them.
-- **Should a retreat change course?** One that has begun is finished, even if a jump makes its goal
-  unsafe too. With a jump 4 days into a 130-day retreat, a batch spends 277 days below the target, where
-  going straight to the narrowest stripe would take about 152. But it's on safer stripes 26 days sooner.
-- **Should a jump be acted on sooner?** The forecast's shortest window is 8 days. When a million drives
-  go from 2% to 9% overnight, the retreat starts after 5 days, though one day's count shows the jump.
-  A shorter window would raise more false alarms.
+None.
 
 ## Rules that must always hold
 1. Conversions never read and write more in a day than the daily allowance.
 2. A batch keeps its old parity until all of the new parity has been written.
 3. What's decided for a day depends only on failures from earlier days.
 4. A batch with too little history is never moved to weaker protection.
-5. A batch whose wear-out could be foreseen is back on narrower stripes before it needs them.
+5. A batch whose wear-out could be foreseen is back on narrower stripes before it needs them. For a
+   small batch that's only likely, since its counts can hide a climb.
 6. The report is honest: it counts every day below the target, and every byte that's moved or stored.
 
 ## Other rules
+- The protection target is the chance of loss that the narrowest stripe has at a given yearly failure
+  rate. A wider stripe meets it only at a lower rate.
+- Too little history is under 90 days in service, or under 1,000 drive-years, for a batch of any size.
+- Replacement parity is complete when all of the batch's has been written. Old parity is released by
+  whole batches.
+- Wear-out could be foreseen if it climbs no faster than `--surprise`, which is 3% a year by default.
+- The forecast's shortest window is 8 days, so a jump can take several days to be acted on.
 - Every batch arrives on the narrowest stripe. Space saved is measured against staying there, and
   counts unfinished parity as used.
 - Failed drives aren't replaced, and the batch's data stays the same size. Repair traffic isn't
@@ -42,8 +32,8 @@ SPEC.md is a brief, so these are decisions that its owner may want to change.
   which no batch was in service.
 - The planner doesn't know when a batch will retire, so a conversion may be left unfinished.
 - A batch also goes back to narrower stripes before it's expected to have too few drives for its own.
-- A conversion to narrower stripes is always carried on to its end, even if another has to follow.
-  One to wider stripes is abandoned if the forecast worsens.
+- A retreat that has begun keeps its goal, even if another has to follow, since finishing gets the data
+  off its weakest stripes soonest. A widening is abandoned if the forecast worsens.
 - A batch isn't widened while its rate is climbing, within 180 days of a change of width, or to save
   less than a tenth of its parity. A new width has to be expected to last for 120 days.
 - A few quiet weeks aren't enough to widen a batch. Its last 256 days, or the later half of a shorter

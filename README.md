@@ -55,6 +55,22 @@ With a few hundred drives, months can be misjudged either way.
   waiting would leave anything in the queue less than a week to spare. What's left of the allowance
   goes to widening, but only if the batch could wait for the whole queue and still come back in time.
 
+## Limits
+- **The target is relative.** It compares stripes with the narrowest, and isn't a chance of loss.
+- **A climb that's steeper than `--surprise` can be late.** If batches climb twice as fast together, and
+  the allowance needs a year to bring them all back, they spend about 100 days below the target. A
+  higher `--surprise` is safer, and saves less.
+- **Small batches need no more history than large ones,** though their counts can hide even a
+  foreseeable climb. With 30 batches of 500 or 1,000 drives climbing at `--surprise`, about one fleet
+  in four has a late batch, for up to 96 days in all.
+- **Old parity is released by whole batches,** so a conversion needs room for both parities, and
+  protects nothing until it's finished.
+- **A retreat that has begun keeps its goal,** even if a jump makes that unsafe too. The batch is off
+  its weakest stripes sooner, but needs a second retreat, so it can be below the target for nearly
+  twice as long.
+- **A jump can take several days to be acted on,** since the shortest window is 8 days. When a million
+  drives go from 2% to 9% overnight, the retreat starts after 5 days.
+
 ## What's proved
 These hold for a whole replay, with any fleet and any options:
 - **The allowance.** No day's reads and writes add up to more than the allowance, and the days' total
@@ -83,8 +99,6 @@ checked at run time. A planner that never converted anything would keep all four
   - In fleets whose six batches, of 2,000 to 50,000 drives, wear out together on noisy counts, with 10
     to 400 days needed for all of their retreats, none of 1.4 million days was below the target when
     the climb was at most half of `--surprise`, and 6 of 246,136 were when it equaled it.
-  - Smaller batches are sometimes months late for a climb that equals `--surprise`. A steeper climb is
-    often late, the more so with small batches or a tight allowance.
 - **Each day's stored bytes, and the days below the target.** A plain version of the replay has to
   agree to the byte, on generated fleets with varied widths, parity, targets and allowances. It shares
   the planner and the rate that each width can stand.
