@@ -97,3 +97,44 @@ test "a wrong option for a replay is named" with scenarios {
     }
   })
 }
+
+const reports = embed "golden/"
+
+// Checks all that a replay prints against a file in golden/.
+fn expect_report(name: Str, options: Str, lines: [Text]) {
+  (_, bytes) = reports.first_where(((file, _)) => file == name) else panic("there's such a file")
+  with_tool(() => {
+    write_file("fleet.txt", lines.join("\n"))
+    expect run_command("replay fleet.txt {options}") == CommandResult { stdout: bytes.utf8_lossy() }
+  })
+}
+
+// A batch that loses one of its 36,500 drives a day, which is 1% a year, for 110 days, and then has
+// these counts.
+fn jumping(name: Str, data: Str, counts: Str, rates: Str = "0:1 109:1 110:12") -> Text {
+  "batch {name} 2020-01-01 36500 {data}\nrates {rates}\nfailures{" 1".repeat(110)} {counts}"
+}
+
+test "equal batches that jump together retreat one at a time" with scenarios {
+  expect_report("equal_batches.txt", "--widths 6,14", [
+    "allowance 2PB",
+    jumping("ash", "10PB", "30 30{" 10 14".repeat(10)}"),
+    jumping("birch", "10PB", "29 29{" 14 10".repeat(10)}"),
+  ])
+}
+
+test "a small batch doesn't wait behind a large one in much the same danger" with scenarios {
+  expect_report("small_batch_first.txt", "--widths 6,14", [
+    "allowance 2PB",
+    jumping("ash", "10PB", "40{" 12".repeat(14)}"),
+    jumping("birch", "2PB", "39{" 12".repeat(14)}"),
+  ])
+}
+
+test "a batch in far greater danger interrupts another, which keeps its progress" with scenarios {
+  expect_report("interrupted.txt", "--widths 6,14", [
+    "allowance 2PB",
+    jumping("ash", "8PB", "30{" 6".repeat(19)}", rates: "0:1 109:1 110:6"),
+    jumping("birch", "10PB", "1 1 120{" 15".repeat(17)}", rates: "0:1 111:1 112:15"),
+  ])
+}
