@@ -6,6 +6,7 @@ import ./history { Drives }
 import ./make_up
 import ./model
 import ./replay
+import ./stripes { ParityPieces }
 
 const petabyte = 1_000_000_000_000_000
 
@@ -169,5 +170,104 @@ test "on any fleet, conversions keep to the ladder and to the rules in NOTES.md"
         expect entry.first_day - earlier.last_day >= 180
       }
     }
+  }
+}
+
+// Yesterday's failures among 200,000 drives. A jump makes the last 8 days average 12% a year or
+// more.
+table Yesterday | failures: Drives {
+  calm          | 3
+  jump          | 520
+  higher_jump   | 560
+  disaster      | 1500
+}
+
+type Units = Int where 1 <= it <= 6
+
+// A batch on wide stripes, as the planner finds it one morning. There are few choices, so that ties
+// are common. A unit of data is 6 MB, and takes 9 MB of traffic to get to 6+3.
+data Plight { is_widest: Bool, units: Units, yesterday: Yesterday, begun: Begun? }
+data Begun { is_one_step: Bool, megabytes: Units }
+
+fn Plight.batch(self, parity: ParityPieces) -> Batch {
+  width: Width = if @is_widest { 20 } else { 10 }
+  var batches: List<Batch> = [Batch.new(0, 200_000, @units * 6_000_000, width, parity)]
+  for _ in 0..100 { batches[0].record(3) }
+  if @begun is some(begun) {
+    goal: Width = if @is_widest and begun.is_one_step { 10 } else { 6 }
+    _ = pool.run_day(edit batches, [Order { goal, bytes: begun.megabytes * 1_000_000 }], petabyte)
+  }
+
+  batches[0].record(@yesterday.failures)
+  batches[0]
+}
+
+fn strain_of(batch: Batch, policy: Policy) -> F64 {
+  forecast.outlook(batch.history, policy.surprise).ceiling / policy.ladder.tolerance(batch.width)
+}
+
+fn danger_of(batch: Batch, policy: Policy) -> F64 {
+  var danger = 1.0
+  for _ in 0..=batch.parity { danger *= strain_of(batch, policy) }
+  danger
+}
+
+test "retreats that are due at once come first, by danger for each byte left" (
+  plights: [Plight; 4],
+  parity: ParityPieces,
+  units: Units,
+) {
+  policy = Policy {
+    ..policy_with(units * 9_000_000),
+    ladder: Ladder.new([6, 10, 20], parity, 0.16),
+  }
+
+  batches = plights[..].map(plight => plight.batch(parity))
+  orders = plan(batches, policy)
+
+  goals = batches.map(batch => if batch.conversion is some(work) { work.to } else { Width(6) })
+  needs = List.filled_by(4, at => batches[at].remaining(goals[at]))
+  var queue = List.filled_by(4, at => at).filter(at => plights[at].yesterday != :calm)
+  queue.sort_by(at => -strain_of(batches[at], policy))
+  queue.sort_by(at => -danger_of(batches[at], policy) / F64(needs[at]))
+
+  var left: Int = policy.allowance
+  for at in queue {
+    expect orders[at].bytes == min(left, needs[at])
+    left -= orders[at].bytes
+  }
+
+  expect orders.sum(order => order.bytes) <= policy.allowance
+}
+
+// A batch runs its danger on each day until its retreat is finished. No failures are recorded here,
+// so the dangers stay as they are.
+test "no other order of overdue retreats would run less risk in all" (plights: [Plight; 3]) {
+  policy = policy_with(9_000_000)
+  var batches = plights[..].map(plight => {
+    yesterday = if plight.yesterday == :calm { Yesterday.jump } else { plight.yesterday }
+    Plight { ..plight, yesterday, begun: none }.batch(3)
+  })
+
+  dangers = batches.map(batch => danger_of(batch, policy))
+  var risk = 0.0
+  for _ in 0..plights[..].sum(plight => plight.units) {
+    for at, batch in batches {
+      if batch.width != 6 { risk += dangers[at] }
+    }
+
+    orders = plan(batches, policy)
+    _ = pool.run_day(edit batches, orders, policy.allowance)
+  }
+
+  expect batches.all(batch => batch.width == 6)
+  for order in [[0, 1, 2], [0, 2, 1], [1, 0, 2], [1, 2, 0], [2, 0, 1], [2, 1, 0]] {
+    var days = 0, other_risk = 0.0
+    for at in order {
+      days += plights[at].units
+      other_risk += dangers[at] * F64(days)
+    }
+
+    expect risk <= other_risk * 1.000_000_001
   }
 }
