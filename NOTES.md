@@ -32,6 +32,11 @@ None.
   which no batch was in service.
 - The planner doesn't know when a batch will retire, so a conversion may be left unfinished.
 - A batch also goes back to narrower stripes before it's expected to have too few drives for its own.
+- Retreats that are due at once, begun or not, get the allowance first, in order of danger divided by
+  bytes left to move. Danger is the forecast's ceiling over the rate that the batch's width can stand,
+  to the power of the parity pieces plus one. One that's interrupted keeps its progress.
+- Other retreats follow, earliest due first. Any tie goes to the batch whose ceiling is highest against
+  what its width can stand, then to the earlier arrival, and then to the first in the file.
 - A retreat that has begun keeps its goal, even if another has to follow, since finishing gets the data
   off its weakest stripes soonest. A widening is abandoned if the forecast worsens.
 - A batch isn't widened while its rate is climbing, within 180 days of a change of width, or to save

@@ -54,6 +54,8 @@ With a few hundred drives, months can be misjudged either way.
 - **The schedule** queues each wide batch's way back by the day that it's due, and starts it when
   waiting would leave anything in the queue less than a week to spare. What's left of the allowance
   goes to widening, but only if the batch could wait for the whole queue and still come back in time.
+- **After a shock,** retreats that are due at once go first, in order of danger for each byte that they
+  have left to move. So like batches go one at a time, and a small one doesn't wait for a large one.
 
 ## Limits
 - **The target is relative.** It compares stripes with the narrowest, and isn't a chance of loss.

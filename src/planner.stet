@@ -91,13 +91,21 @@ fn Policy.retreats(self, batches: [Batch], outlooks: [Outlook]) -> List<Retreat>
   retreats
 }
 
+// Among retreats that are due at once, the one that ends the most danger for each byte goes first.
+// Progress raises a retreat's priority, so it's only interrupted for a clearly better one.
+fn Policy.priority(self, retreat: Retreat) -> F64 {
+  if retreat.due > 0 { return 0.0 }
+  danger = retreat.strain.powi(@ladder.parity + 1)
+  danger / F64(retreat.bytes)
+}
+
 // The retreats to work on today, earliest due first. If one can't wait another day, nor can those
 // that are ahead of it in the queue. One that has started is always finished.
 fn Policy.pressing(self, retreats: [Retreat], backlog: i128) -> List<Retreat> {
   // Most are due so late that they could wait for all of the others, and those needn't be sorted.
   last_day = @days_to_move(backlog) + margin_days
   var queue = retreats.filter(retreat => retreat.is_started or retreat.due <= last_day)
-  queue.sort_by(retreat => (retreat.due, -retreat.strain))
+  queue.sort_by(retreat => (retreat.due, -@priority(retreat), -retreat.strain))
 
   var bytes = i128(0), urgent = 0
   for place, retreat in queue {
