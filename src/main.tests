@@ -138,3 +138,7 @@ test "a batch in far greater danger interrupts another, which keeps its progress
     jumping("birch", "10PB", "1 1 120{" 15".repeat(17)}", rates: "0:1 111:1 112:15"),
   ])
 }
+
+test "after a jump, a batch retreats once" with scenarios {
+  expect_report("one_retreat.txt", "", ["allowance 2PB", jumping("ash", "10PB", "12 ".repeat(30))])
+}
