@@ -72,6 +72,11 @@ pub spec fn is_begun_by(entry: Entry, batch: Batch, today: Int) -> Bool {
       or (batch.history.age() >= 90 and batch.history.drive_days() >= 365_000))
 }
 
+// A retreat that began due at once is to the narrowest width.
+pub spec fn goes_far_enough(entry: Entry, narrowest: Int) -> Bool {
+  if entry.to < entry.from and entry.days_in_hand == 0 { entry.to == narrowest }
+}
+
 pub spec fn bytes_moved(entries: [Entry]) -> Int {
   entries.sum(entry => entry.traffic.read + entry.traffic.written)
 }
@@ -82,6 +87,7 @@ pub type Calendar {
   open: List<Size?>,                  // For each batch in the fleet, where its unfinished entry is.
 }
   claim is_unbroken(@entries, @first_width)
+  claim every entry in @entries { goes_far_enough(entry, @first_width) }
 
   // An unfinished entry is its batch's latest.
   claim every id, place in @open {
@@ -136,6 +142,8 @@ pub fn Calendar.note(
   proved require @shows(morning) and morning.id == batch.id and morning.width == from
   proved require pool.is_safe_day(morning, batch) and pool.is_accounted_for(morning, batch)
   proved require every entry in @entries { entry.batch != batch.id or entry.last_day < today }
+  proved require @first_width == policy.ladder.rungs[0].width
+  proved require policy.goes_far_enough(morning, batch.goal())
   claim @shows(batch) and @differs_only_in(old self, batch.id)
   claim continues(old @entries, @entries, today - 1)
   claim bytes_moved(@entries)
@@ -178,7 +186,7 @@ pub fn Calendar.retire(edit self, id: Size) {
 
 fn Calendar.begin(edit self, entry: Entry) {
   proved require entry.ending is none and entry.first_day <= entry.last_day
-  proved require entry.from == @width_of(entry.batch)
+  proved require entry.from == @width_of(entry.batch) and goes_far_enough(entry, @first_width)
   proved require every other in @entries {
     other.batch != entry.batch or other.last_day < entry.first_day
   }

@@ -5,6 +5,8 @@
 // due on the day that its forecast passes what its width can stand, or leaves it too few drives.
 // Retreats get the allowance first, and start when waiting would make one of them late. What's left
 // goes to widening, but only as far as leaves time for every retreat.
+part proofs/planner
+
 import ./forecast { Outlook }
 import ./pool { Batch, Order }
 import ./stripes { Bytes, Ladder, Width }
@@ -30,6 +32,9 @@ data Draft { orders: List<Order>, left: Bytes, backlog: i128 = 0 }
 
 // Returns one order for each batch.
 pub fn plan(batches: [Batch], policy: Policy) -> List<Order> {
+  claim result.size == batches.size
+  claim every at, batch in batches { policy.goes_far_enough(batch, result[at].goal) }
+
   outlooks = batches.map(batch => forecast.outlook(batch.history, policy.surprise))
   var draft = Draft {
     orders: batches.map(batch => Order { goal: batch.goal(), bytes: 0 }),
@@ -57,6 +62,10 @@ fn Draft.fund(edit self, at: Size, batch: Batch, goal: Width) {
 }
 
 fn Policy.plan_retreats(self, batches: [Batch], outlooks: [Outlook], edit draft: Draft) {
+  claim if @all_go_far_enough(batches, outlooks, old draft.orders) {
+    @all_go_far_enough(batches, outlooks, draft.orders)
+  }
+
   retreats = @retreats(batches, outlooks)
   for retreat in retreats { draft.backlog += retreat.bytes }
 
@@ -75,6 +84,8 @@ fn Policy.plan_retreats(self, batches: [Batch], outlooks: [Outlook], edit draft:
 
 // A retreat that hasn't started is priced at the dearest that it could be.
 fn Policy.retreats(self, batches: [Batch], outlooks: [Outlook]) -> List<Retreat> {
+  claim every retreat in result { @has_true_due(retreat, batches, outlooks) }
+
   var retreats = List<Retreat>()
   for at, batch in batches {
     if batch.width == @ladder.narrowest() { continue }
@@ -102,6 +113,10 @@ fn Policy.priority(self, retreat: Retreat) -> F64 {
 // The retreats to work on today, earliest due first. If one can't wait another day, nor can those
 // that are ahead of it in the queue. One that has started is always finished.
 fn Policy.pressing(self, retreats: [Retreat], backlog: i128) -> List<Retreat> {
+  claim every retreat in result {
+    any each in retreats { identical(each, retreat) }
+  }
+
   // Most are due so late that they could wait for all of the others, and those needn't be sorted.
   last_day = @days_to_move(backlog) + margin_days
   var queue = retreats.filter(retreat => retreat.is_started or retreat.due <= last_day)
@@ -118,6 +133,10 @@ fn Policy.pressing(self, retreats: [Retreat], backlog: i128) -> List<Retreat> {
 
 // A widening that has begun comes before any new one, unless the forecast has turned against it.
 fn Policy.continue_widenings(self, batches: [Batch], outlooks: [Outlook], edit draft: Draft) {
+  claim if @all_go_far_enough(batches, outlooks, old draft.orders) {
+    @all_go_far_enough(batches, outlooks, draft.orders)
+  }
+
   for at, batch in batches {
     goal = draft.orders[at].goal
     if goal <= batch.width { continue }
@@ -132,6 +151,10 @@ fn Policy.continue_widenings(self, batches: [Batch], outlooks: [Outlook], edit d
 
 // Those that free the most space for each byte that they move go first.
 fn Policy.start_widenings(self, batches: [Batch], outlooks: [Outlook], edit draft: Draft) {
+  claim if @all_go_far_enough(batches, outlooks, old draft.orders) {
+    @all_go_far_enough(batches, outlooks, draft.orders)
+  }
+
   var queue = List<(Size, F64)>()
   for at, batch in batches {
     is_idle = batch.conversion is none and draft.orders[at].goal == batch.width
@@ -155,6 +178,8 @@ fn Policy.start_widenings(self, batches: [Batch], outlooks: [Outlook], edit draf
 
 // The wider width that a batch should move to, if there is one.
 fn Policy.widening(self, batch: Batch, outlook: Outlook, backlog: i128) -> Width? {
+  claim if result is some(goal) { goal > batch.width }
+
   is_resting = batch.converted_at is some(age) and batch.history.age() - age < rest_days
   is_wearing = outlook.climb > @surprise
   if is_resting or is_wearing or not batch.history.is_enough() { return none }

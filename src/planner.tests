@@ -159,6 +159,7 @@ test "on any fleet, conversions keep to the ladder and to the rules in NOTES.md"
     expect policy.ladder.rungs.any(rung => rung.width == entry.to)
     if entry.to < entry.from {
       expect entry.ending != :abandoned
+      expect entry.days_in_hand > 0 or entry.to == policy.ladder.rungs[0].width
       continue
     }
 
@@ -270,4 +271,25 @@ test "no other order of overdue retreats would run less risk in all" (plights: [
 
     expect risk <= other_risk * 1.000_000_001
   }
+}
+
+type Jump = Int where 5 <= it <= 15
+
+// However high the rate goes, the first days of it are averaged with the quiet ones before them.
+test "one jump never costs a batch two retreats" (percent: Jump, days_to_convert: Units) {
+  policy = Policy {
+    ..policy_with(15 * petabyte / days_to_convert),
+    ladder: Ladder.new([6, 10, 14, 20], 3, 0.16),
+  }
+
+  var widths =
+    widths_by_day(1, policy, 160, age => if age < 110 { 0.005 } else { F64(percent) / 100.0 })
+  widths.dedup()
+  expect widths == [[6], [20], [6]]
+}
+
+test "a retreat that's foreseen still stops at a width that will last" {
+  var widths = widths_by_day(1, policy_with(petabyte), 1300, wearing)
+  widths.dedup()
+  expect widths == [[6], [20], [10], [6]]
 }

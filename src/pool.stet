@@ -170,6 +170,9 @@ pub fn run_day(edit batches: [Batch], orders: [Order], allowance: Bytes) -> Traf
   claim batches.size == old batches.size
   claim every at in 0..batches.size { is_safe_day((old batches)[at], batches[at]) }
   claim every at in 0..batches.size { is_accounted_for((old batches)[at], batches[at]) }
+  claim every at, batch in batches {
+    batch.goal() == orders[at].goal or batch.goal() == (old batches)[at].width
+  }
 
   var spent = Traffic {}
   for at, order in orders {

@@ -39,6 +39,11 @@ pub fn replay(logs: [BatchLog], policy: Policy) -> Outcome {
   // No conversion to wider stripes begins without 90 days and 1,000 drive-years in the batch's log.
   claim every entry in result.calendar { has_history_for(entry, logs) }
 
+  // A retreat that begins due at once is to the narrowest stripe.
+  claim every entry in result.calendar {
+    calendar.goes_far_enough(entry, policy.ladder.rungs[0].width)
+  }
+
   // The days are in order, and each is what the schedule did. no_foresight.stet goes on from here.
   claim is_rising(result.days)
   claim is_replay(result, logs, policy)
