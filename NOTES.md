@@ -11,6 +11,7 @@ None.
 5. A batch whose wear-out could be foreseen is back on narrower stripes before it needs them. For a
    small batch that's only likely, since its counts can hide a climb.
 6. The report is honest: it counts every day below the target, and every byte that's moved or stored.
+7. A retreat that begins due at once is always to the narrowest stripe.
 
 ## Other rules
 - The protection target is the chance of loss that the narrowest stripe has at a given yearly failure

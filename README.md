@@ -56,6 +56,8 @@ With a few hundred drives, months can be misjudged either way.
   goes to widening, but only if the batch could wait for the whole queue and still come back in time.
 - **After a shock,** retreats that are due at once go first, in order of danger for each byte that they
   have left to move. So like batches go one at a time, and a small one doesn't wait for a large one.
+  One that begins due at once goes straight to the narrowest stripe, since a day or two of counts can't
+  tell how high a jump went.
 
 ## Limits
 - **The target is relative.** It compares stripes with the narrowest, and isn't a chance of loss.
@@ -82,17 +84,19 @@ These hold for a whole replay, with any fleet and any options:
   conversion begins on a later day, from the width that it reached.
 - **Too little history.** No conversion to wider stripes begins before the batch's own counts show
   90 days and 1,000 drive-years.
+- **Overdue retreats.** A retreat that begins due at once, by that morning's forecast, is to the
+  narrowest stripe.
 - **Only failures already seen.** If two fleets look the same on some morning, they begin the same
   conversions, and have the same traffic and space, on that day and every earlier one. Their later
   failures, when their batches will retire and their true rates make no difference. The two fleets
   have the same batches, including any that are yet to arrive.
 
-The first three are claims on `replay` in src/replay.stet, and hold whatever the planner asks for. The
-last is in src/no_foresight.stet.
+The last is in src/no_foresight.stet, and the others are claims on `replay` in src/replay.stet. The
+first three hold whatever the planner asks for.
 
 The proofs start from the fleet and options as they were read, and stop at the calendar and the days
 that are handed to the report. They cover replays that run to their end: overflow and indexes are
-checked at run time. A planner that never converted anything would keep all four rules.
+checked at run time. A planner that never converted anything would keep all of these rules.
 
 ## What's only tested
 - **Conversions finish in time, and save space.** That's a forecast, so it can't be certain.

@@ -74,6 +74,9 @@ fn Policy.plan_retreats(self, batches: [Batch], outlooks: [Outlook], edit draft:
     batch = batches[retreat.at]
     goal = if retreat.is_started {
       batch.goal()
+    } else if retreat.due == 0 {
+      // A day or two of counts can't tell how high a jump went.
+      @ladder.narrowest()
     } else {
       @lasting_width(batch, outlooks[retreat.at], draft.backlog, below: batch.width)
     }
