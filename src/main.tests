@@ -142,3 +142,19 @@ test "a batch in far greater danger interrupts another, which keeps its progress
 test "after a jump, a batch retreats once" with scenarios {
   expect_report("one_retreat.txt", "", ["allowance 2PB", jumping("ash", "10PB", "12 ".repeat(30))])
 }
+
+test "a batch with no drives left takes none of the allowance" with scenarios {
+  expect_report("no_drives_left.txt", "--widths 6,14", [
+    "allowance 2PB",
+    jumping("ash", "10PB", "36390{" 0".repeat(19)}", rates: "0:1"),
+    jumping("birch", "10PB", "40{" 12".repeat(19)}"),
+  ])
+}
+
+test "a retreat to 6+3 is dropped with 8 drives left, and finished with 9" with scenarios {
+  (name, failures) = each(("too_few_drives.txt", 36_318), ("just_enough_drives.txt", 36_317))
+  expect_report(name, "--widths 6,14", [
+    "allowance 2PB",
+    jumping("ash", "10PB", "40 12 12 {failures}{" 0".repeat(10)}"),
+  ])
+}

@@ -1,0 +1,24 @@
+Stripes
+stripe  overhead     safe up to
+   6+3     50.0%  16.00% a year
+  14+3     21.4%   4.07% a year
+
+Conversion calendar
+start       end         batch  from    to     read  written  note
+2020-03-31  2020-04-06  ash     6+3  14+3  10.0 PB   2.1 PB  saves space
+2020-04-21  2020-04-23  ash    14+3   6+3   4.0 PB   2.0 PB  abandoned: too few drives
+
+Batches
+batch  arrives     days  drives  failed     data  space saved  days below target
+ash    2020-01-01   124  36,500  36,492  10.0 PB         3.7%                 14
+
+Days below the protection target
+start       end         batch  days  stripe  worst rate  note
+2020-04-20  2020-05-03  ash      14    14+3      12.00%
+
+Summary
+space saved   3.7% against 6+3 throughout, or 553.1 TB on an average day
+conversions   1 finished, 1 cut short
+traffic       14.0 PB read, 4.1 PB written
+busiest day   2.0 PB of the 2.0 PB allowed
+below target  14 of 124 days
