@@ -72,6 +72,16 @@ pub spec fn is_begun_by(entry: Entry, batch: Batch, today: Int) -> Bool {
       or (batch.history.age() >= 90 and batch.history.drive_days() >= 365_000))
 }
 
+// The entry hasn't been worked on since the calendar was `earlier`.
+pub spec fn is_untouched(entry: Entry, earlier: Entry?) -> Bool {
+  earlier is some(was) and was.batch == entry.batch and was.to == entry.to and was.last_day == entry.last_day
+}
+
+// The entry is this batch's, which worked on it today with a drive for each piece of the new stripe.
+pub spec fn is_worked_by(entry: Entry, batch: Batch, today: Int) -> Bool {
+  entry.batch == batch.id and entry.last_day == today and batch.history.working >= entry.to + batch.parity
+}
+
 // A retreat that began due at once is to the narrowest width.
 pub spec fn goes_far_enough(entry: Entry, narrowest: Int) -> Bool {
   if entry.to < entry.from and entry.days_in_hand == 0 { entry.to == narrowest }
@@ -149,6 +159,10 @@ pub fn Calendar.note(
   claim bytes_moved(@entries)
     == bytes_moved(old @entries) + batch.traffic.read + batch.traffic.written
   claim every at in old @entries.size..@entries.size { is_begun_by(@entries[at], batch, today) }
+  claim every at, entry in @entries {
+    is_untouched(entry, (old @entries).get(at)) or is_worked_by(entry, batch, today)
+  }
+
   claim every at, entry in @entries {
     (old @entries).get(at) == entry
       or (entry.last_day <= today and is_paid_for(entry, batch.data, batch.parity))

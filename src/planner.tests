@@ -293,3 +293,38 @@ test "a retreat that's foreseen still stops at a width that will last" {
   widths.dedup()
   expect widths == [[6], [20], [10], [6]]
 }
+
+fn with_survivors(take batch: Batch, survivors: Drives) -> Batch {
+  batch.record(batch.history.working - survivors)
+  batch
+}
+
+test "a batch with few drives left only retreats to a stripe that fits them" (plight: Plight) {
+  before = plight.batch(3)
+  for survivors in 0..13 {
+    var batches: List<Batch> = [with_survivors(before, survivors)]
+    orders = plan(batches, policy_with(petabyte))
+    moved = pool.run_day(edit batches, orders, petabyte).total()
+    expect batches[0].conversion is none
+    if survivors >= 9 {
+      expect batches[0].width == 6 and moved == before.remaining(6)
+    } else {
+      expect batches[0].width == before.width and moved == 0
+    }
+  }
+}
+
+type TooFew = Int where 0 <= it <= 8
+
+test "a batch that no stripe fits makes no difference to the others" (
+  plights: [Plight; 3],
+  wreck: Plight,
+  survivors: TooFew,
+) {
+  policy = policy_with(9_000_000)
+  others = plights[..].map(plight => plight.batch(3))
+  huge = with_survivors(Batch.new(0, 200_000, petabyte, 20, 3), survivors)
+  orders = plan(others + [huge, with_survivors(wreck.batch(3), survivors)], policy)
+  expect orders[..3] == plan(others, policy)
+  expect orders[3..].all(order => order.bytes == 0)
+}

@@ -120,7 +120,8 @@ pub data Order { goal: Width, bytes: Bytes }
 
 // What a day's work may do to a batch. Progress only comes from the day's traffic, and the old
 // parity only goes when the traffic toward the new width adds up to all of the data, and enough
-// parity to cover it. Without enough history, the stripes get no wider.
+// parity to cover it. Without enough history, the stripes get no wider. Without a working drive for
+// each piece of the new stripe, no byte is moved toward it, and none of its parity is kept.
 pub spec fn is_safe_day(before: Batch, after: Batch) -> Bool {
   moved = after.traffic.read + after.traffic.written
   paid = before.progress(after.width) + moved
@@ -129,6 +130,8 @@ pub spec fn is_safe_day(before: Batch, after: Batch) -> Bool {
       or (paid - before.data) * after.width >= before.data * before.parity)
     and (after.width <= before.width
       or (before.history.age() >= 90 and before.history.drive_days() >= 365_000))
+    and (before.history.working >= after.goal() + before.parity
+      or (moved == 0 and after.conversion is none))
     and after.data == before.data
     and after.parity == before.parity
     and after.id == before.id

@@ -39,6 +39,10 @@ pub fn replay(logs: [BatchLog], policy: Policy) -> Outcome {
   // No conversion to wider stripes begins without 90 days and 1,000 drive-years in the batch's log.
   claim every entry in result.calendar { has_history_for(entry, logs) }
 
+  // On the last morning that a conversion moves any bytes, and so on all of the earlier ones, the
+  // batch's log leaves it a working drive for each piece of the new stripe.
+  claim every entry in result.calendar { has_drives_for(entry, logs, policy.ladder.parity) }
+
   // A retreat that begins due at once is to the narrowest stripe.
   claim every entry in result.calendar {
     calendar.goes_far_enough(entry, policy.ladder.rungs[0].width)
@@ -58,6 +62,7 @@ pub fn replay(logs: [BatchLog], policy: Policy) -> Outcome {
     invariant schedule.has_moved_since(days.sum(day => day.traffic.read + day.traffic.written))
     invariant every batch in schedule.batches { has_history_of(batch, logs) }
     invariant every entry in schedule.calendar.entries { has_history_for(entry, logs) }
+    invariant every entry in schedule.calendar.entries { has_drives_for(entry, logs, policy.ladder.parity) }
     invariant every day in days { day.number < schedule.today or schedule.batches.is_empty() }
     invariant every day in days { day.traffic.read + day.traffic.written <= policy.allowance }
 
@@ -79,6 +84,11 @@ spec fn has_history_for(entry: Entry, logs: [BatchLog]) -> Bool {
   log = logs.get(entry.batch) else return false
   age = entry.first_day - log.arrives
   entry.to < entry.from or (age >= 90 and drive_days(log, age) >= 1000 * 365)
+}
+
+spec fn has_drives_for(entry: Entry, logs: [BatchLog], parity: Int) -> Bool {
+  log = logs.get(entry.batch) else return false
+  working(log, entry.last_day - log.arrives) >= entry.to + parity
 }
 
 // The drives that are working on the morning of a day, and the total of those on all earlier days.

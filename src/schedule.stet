@@ -3,7 +3,7 @@
 part proofs/schedule
 
 import time { DayNumber }
-import ./calendar { Calendar, Entry, bytes_moved, continues, is_begun_by, is_paid_for }
+import ./calendar { Calendar, Entry, bytes_moved, continues, is_begun_by, is_paid_for, is_untouched, is_worked_by }
 import ./history { Drives }
 import ./planner { Policy }
 import ./pool { Batch }
@@ -78,6 +78,13 @@ pub spec fn Schedule.began_entries_from(self, first: Size) -> Bool {
   }
 }
 
+// Since the calendar was `earlier`, it has only been worked on today, by batches with enough drives.
+pub spec fn Schedule.had_drives_since(self, earlier: [Entry]) -> Bool {
+  every at, entry in @calendar.entries {
+    is_untouched(entry, earlier.get(at)) or any batch in @batches { is_worked_by(entry, batch, @today) }
+  }
+}
+
 // Today's traffic is what the calendar has gained since it added up to `bytes`.
 pub spec fn Schedule.has_moved_since(self, bytes: Int) -> Bool {
   moved = @work.traffic.read + @work.traffic.written
@@ -89,6 +96,7 @@ pub fn Schedule.new(take arrivals: List<Arrival>, take policy: Policy) -> Schedu
   claim result.arrivals == old arrivals and identical(result.policy, old policy)
   claim every batch in result.batches { is_new(batch, result.arrivals) }
   claim result.began_entries_from(0)
+  claim result.had_drives_since([])
   claim result.has_moved_since(0)
 
   var queue = List.filled_by(arrivals.size, id => Size(id))
@@ -115,6 +123,7 @@ pub fn Schedule.next_day(edit self, news: [News]) {
   }
 
   claim @began_entries_from(old @calendar.entries.size)
+  claim @had_drives_since(old @calendar.entries)
   claim @has_moved_since(bytes_moved(old @calendar.entries))
 
   @turn_day(news)
@@ -247,6 +256,7 @@ fn Schedule.convert(edit self) {
   claim @batches.size == old @batches.size
   claim every at, batch in @batches { pool.is_safe_day((old @batches)[at], batch) }
   claim @began_entries_from(old @calendar.entries.size)
+  claim @had_drives_since(old @calendar.entries)
   claim @has_moved_since(bytes_moved(old @calendar.entries))
   claim if @batches.is_empty() { @calendar.entries == old @calendar.entries }
 
@@ -273,6 +283,7 @@ fn Schedule.convert(edit self) {
       }
     }
 
+    invariant @had_drives_since(old @calendar.entries)
     invariant every done in 0..at { @calendar.shows(@batches[done]) }
     invariant every later in at..@batches.size { @calendar.shows((old @batches)[later]) }
     invariant every later in at..@batches.size {
