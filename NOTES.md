@@ -12,6 +12,7 @@ None.
    small batch that's only likely, since its counts can hide a climb.
 6. The report is honest: it counts every day below the target, and every byte that's moved or stored.
 7. A retreat that begins due at once is always to the narrowest stripe.
+8. No byte is moved toward a stripe that has more pieces than the batch has working drives that morning.
 
 ## Other rules
 - The protection target is the chance of loss that the narrowest stripe has at a given yearly failure
@@ -40,6 +41,11 @@ None.
   what its width can stand, then to the earlier arrival, and then to the first in the file.
 - A retreat that has begun keeps its goal, even if another has to follow, since finishing gets the data
   off its weakest stripes soonest. A widening is abandoned if the forecast worsens.
+- The one exception is a morning with too few drives for the new stripe. Then a retreat or a widening is
+  dropped, its unfinished parity is freed, and its note is `abandoned: too few drives`, whatever the
+  forecast. A retreat may begin that same day if the narrowest stripe still fits.
+- A batch that even the narrowest stripe doesn't fit keeps its width, and no allowance is held back for
+  it. Its days count as below the target.
 - A batch isn't widened while its rate is climbing, within 180 days of a change of width, or to save
   less than a tenth of its parity. A new width has to be expected to last for 120 days.
 - A few quiet weeks aren't enough to widen a batch. Its last 256 days, or the later half of a shorter

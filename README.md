@@ -58,6 +58,8 @@ With a few hundred drives, months can be misjudged either way.
   have left to move. So like batches go one at a time, and a small one doesn't wait for a large one.
   One that begins due at once goes straight to the narrowest stripe, since a day or two of counts can't
   tell how high a jump went.
+- **Too few drives** for the new stripe end a conversion. The batch then retreats to the narrowest
+  stripe if that fits, and otherwise stays as it is, below the target.
 
 ## Limits
 - **The target is relative.** It compares stripes with the narrowest, and isn't a chance of loss.
@@ -84,6 +86,8 @@ These hold for a whole replay, with any fleet and any options:
   conversion begins on a later day, from the width that it reached.
 - **Too little history.** No conversion to wider stripes begins before the batch's own counts show
   90 days and 1,000 drive-years.
+- **Too few drives.** No byte is moved toward a stripe that has more pieces than the batch has working
+  drives that morning.
 - **Overdue retreats.** A retreat that begins due at once, by that morning's forecast, is to the
   narrowest stripe.
 - **Only failures already seen.** If two fleets look the same on some morning, they begin the same
@@ -92,7 +96,7 @@ These hold for a whole replay, with any fleet and any options:
   have the same batches, including any that are yet to arrive.
 
 The last is in src/no_foresight.stet, and the others are claims on `replay` in src/replay.stet. The
-first three hold whatever the planner asks for.
+first four hold whatever the planner asks for.
 
 The proofs start from the fleet and options as they were read, and stop at the calendar and the days
 that are handed to the report. They cover replays that run to their end: overflow and indexes are

@@ -7,7 +7,8 @@ import ./planner { Policy }
 import ./pool { Batch }
 import ./stripes { Traffic, Width }
 
-pub type Ending = finished | abandoned | retired
+// A conversion is `abandoned` when the forecast turns against it.
+pub type Ending = finished | abandoned | too_few_drives | retired
 
 // One conversion. `batch` is a position in the fleet.
 pub data Entry {
@@ -74,12 +75,18 @@ pub spec fn is_begun_by(entry: Entry, batch: Batch, today: Int) -> Bool {
 
 // The entry hasn't been worked on since the calendar was `earlier`.
 pub spec fn is_untouched(entry: Entry, earlier: Entry?) -> Bool {
-  earlier is some(was) and was.batch == entry.batch and was.to == entry.to and was.last_day == entry.last_day
+  earlier is some(was)
+    and was.batch == entry.batch
+    and was.to == entry.to
+    and was.last_day == entry.last_day
 }
 
-// The entry is this batch's, which worked on it today with a drive for each piece of the new stripe.
+// The entry is this batch's, which worked on it today with a drive for each piece of the new
+// stripe.
 pub spec fn is_worked_by(entry: Entry, batch: Batch, today: Int) -> Bool {
-  entry.batch == batch.id and entry.last_day == today and batch.history.working >= entry.to + batch.parity
+  entry.batch == batch.id
+    and entry.last_day == today
+    and batch.history.working >= entry.to + batch.parity
 }
 
 // A retreat that began due at once is to the narrowest width.
@@ -169,7 +176,10 @@ pub fn Calendar.note(
   }
 
   to = batch.goal()
-  if @open[batch.id] is some(at) and @entries[at].to != to { @end(batch.id, :abandoned) }
+  if @open[batch.id] is some(at) and @entries[at].to != to {
+    @end(batch.id, if batch.fits(@entries[at].to) { :abandoned } else { :too_few_drives })
+  }
+
   if batch.traffic.total() == 0 { return }
 
   if @open[batch.id] is none {

@@ -32,14 +32,19 @@ fn plain_work(
   today: Int,
   policy: Policy,
 ) -> Traffic {
+  working = log.drives - log.failures[..today - log.arrives].sum(count => Int(count))
   for edit entry in calendar {
-    if entry.batch == batch.id and entry.ending is none and entry.to != order.goal {
+    if entry.batch != batch.id or entry.ending is not none { continue }
+    if working < entry.to + policy.ladder.parity {
+      entry.ending = :too_few_drives
+    } else if entry.to != order.goal {
       entry.ending = :abandoned
     }
   }
 
   from = plain_width(calendar, batch.id, policy)
   if order.goal == from or order.bytes == 0 { return Traffic {} }
+  if working < order.goal + policy.ladder.parity { return Traffic {} }
   if not calendar.any(entry => entry.batch == batch.id and entry.ending is none) {
     outlook = forecast.outlook(batch.history, policy.surprise)
     calendar.push(Entry {
@@ -182,9 +187,25 @@ pub fn any_fleet(seed: Int) -> (List<BatchLog>, Policy) {
   (logs, policy)
 }
 
+// The same fleet, except that on a day of one of its conversions, the batch loses all but about as
+// many drives as the new stripe or the narrowest one needs.
+pub fn wrecked_fleet(seed: Int) -> (List<BatchLog>, Policy) {
+  (whole, policy) = any_fleet(seed)
+  var rng = random.stream(seed, 1), logs = copy whole
+  calendar = replay.replay(logs, policy).calendar
+  entry = rng.choice(calendar) else return (logs, policy)
+  edit log = logs[entry.batch]
+  age = rng.between(entry.first_day, entry.last_day) - log.arrives
+  width = if rng.below(3) == 0 { policy.ladder.rungs[0].width } else { entry.to }
+  survivors = width + policy.ladder.parity - rng.below(2)
+  log.failures[age] = max(log.drives - log.failures[..age].sum(count => Int(count)) - survivors, 0)
+  for later in age + 1..log.failures.size { log.failures[later] = 0 }
+  (logs, policy)
+}
+
 // Checks one fleet, and returns its outcome.
-fn compare(seed: Int) -> Outcome {
-  (logs, policy) = any_fleet(seed)
+fn compare(fleet: (List<BatchLog>, Policy)) -> Outcome {
+  (logs, policy) = fleet
   outcome = replay.replay(logs, policy)
   plain = plain_replay(logs, policy)
   expect outcome.calendar == plain.calendar
@@ -194,12 +215,17 @@ fn compare(seed: Int) -> Outcome {
 }
 
 test "a replay agrees with the plain version, for any widths, parity and target" (seed: Int) {
-  _ = compare(seed)
+  _ = compare(any_fleet(seed))
+}
+
+test "and when a batch loses nearly all of its drives during a conversion" (seed: Int) {
+  _ = compare(wrecked_fleet(seed))
 }
 
 test "and on fleets that between them have every kind of conversion and lapse" {
   set_time_limit(120s)
-  outcomes = List.filled_by(60, seed => compare(seed))
+  outcomes = List.filled_by(60, seed => compare(any_fleet(seed)))
+    + List.filled_by(60, seed => compare(wrecked_fleet(seed)))
   entries = outcomes.flat_map(outcome => outcome.calendar)
   for ending in Ending.all {
     expect entries.any(entry => entry.ending == ending and entry.to > entry.from)

@@ -85,14 +85,15 @@ fn Policy.plan_retreats(self, batches: [Batch], outlooks: [Outlook], edit draft:
   }
 }
 
-// A retreat that hasn't started is priced at the dearest that it could be.
+// A retreat that hasn't started is priced at the dearest that it could be. One whose goal no longer
+// fits has to start again, and a batch that no stripe fits has none.
 fn Policy.retreats(self, batches: [Batch], outlooks: [Outlook]) -> List<Retreat> {
   claim every retreat in result { @has_true_due(retreat, batches, outlooks) }
 
   var retreats = List<Retreat>()
   for at, batch in batches {
-    if batch.width == @ladder.narrowest() { continue }
-    is_started = batch.goal() < batch.width
+    if batch.width == @ladder.narrowest() or not batch.fits(@ladder.narrowest()) { continue }
+    is_started = batch.goal() < batch.width and batch.fits(batch.goal())
     retreats.push(Retreat {
       at,
       due: @days_safe(batch, outlooks[at], batch.width),
@@ -114,7 +115,7 @@ fn Policy.priority(self, retreat: Retreat) -> F64 {
 }
 
 // The retreats to work on today, earliest due first. If one can't wait another day, nor can those
-// that are ahead of it in the queue. One that has started is always finished.
+// that are ahead of it in the queue. One that has started is always carried on.
 fn Policy.pressing(self, retreats: [Retreat], backlog: i128) -> List<Retreat> {
   claim every retreat in result {
     any each in retreats { identical(each, retreat) }

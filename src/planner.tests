@@ -1,4 +1,5 @@
 import random
+import ./calendar { Entry }
 import ./curve { Curve, Point }
 import ./fleet { BatchLog }
 import ./helpers { smooth_failures }
@@ -153,7 +154,7 @@ test "a batch retreats before it has too few drives for its stripes" {
 }
 
 test "on any fleet, conversions keep to the ladder and to the rules in NOTES.md" (seed: Int) {
-  (logs, policy) = model.any_fleet(seed)
+  (logs, policy) = if each(false, true) { model.wrecked_fleet(seed) } else { model.any_fleet(seed) }
   calendar = replay.replay(logs, policy).calendar
   for at, entry in calendar {
     expect policy.ladder.rungs.any(rung => rung.width == entry.to)
@@ -327,4 +328,30 @@ test "a batch that no stripe fits makes no difference to the others" (
   orders = plan(others + [huge, with_survivors(wreck.batch(3), survivors)], policy)
   expect orders[..3] == plan(others, policy)
   expect orders[3..].all(order => order.bytes == 0)
+}
+
+// A batch whose retreat from 20+3 to 10+3 is two days old on the morning that it has only
+// `survivors`. Returns that day, and the retreats in the calendar.
+fn wrecked_in_retreat(survivors: Drives) -> (Int, List<Entry>) {
+  failures = smooth_failures(200_000, 700, wearing)
+  var log = BatchLog { name: "a", arrives: 0, drives: 200_000, data: 10 * petabyte, failures }
+  day = replay.replay([log], policy_with(petabyte)).calendar[1].first_day + 2
+  log.failures.truncate(day - 1)
+  log.failures.push(200_000 - log.failures.sum(count => Int(count)) - survivors)
+  log.failures.grow_by(40, 0)
+  (day, copy replay.replay([log], policy_with(petabyte)).calendar[1..])
+}
+
+test "a retreat keeps its goal while that fits, and otherwise starts again the same day" {
+  survivors = each(8, 9, 12, 13)
+  (day, retreats) = wrecked_in_retreat(survivors)
+  expect retreats[0].to == 10
+  if survivors == 13 {
+    expect retreats[0].ending == :finished
+    return
+  }
+
+  expect retreats[0].ending == :too_few_drives and retreats[0].traffic.total() == 2 * petabyte
+  expect retreats[1..].map(entry => (entry.first_day, entry.from, entry.to, entry.traffic.read))
+    == if survivors == 8 { [] } else { [(day, 20, 6, 10 * petabyte)] }
 }

@@ -35,6 +35,9 @@ pub fn Batch.new(
 // The width that it's being converted to, or else the one that it has.
 pub fn Batch.goal(self) -> Width { @conversion?.to else @width }
 
+// Whether there's a working drive for each piece of a stripe of this width.
+pub fn Batch.fits(self, width: Width) -> Bool { @history.working >= width + @parity }
+
 pub fn Batch.parity_size(self, width: Width) -> Bytes {
   stripes.parity_bytes(@data, width, @parity)
 }
@@ -66,7 +69,7 @@ fn Batch.traffic_of(self, to: Width, done: Bytes) -> Traffic {
 }
 
 // Spends a day, and at most `budget` bytes, on getting to the width `goal`. Unfinished parity of
-// any other width is thrown away.
+// any other width is thrown away, and so is its own if there are too few drives for it.
 fn Batch.work(edit self, goal: Width, budget: Bytes) {
   claim @traffic.total() <= budget
 
@@ -81,12 +84,13 @@ fn Batch.work(edit self, goal: Width, budget: Bytes) {
   claim is_accounted_for(old self, self)
 
   // An order that's allowed gets all of the budget that it can use.
-  claim if goal < old @width or (goal > old @width and (old @history).is_enough()) {
+  claim if (goal < old @width or (goal > old @width and (old @history).is_enough()))
+      and (old @history).working >= goal + @parity {
     @traffic.total() == min(budget, @cost(goal) - (old self).progress(goal))
       and (@width == goal) == ((old self).progress(goal) + budget >= @cost(goal))
   }
 
-  if goal == @width or (goal > @width and not @history.is_enough()) {
+  if goal == @width or not @fits(goal) or (goal > @width and not @history.is_enough()) {
     @conversion = none
     @traffic = Traffic {}
     return

@@ -62,7 +62,10 @@ pub fn replay(logs: [BatchLog], policy: Policy) -> Outcome {
     invariant schedule.has_moved_since(days.sum(day => day.traffic.read + day.traffic.written))
     invariant every batch in schedule.batches { has_history_of(batch, logs) }
     invariant every entry in schedule.calendar.entries { has_history_for(entry, logs) }
-    invariant every entry in schedule.calendar.entries { has_drives_for(entry, logs, policy.ladder.parity) }
+    invariant every entry in schedule.calendar.entries {
+      has_drives_for(entry, logs, policy.ladder.parity)
+    }
+
     invariant every day in days { day.number < schedule.today or schedule.batches.is_empty() }
     invariant every day in days { day.traffic.read + day.traffic.written <= policy.allowance }
 

@@ -72,6 +72,7 @@ fn note(entry: Entry) -> Text {
   match entry.ending else panic("every batch has retired, so every conversion has ended") {
     :finished => reason
     :abandoned => "abandoned: the forecast worsened"
+    :too_few_drives => "abandoned: too few drives"
     :retired => "unfinished: the batch's counts end"
   }
 }

@@ -3,7 +3,9 @@
 part proofs/schedule
 
 import time { DayNumber }
-import ./calendar { Calendar, Entry, bytes_moved, continues, is_begun_by, is_paid_for, is_untouched, is_worked_by }
+import ./calendar {
+  Calendar, Entry, bytes_moved, continues, is_begun_by, is_paid_for, is_untouched, is_worked_by,
+}
 import ./history { Drives }
 import ./planner { Policy }
 import ./pool { Batch }
@@ -78,10 +80,12 @@ pub spec fn Schedule.began_entries_from(self, first: Size) -> Bool {
   }
 }
 
-// Since the calendar was `earlier`, it has only been worked on today, by batches with enough drives.
+// Since the calendar was `earlier`, it has only been worked on today, by batches with enough
+// drives.
 pub spec fn Schedule.had_drives_since(self, earlier: [Entry]) -> Bool {
   every at, entry in @calendar.entries {
-    is_untouched(entry, earlier.get(at)) or any batch in @batches { is_worked_by(entry, batch, @today) }
+    is_untouched(entry, earlier.get(at))
+      or any batch in @batches { is_worked_by(entry, batch, @today) }
   }
 }
 
