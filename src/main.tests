@@ -158,3 +158,11 @@ test "a retreat to 6+3 is dropped with 8 drives left, and finished with 9" with 
     jumping("ash", "10PB", "40 12 12 {failures}{" 0".repeat(10)}"),
   ])
 }
+
+test "the summary says when a clean record is an estimate" with scenarios {
+  expect_report("estimated.txt", "", [
+    "allowance 1PB",
+    "batch ash 2020-01-01 500 1PB\nfailures 0 0 0",
+    "batch birch 2020-01-01 500 1PB\nrates 0:1\nfailures 0 0 0",
+  ])
+}
