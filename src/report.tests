@@ -1,3 +1,4 @@
+import ./curve { Curve, Point }
 import ./history { Drives }
 import ./model
 import ./planner { Allowance }
@@ -99,4 +100,40 @@ test "the report leaves out no conversion, no day below the target and no byte" 
   ] {
     expect totals.contains(phrase)
   }
+}
+
+// The last line of the report on one-day batches, which either have their true rates or don't.
+fn verdict_on(has_rates: [Bool]) -> Text {
+  rates = Curve.of_points([Point { age: 0, percent: 1.0 }])
+  logs = has_rates.map(is_known => BatchLog {
+    name: "a",
+    arrives: 0,
+    drives: 500,
+    data: 1,
+    rates: if is_known { rates } else { none },
+    failures: [0],
+  })
+
+  policy = Policy { ladder: Ladder.new([6], 3, 0.16), allowance: 1, surprise: 0.0 }
+  text = report(logs, policy, replay.replay(logs, policy))
+  text.lines().last() else panic("it has lines")
+}
+
+test "the verdict says how many batches it guessed at, if any" (last: Bool, others: List<Bool>) {
+  has_rates = others + [last]
+  guesses = has_rates.count(is_known => not is_known)
+  noun = if others.is_empty() { "batch" } else { "batches" }
+  caveat: Text = if guesses == 0 {
+    ""
+  } else {
+    " ({guesses} of {has_rates.size} {noun} estimated in hindsight)"
+  }
+
+  expect verdict_on(has_rates) == "below target  0 of 1 day{caveat}"
+}
+
+test "and says it of one batch, or of thousands" {
+  expect verdict_on([false]).ends_with(" (1 of 1 batch estimated in hindsight)")
+  expect verdict_on(List.filled(1000, false) + [true])
+    .ends_with(" (1,000 of 1,001 batches estimated in hindsight)")
 }
