@@ -42,7 +42,8 @@ The exit code is 1 for an invalid fleet, 2 for a wrong option or unreadable file
 A batch is in service for as many days as it has counts. `rates` is only used to judge the result.
 Without it, each day's rate is estimated in hindsight from the days around it, as far as the nearest
 clear jump or burst. That's good to about a tenth in a large batch, though a slight jump is blurred.
-With a few hundred drives, months can be misjudged either way.
+With a few hundred drives, months can be misjudged either way. So the summary says how many batches were
+estimated, as in `0 of 3 days (1 of 2 batches estimated in hindsight)`. The CSV doesn't.
 
 ## How it decides
 - **The target** is to be as safe as the narrowest stripe is at a failure rate of 16% a year. The

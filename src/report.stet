@@ -14,7 +14,7 @@ pub fn report(logs: [BatchLog], policy: Policy, outcome: Outcome) -> Text {
     "Conversion calendar\n{calendar_table(logs, policy.ladder, outcome)}",
     "Batches\n{batches_table(logs, outcome)}",
     "Days below the protection target\n{lapses_table(logs, policy.ladder, outcome)}",
-    "Summary\n{summary(policy, outcome)}",
+    "Summary\n{summary(logs, policy, outcome)}",
   ]
 
   sections.join("\n")
@@ -126,7 +126,7 @@ fn lapses_table(logs: [BatchLog], ladder: Ladder, outcome: Outcome) -> Text {
   unicode.format_table(rows, [:left, :left, :left, :right, :right, :right])
 }
 
-fn summary(policy: Policy, outcome: Outcome) -> Text {
+fn summary(logs: [BatchLog], policy: Policy, outcome: Outcome) -> Text {
   var space = Space {}, read = i128(0), written = i128(0), busiest = 0
   for day in outcome.days {
     space.add(day.space)
@@ -152,10 +152,18 @@ fn summary(policy: Policy, outcome: Outcome) -> Text {
       ],
       ["traffic", "{size(F64(read))} read, {size(F64(written))} written"],
       ["busiest day", "{size(F64(busiest))} of the {size(F64(policy.allowance))} allowed"],
-      ["below target", "{below.with_commas()} of {days.with_noun("day", "days")}"],
+      ["below target", "{below.with_commas()} of {days.with_noun("day", "days")}{caveat(logs)}"],
     ],
     [],
   )
+}
+
+// Without its true rates, a batch's days below the target are only an estimate.
+fn caveat(logs: [BatchLog]) -> Text {
+  estimated = logs.count(log => log.rates is none)
+  if estimated == 0 { return "" }
+  batches = logs.size.with_noun("batch", "batches")
+  " ({estimated.with_commas()} of {batches} estimated in hindsight)"
 }
 
 fn share_saved(space: Space) -> Text {

@@ -24,4 +24,4 @@ space saved   4.6% against 6+3 throughout, or 4.1 TB on an average day
 conversions   2 finished, 0 cut short
 traffic       120.0 TB read, 39.0 TB written
 busiest day   23.0 TB of the 23.0 TB allowed
-below target  9 of 150 days
+below target  9 of 150 days (1 of 2 batches estimated in hindsight)
