@@ -255,6 +255,7 @@ fn Calendar.end(edit self, id: Size, ending: Ending) {
   @entries[at].ending = ending
   @open[id] = none
 
+  // The earlier entries give the same widths as before, and no later one is this batch's.
   proof same_widths(old @entries, @entries, at, id, @first_width)
   proof width_lasts(@entries, at + 1, @entries.size, id, @first_width)
 }

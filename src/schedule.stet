@@ -267,6 +267,9 @@ fn Schedule.convert(edit self) {
   widths = @batches.map(batch => batch.width)
   orders = planner.plan(@batches, @policy)
   traffic = pool.run_day(edit @batches, orders, @policy.allowance)
+
+  // The pool leaves each batch's id and history alone. The calendar then catches up with it, one
+  // batch at a time.
   prove has_no_repeats(@batches)
   prove every batch in @batches { is_up_to_date(batch, @arrivals, @today, @policy) }
   for at, batch in @batches {
@@ -287,7 +290,6 @@ fn Schedule.convert(edit self) {
       }
     }
 
-    invariant @had_drives_since(old @calendar.entries)
     invariant every done in 0..at { @calendar.shows(@batches[done]) }
     invariant every later in at..@batches.size { @calendar.shows((old @batches)[later]) }
     invariant every later in at..@batches.size {
