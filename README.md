@@ -65,18 +65,20 @@ estimated, as in `0 of 3 days (1 of 2 batches estimated in hindsight)`. The CSV 
 ## Limits
 - **The target is relative.** It compares stripes with the narrowest, and isn't a chance of loss.
 - **A climb that's steeper than `--surprise` can be late.** If batches climb twice as fast together, and
-  the allowance needs a year to bring them all back, they spend about 100 days below the target. A
+  the allowance needs a year to bring them all back, they spend months below the target. A
   higher `--surprise` is safer, and saves less.
 - **Small batches need no more history than large ones,** though their counts can hide even a
   foreseeable climb. With 30 batches of 500 or 1,000 drives climbing at `--surprise`, about one fleet
-  in four has a late batch, for up to 96 days in all.
+  in four has a late batch, sometimes for months.
 - **Old parity is released by whole batches,** so a conversion needs room for both parities, and
   protects nothing until it's finished.
 - **A retreat that has begun keeps its goal,** even if a jump makes that unsafe too. The batch is off
   its weakest stripes sooner, but needs a second retreat, so it can be below the target for nearly
   twice as long.
 - **A jump can take several days to be acted on,** since the shortest window is 8 days. When a million
-  drives go from 2% to 9% overnight, the retreat starts after 5 days.
+  drives go from 2% to 9% overnight, their retreat from 10+3 starts after 5 days.
+- **A small jump costs as much space as a large one,** if it makes a retreat due at once, and so does a
+  false alarm. The batch goes to the narrowest stripe, and isn't widened again for 180 days.
 
 ## What's proved
 These hold for a whole replay, with any fleet and any options:
@@ -110,12 +112,15 @@ checked at run time. A planner that never converted anything would keep all of t
   - In fleets whose six batches, of 2,000 to 50,000 drives, wear out together on noisy counts, with 10
     to 400 days needed for all of their retreats, none of 1.4 million days was below the target when
     the climb was at most half of `--surprise`, and 6 of 246,136 were when it equaled it.
+- **Who gets the allowance.** On generated mornings, retreats that are due at once get it in order of
+  danger for each byte, and a batch that no stripe fits makes no difference to the others. That a
+  dropped retreat starts again is tested too.
 - **Each day's stored bytes, and the days below the target.** A plain version of the replay has to
   agree to the byte, on generated fleets with varied widths, parity, targets and allowances. It shares
   the planner and the rate that each width can stand.
 - That rate, and so that wider stripes are the weaker ones. The estimates, reading the file and the
   options, and printing the report and its totals.
-- **Hindsight.** Over 100 made-up fleets with three shocks each, 7,401 of 350,272 days were below the
+- **Hindsight.** Over 100 made-up fleets with three shocks each, 7,366 of 350,272 days were below the
   target. Without the true rates, it missed a batch on 58 days, and wrongly blamed one on 549.
 
 A fleet of 2,000 batches, with 4.4 million daily counts, replays in under 2 seconds and 200 MB, or in
