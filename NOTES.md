@@ -13,6 +13,11 @@ None.
 6. The report is honest: it counts every day below the target, and every byte that's moved or stored.
 7. A retreat that begins due at once is always to the narrowest stripe.
 8. No byte is moved toward a stripe that has more pieces than the batch has working drives that morning.
+9. Following `plan` every morning from a batch's arrival, for every batch, gives exactly replay's
+   conversions and daily traffic.
+10. Whatever the stripe lines say, plan's orders stay within the allowance, keep old parity until the new
+    is complete, and move no byte toward weaker protection on too little history, or toward a stripe that
+    doesn't fit.
 
 ## Other rules
 - The protection target is the chance of loss that the narrowest stripe has at a given yearly failure
@@ -22,8 +27,8 @@ None.
   whole batches.
 - Wear-out could be foreseen if it climbs no faster than `--surprise`, which is 3% a year by default.
 - The forecast's shortest window is 8 days, so a jump can take several days to be acted on.
-- Every batch arrives on the narrowest stripe. Space saved is measured against staying there, and
-  counts unfinished parity as used.
+- In a replay, every batch arrives on the narrowest stripe. Space saved is measured against staying
+  there, and counts unfinished parity as used.
 - Failed drives aren't replaced, and the batch's data stays the same size. Repair traffic isn't
   charged to the allowance.
 - New parity protects a batch from the day after it's finished.
@@ -54,3 +59,31 @@ None.
 - Pieces are 1 MB, and a partly filled stripe has all of its parity. Units are powers of 1,000, unless
   they're written as in TiB.
 - A batch has at most a billion drives and 1000PB of data, which keeps byte counts exact.
+
+## Rules for `plan`
+- A batch has at most one stripe line, with its parts in the order width, `since`, `to … done …`. Replay
+  checks only its form, so it accepts any whole number as a width, and `done 0`.
+- Plan ignores `rates` and retired batches, though their lines still have to be valid. Today is the day
+  after the last count of the batches in service.
+- Plan never guesses. It exits with 1 if no batch is in service, and names a batch that has no stripe
+  line, counts that stop early, a width that isn't in `--widths`, a `to` that's its present width, a
+  `since` before its arrival or after yesterday, or a `done` that's 0 or not less than the price.
+- Every batch needs a count, so a new one joins the file on the morning after it arrives. Replay has no
+  work for it on its first day either.
+- Orders are decided by replay's rules, ties included, and listed in file order. A dropped conversion
+  comes before its replacement. Notes go by this morning's forecast, and one that's kept but gets nothing
+  is `paused`.
+- A stated widening with too little history is dropped, and takes no allowance. The reasons for a drop
+  rank as too few drives, too little history, and then a worsened forecast.
+- A batch that's already wide with too little history retreats when its forecast says.
+- `since` starts the 180 days' rest, and a batch without one isn't resting. Finishing a conversion sets it
+  to today, and nothing else changes it.
+- Retreats ahead are those of the batches wider than the narrowest, before today's orders, in the order
+  that retreats get the allowance. The figures suppose that they run one after another on all of it, so
+  that one begins on what another leaves of a day.
+- `start by` is the last day, today at the earliest, that leaves the retreat and each one below it seven
+  whole days to spare. A retreat is in time if it ends before its due date.
+- Wide batches that no stripe fits come last, in file order, and count toward no figure. One that's
+  already on the narrowest stripe has no retreat, so it isn't listed, however few drives it has.
+- `allowance needed` is the least at which only retreats due at once are late. It has no days to spare.
+- A date after the year 9999 is printed with a five-digit year.
