@@ -4,7 +4,17 @@ import time { Date, DayNumber }
 import ./curve { Curve, Point }
 import ./history { Drives }
 import ./planner { Allowance }
-import ./stripes { DataBytes }
+import ./stripes { Bytes, DataBytes }
+
+// What a stripe line says of a batch this morning. Only its form has been checked, so its numbers
+// may make no sense for the batch.
+pub type State = in_service(Stripe) | retired
+
+// `since` is the day that the batch's last conversion finished.
+pub data Stripe { width: Int, since: Int? = none, conversion: Progress? = none }
+
+// A conversion that's under way, and the bytes read and written for it so far.
+pub data Progress { to: Int, done: Bytes }
 
 // One batch's whole life. It's in service from the day it arrives, for as many days as it has
 // counts.
@@ -13,6 +23,7 @@ pub data BatchLog {
   arrives: DayNumber,
   drives: Drives,
   data: DataBytes,
+  state: State? = none,
   rates: Curve? = none,
   failures: List<Drives> = [],
 }
@@ -24,7 +35,7 @@ pub data Fleet { allowance: Allowance, batches: List<BatchLog> }
 
 pub table Problem   | message: Str {
   not_utf8          | "it isn't UTF-8"
-  unknown_line      | "a line has to begin with allowance, batch, rates or failures"
+  unknown_line      | "a line has to begin with allowance, batch, stripe, rates or failures"
   bad_allowance     | "expected a size of at least 1 byte, as in: allowance 2PB"
   second_allowance  | "the allowance was already given"
   bad_batch         | "expected a name, a date, drives and data, as in: batch ash 2020-01-06 5000 30PB"
@@ -33,6 +44,8 @@ pub table Problem   | message: Str {
   bad_data          | "a batch holds from 1 byte to 1000PB"
   same_name         | "another batch has this name"
   outside_batch     | "a batch line has to come first"
+  bad_stripe        | "expected retired or a width, as in: stripe 14 since 2024-09-20 to 10 done 4PB"
+  second_stripe     | "this batch's stripe was already given"
   bad_rates         | "expected AGE:PERCENT pairs with rising ages, as in: rates 0:4.5 90:1"
   second_rates      | "this batch's rates were already given"
   bad_count         | "a failure count has to be a whole number, 0 or more"
@@ -90,6 +103,7 @@ fn Parser.read_line(edit self, line: [u8], number: Int) {
   match keyword {
     "allowance" => @read_allowance(values)
     "batch" => @read_batch(values, number)
+    "stripe" => @read_stripe(values)
     "rates" => @read_rates(values)
     "failures" => @read_failures(values)
     else => fail Problem.unknown_line
@@ -115,6 +129,30 @@ fn Parser.read_batch(edit self, values: [Str], number: Int) {
 
   @name_lines[name] = number
   @batches.push(BatchLog { name, arrives: arrives.day_number(), drives: @working, data })
+}
+
+fn Parser.read_stripe(edit self, values: [Str]) {
+  edit batch = @batches.last() else fail Problem.outside_batch
+  if batch.state is not none { fail Problem.second_stripe }
+  state = parse_state(values) else fail Problem.bad_stripe
+  batch.state = state
+}
+
+fn parse_state(values: [Str]) -> State? {
+  if values is ["retired"] { return State.retired }
+  var stripe = Stripe { width: try (try values.first()).parse_digits(10) }, rest = values[1..]
+  if rest is ["since", date, ..] {
+    stripe.since = (try Date.parse(date)).day_number()
+    rest = rest[2..]
+  }
+
+  if not rest.is_empty() {
+    ["to", to, "done", size] = rest else return none
+    done = try SizeBase.decimal.parse_size(size)
+    stripe.conversion = Progress { to: try to.parse_digits(10), done }
+  }
+
+  State.in_service(stripe)
 }
 
 fn Parser.read_rates(edit self, values: [Str]) {
@@ -150,6 +188,7 @@ pub fn Fleet.file_text(self) -> Text {
   for batch in @batches {
     arrives = Date.from_day_number(batch.arrives)
     text.add("\nbatch {batch.name} {arrives} {batch.drives} {exact_size(batch.data)}\n")
+    if batch.state is some(state) { text.add("{state.line()}\n") }
     if batch.rates is some(rates) {
       text.add("rates")
       for point in rates.points { text.add(" {point.age}:{point.percent}") }
@@ -164,6 +203,14 @@ pub fn Fleet.file_text(self) -> Text {
   }
 
   text
+}
+
+pub fn State.line(self) -> Text {
+  :in_service(stripe) = self else return "stripe retired"
+  var line = "stripe {stripe.width}"
+  if stripe.since is some(day) { line.add(" since {Date.from_day_number(day)}") }
+  if stripe.conversion is some(work) { line.add(" to {work.to} done {work.done}") }
+  line
 }
 
 // A size in the largest unit that divides it.

@@ -2,6 +2,7 @@ const sample = """
   allowance 1500TB
 
   batch ash 1970-01-11 100 30PB
+  stripe 14 since 1970-01-12 to 10 done 4000
   rates 0:4.5 90:1
   failures 0 2 98
 
@@ -15,6 +16,12 @@ test "a file is read, and written back the same" {
   expect fleet.allowance == 1_500_000_000_000_000
   expect fleet.batches[0].failures == [0, 2, 98] and fleet.batches[0].retires() == 13
   expect fleet.batches[0].rates?.rate_at(90) == 0.01
+  expect fleet.batches[0].state == State.in_service(Stripe {
+    width: 14,
+    since: 11,
+    conversion: Progress { to: 10, done: 4000 },
+  })
+
   expect fleet.batches[1]
     == BatchLog { name: "birch", arrives: 0, drives: 7, data: 1234, failures: [1] }
   expect fleet.file_text() == sample
@@ -60,6 +67,22 @@ test problem_after {
   "rates 0:1e999"                   => :bad_rates
   "rates 0"                         => :bad_rates
   "rates 0:1\nrates 0:1"            => :second_rates
+  "stripe retired"                  => none
+  "stripe 0 to 999 done 0"          => none
+  "stripe 6 to 6 done 0PB"          => none
+  "stripe 6\nstripe 6"              => :second_stripe
+  "stripe"                          => :bad_stripe
+  "stripe -6"                       => :bad_stripe
+  "stripe 6+3"                      => :bad_stripe
+  "stripe retired since 2020-01-01" => :bad_stripe
+  "stripe since 2020-01-01"         => :bad_stripe
+  "stripe 6 since"                  => :bad_stripe
+  "stripe 6 since 2020-02-30"       => :bad_stripe
+  "stripe 6 to 10"                  => :bad_stripe
+  "stripe 6 done 1"                 => :bad_stripe
+  "stripe 6 to x done 1"            => :bad_stripe
+  "stripe 6 to 10 done -1"          => :bad_stripe
+  "stripe 6 to 10 done 1 PB"        => :bad_stripe
 }
 
 test "problems with the start of a file, or all of it" {
@@ -70,10 +93,29 @@ test "problems with the start of a file, or all of it" {
     ..,
   }
 
-  expect parse(each("failures 0", "rates 0:1")) fails Invalid { problem: :outside_batch, .. }
+  expect parse(each("failures 0", "rates 0:1", "stripe 6")) fails Invalid {
+    problem: :outside_batch,
+    ..,
+  }
+
   expect parse([0xff]) fails Invalid { problem: :not_utf8, .. }
 }
 
 test "every size is written exactly" (bytes: Allowance) {
   expect parse_allowance(exact_size(bytes)) == bytes
+}
+
+test "every stripe line reads back the same" (
+  width: Size,
+  since: DayNumber?,
+  to: Size?,
+  done: Bytes,
+) {
+  state = State.in_service(Stripe {
+    width,
+    since: since.map(day => Int(day)),
+    conversion: to.map(goal => Progress { to: goal, done }),
+  })
+
+  expect parse_state(state.line().words().list()[1..]) == state
 }

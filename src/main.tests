@@ -166,3 +166,27 @@ test "the summary says when a clean record is an estimate" with scenarios {
     "batch birch 2020-01-01 500 1PB\nrates 0:1\nfailures 0 0 0",
   ])
 }
+
+test "a replay ignores what the stripe lines say" with scenarios {
+  fleet = """
+    allowance 2PB
+    batch ash 2025-02-26 5000 3PB
+    stripe 12 to 10 done 1PB
+    rates 0:1
+    failures 0 1 0
+    batch birch 2025-02-26 5000 3PB
+    stripe retired
+    rates 0:1
+    failures 0 1
+    """
+  rows = """
+    date,read,written,stored,baseline,batches_below_target
+    2025-02-26,0,0,9000000000000000,9000000000000000,0
+    2025-02-27,0,0,9000000000000000,9000000000000000,0
+    2025-02-28,0,0,4500000000000000,4500000000000000,0
+
+    """
+  with_tool(() => {
+    expect run_command("replay --daily", input: fleet) == CommandResult { stdout: rows }
+  })
+}
