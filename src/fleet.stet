@@ -31,6 +31,11 @@ pub data BatchLog {
 // The day after its last.
 pub fn BatchLog.retires(self) -> Int { @arrives + @failures.size }
 
+// What its stripe line says, if that has it in service.
+pub fn BatchLog.stripe(self) -> Stripe? {
+  if @state is some(:in_service(stripe)) { stripe } else { none }
+}
+
 pub data Fleet { allowance: Allowance, batches: List<BatchLog> }
 
 pub table Problem   | message: Str {

@@ -32,6 +32,26 @@ pub fn Batch.new(
   Batch { id, data, parity, history: History.new(drives), first_width: width, width }
 }
 
+// A batch that's taken over partway through its life. If it was being widened on too little
+// history, that parity is thrown away.
+pub fn Batch.resume(
+  id: Size,
+  take history: History,
+  data: DataBytes,
+  width: Width,
+  parity: ParityPieces,
+  converted_at: Int?,
+  begun: Conversion?,
+) -> Batch {
+  require if begun is some(work) {
+    work.to != width and work.done < stripes.price(data, work.to, parity).total()
+  }
+
+  is_allowed = begun is some(work) and (work.to < width or history.is_enough())
+  conversion = if is_allowed { begun } else { none }
+  Batch { id, data, parity, history, first_width: width, width, converted_at, conversion }
+}
+
 // The width that it's being converted to, or else the one that it has.
 pub fn Batch.goal(self) -> Width { @conversion?.to else @width }
 
