@@ -1,0 +1,63 @@
+import ./helpers { batch_lines }
+import ./stripes { Ladder }
+
+const petabyte = 1_000_000_000_000_000
+
+fn steps_for(batches: [Text]) -> List<Step> {
+  logs = fleet.parse("allowance 1\n{batches.join("")}").batches
+  ladder = Ladder.new([6, 10, 14], 3, 0.16)
+  plan(logs, Policy { ladder, allowance: petabyte, surprise: 0.03 }).steps
+}
+
+test "a batch is widened once it has rested for 180 days, or if it gives no date" {
+  (line, goal) = each(("6 since 2024-09-03", 6), ("6 since 2024-09-02", 14), ("6", 14))
+  expect steps_for([batch_lines("ash", 36_500, "6PB", line, [(200, 1)])])[0].goal == goal
+}
+
+test "only finishing changes since" {
+  (done, after) = each(
+    ("7999999999999999", "stripe 14 since 2024-09-01 to 6 done 8999999999999999"),
+    ("8PB", "stripe 6 since 2025-03-01"),
+  )
+
+  line = "14 since 2024-09-01 to 6 done {done}"
+  step = steps_for([batch_lines("ash", 36_500, "6PB", line, [(200, 1)])])[0]
+  expect step.bytes == petabyte and fleet.State.in_service(step.after).line() == after
+}
+
+// The batch loses this many of its 36,500 drives on the last of its days.
+fn drop_after(days: Int, failures: Int) -> Drop? {
+  counts = [(days - 1, 1), (1, failures)]
+  steps_for([batch_lines("ash", 36_500, "6PB", "6 to 14 done 1PB", counts)])[0].dropped
+}
+
+test drop_after {
+  90, 1      => none
+  89, 1      => :too_little_history
+  90, 500    => :forecast_worsened
+  89, 500    => :too_little_history
+  90, 36_395 => :too_few_drives
+  89, 36_396 => :too_few_drives
+  89, 36_395 => :too_little_history
+}
+
+test "a widening on too little history takes nothing from the others" {
+  others = batch_lines("birch", 36_500, "6PB", "6", [(200, 1)])
+  steps = steps_for([batch_lines("ash", 365_000, "900PB", "6 to 14 done 1", [(89, 10)]), others])
+  expect steps[0].bytes == 0 and steps[0].after == Stripe { width: 6 }
+  expect steps[1] == Step { ..steps_for([others])[0], batch: 1 } and steps[1].bytes == petabyte
+}
+
+test "a wide batch with too little history stays until its forecast says" {
+  (failures, goal) = each((10, 14), (100, 6))
+  expect steps_for([batch_lines("ash", 365_000, "3PB", "14", [(30, failures)])])[0].goal == goal
+}
+
+test "a tie goes to the earlier arrival, though the steps are in the file's order" {
+  steps = steps_for([
+    batch_lines("ash", 36_500, "6PB", "6", [(200, 1)]),
+    batch_lines("birch", 36_500, "6PB", "6", [(201, 1)]),
+  ])
+
+  expect steps.map(step => (step.batch, step.bytes)) == [(0, 0), (1, petabyte)]
+}
