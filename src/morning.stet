@@ -6,6 +6,7 @@ import ./planner { Policy }
 import ./pool { Batch }
 import ./standing
 import ./stripes { Width }
+import ./timetable { Timetable }
 
 // Why a conversion that was under way goes no further.
 pub type Drop = too_few_drives | too_little_history | forecast_worsened
@@ -23,16 +24,17 @@ pub data Step {
 }
 
 // There's a step for each batch in service, in the file's order.
-pub data Plan { today: Int, steps: List<Step> }
+pub data Plan { today: Int, steps: List<Step>, ahead: Timetable }
 
 pub fn plan(logs: [BatchLog], policy: Policy) -> Plan {
   var fleet = standing.read(logs, policy.ladder)
+  ahead = timetable.draw_up(fleet.batches, policy)
   orders = planner.plan(fleet.batches, policy)
   _ = pool.run_day(edit fleet.batches, orders, policy.allowance)
 
   var steps = fleet.batches.map(batch => step_of(batch, logs[batch.id], fleet.today, policy))
   steps.sort_by_int(step => step.batch)
-  Plan { today: fleet.today, steps }
+  Plan { today: fleet.today, steps, ahead }
 }
 
 // Compares a batch that has had today's work with what its stripe line says.

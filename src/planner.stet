@@ -12,7 +12,7 @@ import ./pool { Batch, Order }
 import ./stripes { Bytes, Ladder, Width }
 
 // A retreat aims to finish this many days before it's due.
-const margin_days = 7
+pub const margin_days = 7
 
 // A new width has to be expected to last this many days, so that noise doesn't undo it at once.
 const hold_days = 120
@@ -25,7 +25,8 @@ pub type Allowance = Int where 1 <= it
 // `surprise` is the yearly climb in failure rate that could begin unseen.
 pub data Policy { ladder: Ladder, allowance: Allowance, surprise: F64 }
 
-data Retreat { at: Size, due: Int, strain: F64, bytes: Bytes, is_started: Bool }
+// `at` is a position among the batches, and `due` is in days from today.
+pub data Retreat { at: Size, due: Int, strain: F64, bytes: Bytes, is_started: Bool }
 
 // A day's plan as it's being made. `backlog` is the bytes that every retreat still has to move.
 data Draft { orders: List<Order>, left: Bytes, backlog: i128 = 0 }
@@ -114,6 +115,16 @@ fn Policy.priority(self, retreat: Retreat) -> F64 {
   danger / F64(retreat.bytes)
 }
 
+// The lowest rank gets the allowance first.
+fn Policy.rank(self, retreat: Retreat) -> (Int, F64, F64) {
+  (retreat.due, -@priority(retreat), -retreat.strain)
+}
+
+// Every retreat that lies ahead, in the order that they get the allowance.
+pub fn Policy.retreats_ahead(self, batches: [Batch], outlooks: [Outlook]) -> List<Retreat> {
+  @retreats(batches, outlooks).sorted_by(retreat => @rank(retreat))
+}
+
 // The retreats to work on today, earliest due first. If one can't wait another day, nor can those
 // that are ahead of it in the queue. One that has started is always carried on.
 fn Policy.pressing(self, retreats: [Retreat], backlog: i128) -> List<Retreat> {
@@ -124,7 +135,7 @@ fn Policy.pressing(self, retreats: [Retreat], backlog: i128) -> List<Retreat> {
   // Most are due so late that they could wait for all of the others, and those needn't be sorted.
   last_day = @days_to_move(backlog) + margin_days
   var queue = retreats.filter(retreat => retreat.is_started or retreat.due <= last_day)
-  queue.sort_by(retreat => (retreat.due, -@priority(retreat), -retreat.strain))
+  queue.sort_by(retreat => @rank(retreat))
 
   var bytes = i128(0), urgent = 0
   for place, retreat in queue {
@@ -222,4 +233,4 @@ fn Policy.added_retreat(self, batch: Batch) -> Bytes {
   if batch.width == @ladder.narrowest() { batch.cost(batch.width) } else { 0 }
 }
 
-fn Policy.days_to_move(self, bytes: i128) -> i128 { (bytes + @allowance - 1) / @allowance }
+pub fn Policy.days_to_move(self, bytes: i128) -> i128 { (bytes + @allowance - 1) / @allowance }

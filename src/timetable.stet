@@ -1,0 +1,84 @@
+// When each retreat has to start, and whether it would end in time, if they all ran one after
+// another on the whole allowance. Days are counted from today, which is day 0.
+import ./forecast
+import ./planner { Policy, Retreat, margin_days }
+import ./pool { Batch }
+import ./stripes { Bytes, Width }
+
+// One retreat. `batch` is a position in the file.
+pub data Row {
+  batch: Size,
+  width: Width,
+  ceiling: F64,
+  bytes: Bytes,
+  due: Int,
+  start_by: Int?,  // This is none for one that's under way.
+  days_late: i128,
+}
+
+// A wide batch that no stripe fits.
+pub data Stranded { batch: Size, width: Width }
+
+// The rows are in the order that they get the allowance, and the stranded batches in the file's.
+pub data Timetable { rows: List<Row>, stranded: List<Stranded>, allowance_needed: i128? }
+
+pub fn draw_up(batches: [Batch], policy: Policy) -> Timetable {
+  outlooks = batches.map(batch => forecast.outlook(batch.history, policy.surprise))
+  retreats = policy.retreats_ahead(batches, outlooks)
+  starts = latest_starts(retreats, policy)
+  var rows = List<Row>(), moved = i128(0)
+  for place, retreat in retreats {
+    moved += retreat.bytes
+    rows.push(Row {
+      batch: batches[retreat.at].id,
+      width: batches[retreat.at].width,
+      ceiling: outlooks[retreat.at].ceiling,
+      bytes: retreat.bytes,
+      due: retreat.due,
+      start_by: if retreat.is_started { none } else { starts[place] },
+      days_late: max(policy.days_to_move(moved) - retreat.due, 0),
+    })
+  }
+
+  Timetable {
+    rows,
+    stranded: stranded(batches, policy.ladder.narrowest()),
+    allowance_needed: allowance_needed(retreats),
+  }
+}
+
+// For each retreat, the last day from which it and all of those after it would be done with the
+// planner's margin to spare, or today if that has passed.
+fn latest_starts(retreats: [Retreat], policy: Policy) -> List<Int> {
+  // Time is measured here in the bytes that the allowance could have moved by then.
+  var starts = List.filled(retreats.size, 0), latest = i128.max_value()
+  for place, retreat in reverse retreats {
+    latest = min(latest, i128(retreat.due - margin_days) * policy.allowance) - retreat.bytes
+    starts[place] = Int(max(latest, 0) / policy.allowance)
+  }
+
+  starts
+}
+
+// The least allowance at which only the retreats that are due at once are late. They still take
+// their turn ahead of the others.
+fn allowance_needed(retreats: [Retreat]) -> i128? {
+  var needed: i128? = none, moved = i128(0)
+  for retreat in retreats {
+    moved += retreat.bytes
+    if retreat.due > 0 {
+      needed = max(needed else 0, (moved + retreat.due - 1) / retreat.due)
+    }
+  }
+
+  needed
+}
+
+fn stranded(batches: [Batch], narrowest: Width) -> List<Stranded> {
+  found = batches.filter_map(batch => {
+    is_stranded = batch.width > narrowest and not batch.fits(narrowest)
+    if is_stranded { Stranded { batch: batch.id, width: batch.width } } else { none }
+  })
+
+  found.sorted_by(each => each.batch)
+}

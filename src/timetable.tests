@@ -1,0 +1,129 @@
+import ./helpers { history_of }
+import ./pool { Conversion }
+import ./stripes { Ladder }
+
+const megabyte = 1_000_000
+
+type Units = Int where 1 <= it <= 6
+
+// A batch's daily failures among 76,000 drives. On 14+3, these make it due in about a year, in two
+// months, in ten days and at once.
+table Health | failures: Int {
+  good       | 1
+  fair       | 6
+  poor       | 7
+  bad        | 12
+}
+
+// A unit of data is 6 MB, and takes 9 MB of traffic to get to 6+3.
+data Sample { is_wide: Bool, health: Health, units: Units, megabytes_done: Units? }
+
+fn Sample.batch(self, id: Size) -> Batch {
+  history = history_of(76_000, List.filled(100, @health.failures))
+  (width, to) = if @is_wide { (Width(14), Width(6)) } else { (Width(6), Width(14)) }
+  begun = @megabytes_done.map(done => Conversion { to, done: done * megabyte })
+  Batch.resume(id, history, @units * 6 * megabyte, width, 3, none, begun)
+}
+
+fn policy_with(allowance: Int) -> Policy {
+  Policy { ladder: Ladder.new([6, 10, 14], 3, 0.16), allowance, surprise: 0.03 }
+}
+
+// Works through the rows a day at a time from `start`, and returns the day on which each one ends.
+fn last_days(rows: [Row], start: Int, allowance: Int) -> List<Int> {
+  var day = start, left = allowance, ends = List<Int>()
+  for row in rows {
+    var bytes: Int = row.bytes
+    while bytes > left {
+      bytes -= left
+      (day, left) = (day + 1, allowance)
+    }
+
+    left -= bytes
+    ends.push(day)
+  }
+
+  ends
+}
+
+fn has_week_to_spare(rows: [Row], start: Int, allowance: Int) -> Bool {
+  ends = last_days(rows, start, allowance)
+  range_of(rows).all(at => rows[at].due - ends[at] - 1 >= 7)
+}
+
+fn is_enough(rows: [Row], allowance: Int) -> Bool {
+  ends = last_days(rows, 0, allowance)
+  range_of(rows).all(at => rows[at].due == 0 or ends[at] < rows[at].due)
+}
+
+fn range_of(rows: [Row]) -> List<Int> { List.filled_by(rows.size, at => at) }
+
+type Megabytes = Int where 1 <= it <= 30
+
+test "the figures are those of working through the rows a day at a time" (
+  samples: [Sample; 5],
+  megabytes: Megabytes,
+) {
+  allowance = megabytes * megabyte + each(-1, 0)
+  table = draw_up(List.filled_by(5, id => samples[id].batch(id)), policy_with(allowance))
+  rows = table.rows
+  expect rows.map(row => row.batch).sorted()
+    == List.filled_by(5, id => Size(id)).filter(id => samples[id].is_wide)
+  expect rows.map(row => row.due).is_sorted()
+
+  ends = last_days(rows, 0, allowance)
+  for at, row in rows {
+    sample = samples[row.batch]
+    expect row.bytes == (9 * sample.units - (sample.megabytes_done else 0)) * megabyte
+    expect row.days_late == if ends[at] < row.due { 0 } else { ends[at] - row.due + 1 }
+    expect (row.start_by is none) == (sample.megabytes_done is not none)
+    if row.start_by is some(day) {
+      expect day == 0 or (day > 0 and has_week_to_spare(rows[at..], day, allowance))
+      expect not has_week_to_spare(rows[at..], day + 1, allowance)
+    }
+  }
+
+  expect (table.allowance_needed is none) == rows.all(row => row.due == 0)
+  if table.allowance_needed is some(needed) {
+    expect is_enough(rows, Int(needed)) and not is_enough(rows, Int(needed) - 1)
+  }
+}
+
+// A retreat can begin before its `start by`, since that doesn't count the wait for the rows above.
+test "the allowance goes down the rows, and none is left waiting past its start" (
+  samples: [Sample; 5],
+  megabytes: Megabytes,
+) {
+  policy = policy_with(megabytes * megabyte)
+  batches = List.filled_by(5, id => samples[id].batch(id))
+  orders = planner.plan(batches, policy)
+  rows = draw_up(batches, policy).rows
+  ends = last_days(rows, 1, policy.allowance)
+  var left: Int = policy.allowance
+  for at, row in rows {
+    can_wait = row.start_by is not none
+      and range_of(rows)[at..].all(below => rows[below].due - ends[below] - 1 >= 7)
+    expect not (can_wait and row.start_by == 0)
+
+    order = orders[row.batch]
+    expect order.bytes
+      == if can_wait { 0 } else { min(left, batches[row.batch].remaining(order.goal)) }
+    left -= order.bytes
+  }
+}
+
+fn with_drives(id: Size, width: Width, drives: Int) -> Batch {
+  Batch.resume(id, history_of(drives, [0]), megabyte, width, 3, none, none)
+}
+
+test "wide batches that no stripe fits are set apart, in the file's order" {
+  batches = [
+    with_drives(3, 14, 8),
+    with_drives(2, 14, 9),
+    with_drives(1, 6, 8),
+    with_drives(0, 10, 1),
+  ]
+  table = draw_up(batches, policy_with(1))
+  expect table.stranded == [Stranded { batch: 0, width: 10 }, Stranded { batch: 3, width: 14 }]
+  expect table.rows.map(row => row.batch) == [2] and table.allowance_needed is none
+}
