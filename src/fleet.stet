@@ -213,10 +213,19 @@ pub fn Fleet.file_text(self) -> Text {
 pub fn State.line(self) -> Text {
   :in_service(stripe) = self else return "stripe retired"
   var line = "stripe {stripe.width}"
-  if stripe.since is some(day) { line.add(" since {Date.from_day_number(day)}") }
+  if stripe.since is some(day) { line.add(" since {date_text(day)}") }
   if stripe.conversion is some(work) { line.add(" to {work.to} done {work.done}") }
   line
 }
+
+// A plan's dates can be after 9999, where a Date ends. The calendar repeats every 400 years.
+pub fn date_text(day: Int) -> Text {
+  if DayNumber.of(day) is some(number) { return "{Date.from_day_number(number)}" }
+  earlier = Date.from_day_number(day - days_in_400_years)
+  "{earlier.year + 400}-{earlier.month.zero_pad(2)}-{earlier.day.zero_pad(2)}"
+}
+
+const days_in_400_years = 146_097
 
 // A size in the largest unit that divides it.
 fn exact_size(bytes: Int) -> Text {

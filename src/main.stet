@@ -2,17 +2,22 @@
 import cli
 import io
 import system
-import ./fleet
+import ./fleet { BatchLog }
 import ./make_up { BatchCount, Years }
+import ./morning
+import ./plan_report
 import ./planner { Policy }
 import ./replay
 import ./report
+import ./standing
 import ./stripes { Ladder, ParityPieces, Width }
 
 // Adjusts stripe widths as batches of drives age.
 type Command =
-  | make_up(MakeUp)                        // print a made-up fleet's daily failure counts
-  | replay(file: cli.FileOrDash?, Replay)  // plan a fleet's conversions, and report how they went
+  | make_up(MakeUp)  // print a made-up fleet's daily failure counts
+  // plan a fleet's conversions, and report how they went
+  | replay(file: cli.FileOrDash?, Rules, Replay)
+  | plan(file: cli.FileOrDash?, Rules)  // say what to convert today, and what falls due next
 
 data MakeUp {
   seed: Int = 1,            // the same seed gives the same fleet
@@ -21,12 +26,15 @@ data MakeUp {
   shocks: Size = 0,         // how many have a sudden jump in failures
 } where shocks <= batches, "--shocks is more than --batches"
 
-data Replay {
+data Rules {
   allowance: Text?,  // bytes that may be read and written each day, in place of the file's
   widths: Text = "6,10,14,20,30",  // the numbers of data pieces that a stripe may have
   parity: ParityPieces = 3,  // parity pieces in each stripe
   target: Percent = 16.0,  // be as safe as the narrowest stripe is at this yearly failure rate
   surprise: Percent = 3.0,  // how far a failure rate may climb in a year with no warning
+}
+
+data Replay {
   daily: Bool,  // print a CSV row for each day, in place of the report
 }
 
@@ -34,7 +42,7 @@ type Percent = F64 where 0.0 <= it <= 100.0, "has to be from 0 to 100"
 
 Command is cli.Cli
 
-Replay is cli.Cli {
+Rules is cli.Cli {
   allowance as "--allowance SIZE",
   widths as "--widths LIST",
   target as "--target PERCENT",
@@ -47,7 +55,7 @@ fn parse_widths(list: Str) -> List<Width>? {
   widths
 }
 
-fn run_replay(file: cli.FileOrDash?, options: Replay) -> Text {
+fn load(file: cli.FileOrDash?, options: Rules) -> (List<BatchLog>, Policy) {
   widths = parse_widths(options.widths)
     else fail cli.invalid("parity", "--widths has to be numbers from 1 to 250, as in 6,10,20")
   allowance = options.allowance.map(
@@ -62,15 +70,26 @@ fn run_replay(file: cli.FileOrDash?, options: Replay) -> Text {
     surprise: options.surprise / 100.0,
   }
 
-  outcome = replay.replay(loaded.batches, policy)
-  if options.daily { report.daily(outcome) } else { report.report(loaded.batches, policy, outcome) }
+  (take loaded.batches, policy)
+}
+
+fn run_replay(file: cli.FileOrDash?, rules: Rules, options: Replay) -> Text {
+  (logs, policy) = load(file, rules)
+  outcome = replay.replay(logs, policy)
+  if options.daily { report.daily(outcome) } else { report.report(logs, policy, outcome) }
+}
+
+fn run_plan(file: cli.FileOrDash?, rules: Rules) -> Text {
+  (logs, policy) = load(file, rules)
+  plan_report.report(logs, policy, morning.plan(logs, policy))
 }
 
 fn run() -> Text {
   match cli.read<Command>("parity") {
     :make_up(options) =>
       make_up.make_up(options.seed, options.batches, options.years, options.shocks).file_text()
-    :replay(file, options) => run_replay(file, options)
+    :replay(file, rules, options) => run_replay(file, rules, options)
+    :plan(file, rules) => run_plan(file, rules)
   }
 }
 
@@ -79,6 +98,7 @@ fn main() -> u8 {
     return match e {
       cli.Error(reason) => cli.report(reason)
       fleet.Invalid(reason) => io.report(1, "parity: {system.unquoted_line(reason.text())}")
+      standing.Refusal(reason) => io.report(1, "parity: {system.unquoted_line(reason.text())}")
       io.Error(reason) => io.report(2, "parity: {reason}")
     }
   }

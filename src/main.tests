@@ -1,5 +1,6 @@
 // These tests run the real main on a simulated machine.
 import server/scenarios { CommandResult, run_command, start_command, write_file }
+import ./helpers { batch_lines }
 
 fn with_tool(scene: fn()) { scenarios.run(main, autostart: false, scene) }
 
@@ -100,13 +101,17 @@ test "a wrong option for a replay is named" with scenarios {
 
 const reports = embed "golden/"
 
-// Checks all that a replay prints against a file in golden/.
-fn expect_report(name: Str, options: Str, lines: [Text]) {
+// Checks all that a command prints against a file in golden/.
+fn expect_output(name: Str, command: Str, lines: [Text]) {
   (_, bytes) = reports.first_where(((file, _)) => file == name) else panic("there's such a file")
   with_tool(() => {
     write_file("fleet.txt", lines.join("\n"))
-    expect run_command("replay fleet.txt {options}") == CommandResult { stdout: bytes.utf8_lossy() }
+    expect run_command(command) == CommandResult { stdout: bytes.utf8_lossy() }
   })
+}
+
+fn expect_report(name: Str, options: Str, lines: [Text]) {
+  expect_output(name, "replay fleet.txt {options}", lines)
 }
 
 // A batch that loses one of its 36,500 drives a day, which is 1% a year, for 110 days, and then has
@@ -188,5 +193,94 @@ test "a replay ignores what the stripe lines say" with scenarios {
     """
   with_tool(() => {
     expect run_command("replay --daily", input: fleet) == CommandResult { stdout: rows }
+  })
+}
+
+fn expect_plan(name: Str, options: Str, lines: [Text]) {
+  expect_output(name, "plan fleet.txt {options}", lines)
+}
+
+test "a plan starts the retreat that can't wait, and gives the others their dates" with scenarios {
+  expect_plan("plan_first_morning.txt", "", [
+    "allowance 4PB",
+    batch_lines("ash", 36_500, "14PB", "6", [(200, 1)]),
+    batch_lines("birch", 76_000, "6PB", "14", [(100, 7)]),
+    batch_lines("cedar", 36_500, "30PB", "14 since 2024-09-20", [(300, 1)]),
+    batch_lines("fir", 120, "1PB", "6", [(150, 0)]),
+    "batch oak 2020-12-29 5000 3PB\nstripe retired\nfailures 0 1 0",
+  ])
+}
+
+test "the next morning, it finishes that and widens with what's left" with scenarios {
+  expect_plan("plan_next_morning.txt", "", [
+    "allowance 4PB",
+    batch_lines("ash", 36_500, "14PB", "6", [(200, 1)]) + "failures 1",
+    batch_lines("birch", 76_000, "6PB", "14 to 10 done 4000000000000000", [(100, 7)])
+      + "failures 7",
+    batch_lines("cedar", 36_500, "30PB", "14 since 2024-09-20", [(300, 1)]) + "failures 1",
+    batch_lines("fir", 120, "1PB", "6", [(150, 0)]) + "failures 0",
+    "batch oak 2020-12-29 5000 3PB\nstripe retired\nfailures 0 1 0",
+  ])
+}
+
+test "after a shock, a plan pauses a retreat and says how late the others are" with scenarios {
+  expect_plan("plan_after_shock.txt", "", [
+    "allowance 2PB",
+    batch_lines("ash", 36_500, "10PB", "14 to 10 done 4PB", [(196, 1), (4, 12)]),
+    batch_lines("birch", 36_500, "1PB", "14", [(196, 1), (4, 12)]),
+    batch_lines("cedar", 36_500, "6PB", "14", [(196, 1), (4, 9)]),
+    batch_lines("elm", 36_500, "12PB", "14 to 10 done 1PB", [(200, 2)]),
+    batch_lines("hazel", 76_000, "60PB", "14", [(100, 6)]),
+  ])
+}
+
+test "a plan says why each conversion is dropped" with scenarios {
+  expect_plan("plan_dropped.txt", "", [
+    "allowance 3PB",
+    batch_lines("ash", 365_000, "6PB", "6 to 14 done 5PB", [(89, 10)]),
+    batch_lines("birch", 36_500, "6PB", "6 since 2024-09-01 to 14 done 2PB", [(196, 1), (4, 9)]),
+    batch_lines("cedar", 14, "600TB", "14 to 10 done 100TB", [(9, 0), (1, 2)]),
+    batch_lines("elm", 20, "2PB", "10 to 6 done 1PB", [(9, 0), (1, 12)]),
+    batch_lines("hazel", 365_000, "12PB", "6 to 14 done 1PB", [(90, 10)]),
+    batch_lines("larch", 365_000, "3PB", "14", [(30, 10)]),
+  ])
+}
+
+test "a plan takes replay's options, and ignores the true rates" with scenarios {
+  expect_plan(
+    "plan_with_options.txt",
+    "--allowance 20PB --widths 4,8 --parity 2 --target 12 --surprise 2",
+    [
+      "allowance 1TB",
+      batch_lines("ash", 36_500, "8PB", "4 since 2024-09-03", [(250, 1)]),
+      batch_lines("birch", 36_500, "8PB", "4 since 2024-09-02", [(250, 1)]),
+      "rates 0:50",
+    ],
+  )
+}
+
+test "a plan that would have to guess exits with 1, and names the batch" with scenarios {
+  (birch, message) = each(
+    ("3PB\nstripe 14\nfailures 0 1", "this batch's counts stop before another's in service"),
+    (
+      "6PB\nstripe 14 to 6 done 9PB\nfailures 0 1 0",
+      "`done` has to be more than 0, and less than the conversion's price",
+    ),
+    ("3PB\nfailures 0 1 0", "this batch has no stripe line"),
+  )
+
+  ash = batch_lines("ash", 5000, "3PB", "6", [(3, 0)])
+  with_tool(() => {
+    expect run_command("plan", input: "allowance 2PB\n{ash}batch birch 2025-02-26 5000 {birch}")
+      == CommandResult { exit_code: 1, stderr: "parity: batch birch: {message}\n" }
+  })
+}
+
+test "a plan needs a batch in service, and has no daily rows" with scenarios {
+  fleet = "allowance 2PB\n{batch_lines("ash", 5000, "3PB", "retired", [(3, 0)])}"
+  with_tool(() => {
+    expect run_command("plan -", input: fleet)
+      == CommandResult { exit_code: 1, stderr: "parity: no batch is in service\n" }
+    expect run_command("plan --daily", input: fleet).exit_code == 2
   })
 }

@@ -61,19 +61,24 @@ fn calendar_table(logs: [BatchLog], ladder: Ladder, outcome: Outcome) -> Text {
 }
 
 fn note(entry: Entry) -> Text {
-  reason: Text = if entry.to > entry.from {
+  match entry.ending else panic("every batch has retired, so every conversion has ended") {
+    :finished => purpose(entry.from, entry.to, entry.days_in_hand)
+    :abandoned => forecast_worsened
+    :too_few_drives => too_few_drives
+    :retired => "unfinished: the batch's counts end"
+  }
+}
+
+pub const forecast_worsened = "abandoned: the forecast worsened"
+pub const too_few_drives = "abandoned: too few drives"
+
+pub fn purpose(from: Width, to: Width, days_in_hand: Int) -> Text {
+  if to > from {
     "saves space"
-  } else if entry.days_in_hand == 0 {
+  } else if days_in_hand == 0 {
     "due at once"
   } else {
-    "due in {entry.days_in_hand.with_noun("day", "days")}"
-  }
-
-  match entry.ending else panic("every batch has retired, so every conversion has ended") {
-    :finished => reason
-    :abandoned => "abandoned: the forecast worsened"
-    :too_few_drives => "abandoned: too few drives"
-    :retired => "unfinished: the batch's counts end"
+    "due in {days_in_hand.with_noun("day", "days")}"
   }
 }
 
@@ -171,12 +176,12 @@ fn share_saved(space: Space) -> Text {
 }
 
 fn date(day: DayNumber) -> Text { "{Date.from_day_number(day)}" }
-fn stripe(ladder: Ladder, width: Width) -> Text { "{width}+{ladder.parity}" }
+pub fn stripe(ladder: Ladder, width: Width) -> Text { "{width}+{ladder.parity}" }
 fn percent(share: F64) -> Text { "{(100.0 * share).to_fixed(1)}%" }
-fn rate(share: F64) -> Text { "{(100.0 * share).to_fixed(2)}%" }
+pub fn rate(share: F64) -> Text { "{(100.0 * share).to_fixed(2)}%" }
 
 // This takes a float because a fleet's totals can be too large for an Int.
-fn size(bytes: F64) -> Text {
+pub fn size(bytes: F64) -> Text {
   if bytes.abs() < 999.5 { return "{bytes.to_fixed(0)} B" }
   var scaled = bytes / 1000.0, unit = "kB"
   for larger in ["MB", "GB", "TB", "PB", "EB", "ZB"] {

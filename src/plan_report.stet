@@ -1,0 +1,105 @@
+// Puts a morning's plan into words and tables.
+import unicode
+import ./fleet { BatchLog, State, date_text }
+import ./morning { Drop, Plan, Step }
+import ./planner { Policy }
+import ./report { rate, size, stripe }
+import ./stripes { Ladder }
+
+pub fn report(logs: [BatchLog], policy: Policy, plan: Plan) -> Text {
+  sections = [
+    "Orders for {date_text(plan.today)}\n{orders_table(logs, policy.ladder, plan.steps)}",
+    "Stripe lines for tomorrow\n{lines_table(logs, plan.steps)}",
+    "Retreats ahead\n{retreats_table(logs, policy.ladder, plan)}",
+    "Summary\n{summary(logs, policy, plan)}",
+  ]
+
+  sections.join("\n")
+}
+
+fn orders_table(logs: [BatchLog], ladder: Ladder, steps: [Step]) -> Text {
+  var rows: List<List<Text>> = [["batch", "from", "to", "bytes", "note"]]
+  for step in steps {
+    name = logs[step.batch].name
+    from = stripe(ladder, step.before.width)
+    if step.before.conversion is some(work) and step.dropped is some(reason) {
+      rows.push([name, from, stripe(ladder, work.to), "0", drop_note(reason)])
+    }
+
+    if step.goal != step.before.width {
+      rows.push([name, from, stripe(ladder, step.goal), "{step.bytes}", work_note(step)])
+    }
+  }
+
+  if rows.size == 1 { return "none\n" }
+  unicode.format_table(rows, [:left, :right, :right, :right])
+}
+
+table drop_note(reason: Drop) -> Str {
+  :too_few_drives     => report.too_few_drives
+  :too_little_history => "abandoned: too little history"
+  :forecast_worsened  => report.forecast_worsened
+}
+
+fn work_note(step: Step) -> Text {
+  if step.bytes == 0 { return "paused" }
+  report.purpose(step.before.width, step.goal, step.days_in_hand)
+}
+
+fn lines_table(logs: [BatchLog], steps: [Step]) -> Text {
+  var rows = List<List<Text>>()
+  for step in steps {
+    if step.after == step.before { continue }
+    rows.push([logs[step.batch].name, State.in_service(step.after).line()])
+  }
+
+  if rows.is_empty() { return "none\n" }
+  unicode.format_table(rows, [])
+}
+
+fn retreats_table(logs: [BatchLog], ladder: Ladder, plan: Plan) -> Text {
+  var rows: List<List<Text>> = [
+    ["batch", "stripe", "ceiling", "safe up to", "to move", "due", "start by", "note"],
+  ]
+  for row in plan.ahead.rows {
+    rows.push([
+      logs[row.batch].name,
+      stripe(ladder, row.width),
+      rate(row.ceiling),
+      rate(ladder.tolerance(row.width)),
+      size(F64(row.bytes)),
+      date_text(plan.today + row.due),
+      if row.start_by is some(day) { date_text(plan.today + day) } else { "under way" },
+      lateness(row.days_late),
+    ])
+  }
+
+  for each in plan.ahead.stranded {
+    name = logs[each.batch].name
+    rows.push([name, stripe(ladder, each.width), "-", "-", "-", "-", "-", "too few drives"])
+  }
+
+  if rows.size == 1 { return "none\n" }
+  unicode.format_table(rows, [:left, :right, :right, :right, :right])
+}
+
+fn lateness(days: i128) -> Text {
+  if days == 0 { return "" }
+  if days == 1 { "1 day late" } else { "{days.text().with_commas()} days late" }
+}
+
+fn summary(logs: [BatchLog], policy: Policy, plan: Plan) -> Text {
+  in_service = plan.steps.size
+  traffic = plan.steps.sum(step => step.bytes)
+  unicode.format_table(
+    [
+      [
+        "batches",
+        "{in_service.with_commas()} in service, {(logs.size - in_service).with_commas()} retired",
+      ],
+      ["traffic today", "{size(F64(traffic))} of the {size(F64(policy.allowance))} allowed"],
+      ["allowance needed", plan.ahead.allowance_needed?.text() else "none"],
+    ],
+    [],
+  )
+}
