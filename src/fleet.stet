@@ -61,8 +61,8 @@ pub table Problem   | message: Str {
   no_batches        | "there's no batch line"
 }
 
-// A problem with the file as a whole has no line.
-pub data Invalid { line: Int?, problem: Problem }
+// A problem with the file as a whole has no line. One with a batch as a whole has its name.
+pub data Invalid { line: Int?, problem: Problem, batch: Text? = none }
 
 Invalid is Shown {
   fn text(self) -> Text {
@@ -85,7 +85,7 @@ pub fn parse(input: [u8]) -> Fleet {
   }
 
   if parser.batches.first_where(batch => batch.failures.is_empty()) is some(batch) {
-    fail Invalid { line: parser.name_lines.get(batch.name), problem: :no_counts }
+    fail Invalid { line: parser.name_lines.get(batch.name), problem: :no_counts, batch: batch.name }
   }
 
   if parser.batches.is_empty() { fail Invalid { line: none, problem: :no_batches } }

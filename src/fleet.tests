@@ -86,7 +86,7 @@ test problem_after {
 }
 
 test "problems with the start of a file, or all of it" {
-  expect parse("") fails Invalid { line: none, problem: :no_batches }
+  expect parse("") fails Invalid { line: none, problem: :no_batches, batch: none }
   expect parse("batch a 2020-01-01 5 1\nfailures 0") fails Invalid { problem: :no_allowance, .. }
   expect parse(each("allowance 0", "allowance", "allowance lots")) fails Invalid {
     problem: :bad_allowance,

@@ -80,7 +80,14 @@ fn run_replay(file: cli.FileOrDash?, rules: Rules, options: Replay) -> Text {
 }
 
 fn run_plan(file: cli.FileOrDash?, rules: Rules) -> Text {
-  (logs, policy) = load(file, rules)
+  (logs, policy) = load(file, rules) catch fleet.Invalid {
+    problem: :no_counts,
+    batch: some(name),
+    ..,
+  } {
+    fail standing.Refusal.flawed(name, :no_counts)
+  }
+
   plan_report.report(logs, policy, morning.plan(logs, policy))
 }
 

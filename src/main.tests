@@ -267,6 +267,7 @@ test "a plan that would have to guess exits with 1, and names the batch" with sc
       "`done` has to be more than 0, and less than the conversion's price",
     ),
     ("3PB\nfailures 0 1 0", "this batch has no stripe line"),
+    ("3PB\nstripe 6", "this batch has no failure counts"),
   )
 
   ash = batch_lines("ash", 5000, "3PB", "6", [(3, 0)])
