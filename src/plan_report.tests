@@ -1,0 +1,154 @@
+import ./calendar { Ending, Entry }
+import ./model
+import ./replay
+
+// The words of each line in a section, without its first `headings` lines.
+fn rows_of(section: Str, headings: Size) -> List<List<Text>> {
+  if section.ends_with("\nnone") { return [] }
+  section.lines()[headings..].map(line => line.words().map(word => Text(word)))
+}
+
+// A conversion as an operator would write it down. It has the note of its first day, or else the
+// one that it was dropped with.
+data Job {
+  name: Text,
+  from: Text,
+  to: Text,
+  first_day: Int,
+  last_day: Int,
+  bytes: Int,
+  note: Text,
+  is_over: Bool,
+}
+
+// Someone who knows only what each morning's plan prints. `lines` has each batch's stripe line.
+type Operator { lines: Map<Text, Text> = Map(), jobs: List<Job> = [] }
+
+// The file on the morning of `today`. It has each batch that has had a count.
+fn Operator.logs_on(self, today: Int, logs: [BatchLog], policy: Policy) -> List<BatchLog> {
+  logs.filter(log => log.arrives < today).map(log => {
+    line: Text = if today >= log.retires() {
+      "stripe retired"
+    } else {
+      @lines.get(log.name) else "stripe {policy.ladder.narrowest()}"
+    }
+
+    file = fleet.parse("allowance 1\nbatch a 2020-01-01 1 1\nfailures 0\n{line}") catch _ {
+      panic("the line is valid")
+    }
+
+    failures = copy log.failures.first_items(today - log.arrives)
+    BatchLog { ..log, state: file.batches[0].state, failures }
+  })
+}
+
+// Does what a plan says, and returns the bytes that it moved.
+fn Operator.follow(edit self, printed: Str, today: Int) -> Int {
+  [orders, lines, _, _] = printed.split_text("\n\n").list() else panic("it has four sections")
+  expect orders.starts_with("Orders for {date_text(today)}\n")
+  moved = rows_of(orders, 2).sum(row => @carry_out(row, today))
+  for row in rows_of(lines, 1) {
+    @lines[row[0]] = row[1..].join(" ")
+    if not row.has("to") {
+      for edit job in @jobs {
+        if job.name == row[0] { job.is_over = true }
+      }
+    }
+  }
+
+  moved
+}
+
+fn Operator.carry_out(edit self, row: [Text], today: Int) -> Int {
+  [name, from, to, digits, ..] = row else panic("it has every column")
+  bytes = digits.to_int() else panic("the bytes are exact")
+  note = row[4..].join(" ")
+  if not @jobs.any(job => job.name == name and not job.is_over) {
+    @jobs.push(Job {
+      name,
+      from,
+      to,
+      first_day: today,
+      last_day: today,
+      bytes: 0,
+      note,
+      is_over: false,
+    })
+  }
+
+  edit job = @jobs.last_where(each => each.name == name) else panic("it has one")
+  expect job.from == from and job.to == to
+  expect (bytes == 0) == (note == "paused" or note.starts_with("abandoned"))
+  job.bytes += bytes
+  if bytes > 0 { job.last_day = today }
+  if note.starts_with("abandoned") { (job.note, job.is_over) = (note, true) }
+  bytes
+}
+
+fn job_of(entry: Entry, logs: [BatchLog], ladder: Ladder) -> Job {
+  Job {
+    name: logs[entry.batch].name,
+    from: stripe(ladder, entry.from),
+    to: stripe(ladder, entry.to),
+    first_day: entry.first_day,
+    last_day: entry.last_day,
+    bytes: entry.traffic.total(),
+    note: match entry.ending else panic("it has ended") {
+      :abandoned => "abandoned: the forecast worsened"
+      :too_few_drives => "abandoned: too few drives"
+      :finished | :retired => report.purpose(entry.from, entry.to, entry.days_in_hand)
+    },
+    is_over: entry.ending != :retired,
+  }
+}
+
+// Follows a fleet's plans through its whole life, and returns the calendar that they agree with.
+fn expect_same_as_replay(fleet: (List<BatchLog>, Policy)) -> List<Entry> {
+  (unnamed, policy) = fleet
+  logs = List.filled_by(unnamed.size, id => BatchLog { ..unnamed[id], name: "b{id}" })
+  outcome = replay.replay(logs, policy)
+  var operator = Operator {}
+  for day in outcome.days {
+    known = operator.logs_on(day.number, logs, policy)
+    if known.all(log => log.state == State.retired) {
+      expect day.traffic.total() == 0
+      continue
+    }
+
+    printed = report(known, policy, morning.plan(known, policy))
+    expect operator.follow(printed, day.number) == day.traffic.total()
+  }
+
+  jobs = outcome.calendar.map(entry => job_of(entry, logs, policy.ladder))
+  expect operator.jobs == jobs.sorted_by(job => (job.first_day, job.name[..]))
+  outcome.calendar
+}
+
+// Like batches tie for the allowance, and these arrive in the opposite order to the file's.
+fn tied_fleet(seed: Int) -> (List<BatchLog>, Policy) {
+  (logs, policy) = model.any_fleet(seed)
+  (List.filled_by(3, id => BatchLog { ..logs[0], arrives: 2 - id }), policy)
+}
+
+test "following plan every morning gives replay's conversions and daily traffic" (seed: Int) {
+  set_time_limit(120s)
+  _ = expect_same_as_replay(match each(0..3) {
+    0 => model.any_fleet(seed)
+    1 => model.wrecked_fleet(seed)
+    else => tied_fleet(seed)
+  })
+}
+
+test "and on fleets that between them have every kind of conversion" {
+  set_time_limit(120s)
+  entries = List
+    .filled_by(60, seed => {
+      expect_same_as_replay(model.wrecked_fleet(seed)) + expect_same_as_replay(tied_fleet(seed))
+    })
+    .flat_map(calendar => calendar)
+  for ending in Ending.all {
+    expect entries.any(entry => entry.ending == ending and entry.to > entry.from)
+    expect entries.any(entry => entry.ending == ending and entry.to < entry.from)
+      == (ending != :abandoned)
+  }
+}
