@@ -1,6 +1,11 @@
 import ./calendar { Ending, Entry }
+import ./fleet { Progress, Stripe }
+import ./helpers
+import ./history { Drives }
 import ./model
+import ./planner { Allowance }
 import ./replay
+import ./stripes { DataBytes, ParityPieces, Width }
 
 // The words of each line in a section, without its first `headings` lines.
 fn rows_of(section: Str, headings: Size) -> List<List<Text>> {
@@ -151,4 +156,67 @@ test "and on fleets that between them have every kind of conversion" {
     expect entries.any(entry => entry.ending == ending and entry.to < entry.from)
       == (ending != :abandoned)
   }
+}
+
+type Share = Int where 0 <= it <= 100
+type Place = Int where 0 <= it <= 2
+
+// A batch in any state that a stripe line could give. It has `quiet_days`, and then loses a share
+// of its drives in a day. Its widths are places on the ladder.
+data Extreme {
+  drives: Drives,
+  data: DataBytes,
+  quiet_days: Share,
+  loss: Share,
+  width: Place,
+  to: Place,
+  done: Share,
+}
+
+fn Extreme.log(self, today: Int, widths: [Width], parity: ParityPieces) -> BatchLog {
+  drives = max(@drives, 1)
+  (width, to) = (widths[@width], widths[@to])
+  price = stripes.price(@data, to, parity).total()
+  done = Int(i128(price - 2) * @done / 100) + 1
+  conversion = if to == width { none } else { Progress { to, done } }
+  BatchLog {
+    name: "a",
+    arrives: today - @quiet_days - 1,
+    drives,
+    data: @data,
+    state: State.in_service(Stripe { width, conversion }),
+    failures: List.filled(@quiet_days, Drives(0)) + [drives * @loss / 100],
+  }
+}
+
+test "any sizes, states and options give a plan, with no number missing, even after 9999" (
+  batches: [Extreme; 3],
+  widths: [Width; 3],
+  parity: ParityPieces,
+  allowance: Allowance,
+  target: Share,
+  surprise: Share,
+) {
+  today = each(0, 2_932_897)
+  logs = batches[..].map(batch => batch.log(today, widths, parity))
+  ladder = Ladder.new(widths, parity, F64(target) / 100.0)
+  policy = Policy { ladder, allowance, surprise: F64(surprise) / 100.0 }
+  text = report(logs, policy, morning.plan(logs, policy)).lower_ascii()
+  expect not text.contains("nan") and not text.contains("inf")
+}
+
+test lateness {
+  0                          => ""
+  1                          => "1 day late"
+  1200                       => "1,200 days late"
+  10_000_000_000_000_000_000 => "10,000,000,000,000,000,000 days late"
+}
+
+test "a quiet morning has nothing in any section" {
+  logs =
+    fleet.parse("allowance 1\n{helpers.batch_lines("ash", 5000, "3PB", "6", [(3, 0)])}").batches
+  policy = Policy { ladder: Ladder.new([6, 14], 3, 0.16), allowance: 1, surprise: 0.03 }
+  expect report(logs, policy, morning.plan(logs, policy)).starts_with(
+    "Orders for 2025-03-01\nnone\n\nStripe lines for tomorrow\nnone\n\nRetreats ahead\nnone\n"
+  )
 }
