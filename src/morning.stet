@@ -1,6 +1,6 @@
 // Plans one morning from the fleet as it stands. The planner and the pool do what they would on
 // that day of a replay, and this module writes down what came of it.
-import ./fleet { BatchLog, Progress, Stripe }
+import ./fleet { BatchLog, Progress, State, Stripe }
 import ./forecast
 import ./planner { Policy }
 import ./pool { Batch }
@@ -27,14 +27,48 @@ pub data Step {
 pub data Plan { today: Int, steps: List<Step>, ahead: Timetable }
 
 pub fn plan(logs: [BatchLog], policy: Policy) -> Plan {
-  var fleet = standing.read(logs, policy.ladder)
-  ahead = timetable.draw_up(fleet.batches, policy)
-  orders = planner.plan(fleet.batches, policy)
-  _ = pool.run_day(edit fleet.batches, orders, policy.allowance)
+  // These hold whatever the stripe lines say, and whatever the planner asks for.
+  claim if succeeds { result.steps.sum(step => step.bytes) <= policy.allowance }
+  claim if succeeds {
+    every step in result.steps { is_safe(step, logs, policy.ladder.parity) }
+  }
 
-  var steps = fleet.batches.map(batch => step_of(batch, logs[batch.id], fleet.today, policy))
+  var now = standing.read(logs, policy.ladder)
+  ahead = timetable.draw_up(now.batches, policy)
+  orders = planner.plan(now.batches, policy)
+  _ = pool.run_day(edit now.batches, orders, policy.allowance)
+
+  var steps = now.batches.map(batch => step_of(batch, logs[batch.id], now.today, policy))
   steps.sort_by_int(step => step.batch)
-  Plan { today: fleet.today, steps, ahead }
+  Plan { today: now.today, steps, ahead }
+}
+
+spec fn is_safe(step: Step, logs: [BatchLog], parity: Int) -> Bool {
+  log = logs.get(step.batch) else return false
+  log.state == State.in_service(step.before)
+    and keeps_old_parity(step, log.data, parity)
+    and (step.bytes == 0 or may_move(step, log, parity))
+}
+
+// Tomorrow's line only has progress that the stated line and today's bytes add up to. It only has a
+// new width if those have read all of the data, and written parity for all of it.
+spec fn keeps_old_parity(step: Step, data: Int, parity: Int) -> Bool {
+  stated = if step.before.conversion is some(work) and work.to == step.goal { work.done } else { 0 }
+  paid = stated + step.bytes
+  step.bytes >= 0
+    and (if step.after.conversion is some(work) { work.to == step.goal and work.done == paid })
+    and (step.after.width == step.before.width
+      or (step.after.width == step.goal
+        and step.bytes > 0
+        and (paid - data) * step.goal >= data * parity))
+}
+
+// The batch's counts leave it a working drive for each piece of the new stripe, and if that's
+// wider, they show 90 days and 1,000 drive-years.
+spec fn may_move(step: Step, log: BatchLog, parity: Int) -> Bool {
+  age = log.failures.size
+  fleet.working(log, age) >= step.goal + parity
+    and (step.goal < step.before.width or (age >= 90 and fleet.drive_days(log, age) >= 1000 * 365))
 }
 
 // Compares a batch that has had today's work with what its stripe line says.

@@ -86,27 +86,18 @@ pub fn replay(logs: [BatchLog], policy: Policy) -> Outcome {
 spec fn has_history_for(entry: Entry, logs: [BatchLog]) -> Bool {
   log = logs.get(entry.batch) else return false
   age = entry.first_day - log.arrives
-  entry.to < entry.from or (age >= 90 and drive_days(log, age) >= 1000 * 365)
+  entry.to < entry.from or (age >= 90 and fleet.drive_days(log, age) >= 1000 * 365)
 }
 
 spec fn has_drives_for(entry: Entry, logs: [BatchLog], parity: Int) -> Bool {
   log = logs.get(entry.batch) else return false
-  working(log, entry.last_day - log.arrives) >= entry.to + parity
-}
-
-// The drives that are working on the morning of a day, and the total of those on all earlier days.
-spec fn working(log: BatchLog, age: Int) -> Int {
-  if age <= 0 { log.drives } else { working(log, age - 1) - (log.failures.get(age - 1) else 0) }
-}
-
-spec fn drive_days(log: BatchLog, age: Int) -> Int {
-  if age <= 0 { 0 } else { drive_days(log, age - 1) + working(log, age - 1) }
+  fleet.working(log, entry.last_day - log.arrives) >= entry.to + parity
 }
 
 spec fn has_history_of(batch: Batch, logs: [BatchLog]) -> Bool {
   log = logs.get(batch.id) else return false
-  batch.history.working == working(log, batch.history.age())
-    and batch.history.drive_days() == drive_days(log, batch.history.age())
+  batch.history.working == fleet.working(log, batch.history.age())
+    and batch.history.drive_days() == fleet.drive_days(log, batch.history.age())
 }
 
 spec fn is_rising(days: [Day]) -> Bool {

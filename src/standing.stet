@@ -31,7 +31,34 @@ Refusal is Shown {
   }
 }
 
+// The batch has its log's whole history, and the width and any progress that its stripe line gives.
+pub spec fn is_as_stated(batch: Batch, logs: [BatchLog], parity: Int) -> Bool {
+  log = logs.get(batch.id) else return false
+  some(:in_service(stripe)) = log.state else return false
+  is_history_of(batch.history, log, log.failures.size)
+    and batch.data == log.data
+    and batch.parity == parity
+    and batch.width == stripe.width
+    and match batch.conversion {
+      some(work) =>
+        stripe.conversion is some(stated) and stated.to == work.to and stated.done == work.done
+      none => if stripe.conversion is some(stated) {
+        stated.to > stripe.width and not batch.history.is_enough()
+      }
+    }
+}
+
+spec fn is_history_of(history: History, log: BatchLog, age: Int) -> Bool {
+  history.age() == age
+    and history.working == fleet.working(log, age)
+    and history.drive_days() == fleet.drive_days(log, age)
+}
+
 pub fn read(logs: [BatchLog], ladder: Ladder) -> Standing {
+  claim if succeeds {
+    every batch in result.batches { is_as_stated(batch, logs, ladder.parity) }
+  }
+
   if logs.first_where(log => log.state is none) is some(log) {
     fail Refusal.flawed(log.name, :no_stripe)
   }
@@ -79,7 +106,14 @@ fn width_on(ladder: Ladder, stated: Int) -> Width {
 }
 
 fn history_in(log: BatchLog) -> History {
+  claim is_history_of(result, log, log.failures.size)
+
   var history = History.new(log.drives)
-  for failures in log.failures { history.record(failures) }
+  for age, failures in log.failures {
+    invariant is_history_of(history, log, age)
+
+    history.record(failures)
+  }
+
   history
 }
