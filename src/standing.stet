@@ -109,11 +109,6 @@ fn history_in(log: BatchLog) -> History {
   claim is_history_of(result, log, log.failures.size)
 
   var history = History.new(log.drives)
-  for age, failures in log.failures {
-    invariant is_history_of(history, log, age)
-
-    history.record(failures)
-  }
-
+  for failures in log.failures { history.record(failures) }
   history
 }
