@@ -21,3 +21,8 @@ awk 'BEGIN {
 }' > fleet
 "$PROGRAM" replay fleet > report
 grep -q '^conversions   30,000 finished' report
+
+# If they're all wide already, a plan has as many retreats to put in order.
+awk '{ print } /^batch/ { print "stripe 14" }' fleet | "$PROGRAM" plan --allowance 1PB > report
+test "$(grep -c ' 14+3 .*% ' report)" = 30000
+grep -q '^batches           30,000 in service' report
