@@ -63,13 +63,12 @@ None.
 ## Rules for `plan`
 - A batch has at most one stripe line, with its parts in the order width, `since`, `to … done …`. Replay
   checks only its form, so it accepts any whole number as a width, and `done 0`.
-- Plan ignores `rates` and retired batches, though their lines still have to be valid. Today is the day
-  after the last count of the batches in service.
+- Plan ignores `rates` and retired batches, though their lines still have to be valid.
 - Plan never guesses. It exits with 1 if no batch is in service, and names a batch that has no stripe
   line, counts that stop early, a width that isn't in `--widths`, a `to` that's its present width, a
   `since` before its arrival or after yesterday, or a `done` that's 0 or not less than the price.
-- Every batch needs a count, so a new one joins the file on the morning after it arrives. Replay has no
-  work for it on its first day either.
+- A batch with no counts is refused, even on the day that it arrives. Leaving it out until the next
+  morning changes no order, since replay has no work for it on its first day.
 - Orders are decided by replay's rules, ties included, and listed in file order. A dropped conversion
   comes before its replacement. Notes go by this morning's forecast, and one that's kept but gets nothing
   is `paused`.
@@ -78,12 +77,9 @@ None.
 - A batch that's already wide with too little history retreats when its forecast says.
 - `since` starts the 180 days' rest, and a batch without one isn't resting. Finishing a conversion sets it
   to today, and nothing else changes it.
-- Retreats ahead are those of the batches wider than the narrowest, before today's orders, in the order
-  that retreats get the allowance. The figures suppose that they run one after another on all of it, so
-  that one begins on what another leaves of a day.
-- `start by` is the last day, today at the earliest, that leaves the retreat and each one below it seven
-  whole days to spare. A retreat is in time if it ends before its due date.
+- Among the retreats ahead, one begins on what another leaves of a day's allowance. A retreat is in time
+  if it ends before its due date, so one that's due at once is always late.
 - Wide batches that no stripe fits come last, in file order, and count toward no figure. One that's
   already on the narrowest stripe has no retreat, so it isn't listed, however few drives it has.
-- `allowance needed` is the least at which only retreats due at once are late. It has no days to spare.
+- `allowance needed` is `none` if there's no retreat but those that are due at once.
 - A date after the year 9999 is printed with a five-digit year.

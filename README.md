@@ -3,7 +3,8 @@
 `parity` replays a fleet's daily drive failures. As each batch of drives settles into middle age, it
 moves the batch to wider stripes, which need less parity, and it starts moving it back early enough
 to finish before wear-out, within a fixed daily allowance of bytes. It prints a conversion calendar,
-the space saved and any days below the protection target. It's a simulation, and touches no drives.
+the space saved and any days below the protection target. It can also plan today's work from the fleet
+as it really stands. It only prints, and touches no drives.
 
 Build it with `stet build -o parity`, and then:
 
@@ -36,14 +37,70 @@ The exit code is 1 for an invalid fleet, 2 for a wrong option or unreadable file
 ## A fleet file
     allowance 2PB                   # bytes read plus bytes written, each day
     batch ash 2020-01-06 5000 30PB  # name, first day, drives, data
+    stripe 14 since 2020-04-25      # for `plan`: its state this morning
     rates 0:4.5 60:1 1400:1 2000:7  # optional: the true yearly failure rate, as AGE_IN_DAYS:PERCENT
     failures 1 0 0 2 0 1 0          # one count for each day, on as many lines as you like
 
-A batch is in service for as many days as it has counts. `rates` is only used to judge the result.
-Without it, each day's rate is estimated in hindsight from the days around it, as far as the nearest
-clear jump or burst. That's good to about a tenth in a large batch, though a slight jump is blurred.
-With a few hundred drives, months can be misjudged either way. So the summary says how many batches were
-estimated, as in `0 of 3 days (1 of 2 batches estimated in hindsight)`. The CSV doesn't.
+In a replay, a batch is in service for as many days as it has counts, whatever its stripe line says.
+`rates` is only used to judge the result. Without it, each day's rate is estimated in hindsight from the
+days around it, as far as the nearest clear jump or burst. That's good to about a tenth in a large
+batch, though a slight jump is blurred. With a few hundred drives, months can be misjudged either way.
+So the summary says how many batches were estimated, as in `0 of 3 days (1 of 2 batches estimated in
+hindsight)`. The CSV doesn't.
+
+## An operator's daily round
+`plan` takes replay's options, except `--daily`. It needs the counts up to yesterday, and one stripe line
+for each batch:
+
+    stripe 6                                   # its width
+    stripe 14 since 2024-09-20                 # the day that its last conversion finished
+    stripe 14 since 2024-09-20 to 10 done 4PB  # a conversion under way, and its bytes read plus written
+    stripe retired                             # it's out of service, and is ignored
+
+`since` starts the 180 days' rest before a widening, and can be left out. Every morning:
+
+1. Add yesterday's count to each batch in service. A new batch joins the file with its first count.
+2. Run `./parity plan fleet.txt`, with the same options each day.
+3. Carry out the orders. Keep a batch's old parity until all of the new has been written, and throw
+   away the unfinished parity of a conversion that's abandoned.
+4. Replace each changed batch's stripe line with its line for tomorrow. If the work fell short, write
+   down what was really done instead.
+
+Here is one morning's plan:
+
+    Orders for 2025-03-01
+    batch  from    to             bytes  note
+    birch  14+3  10+3  4000000000000000  due in 10 days
+
+    Stripe lines for tomorrow
+    birch  stripe 14 to 10 done 4000000000000000
+
+    Retreats ahead
+    batch  stripe  ceiling  safe up to  to move  due         start by    note
+    birch    14+3    3.98%       4.07%   9.0 PB  2025-03-11  2025-03-01
+    cedar    14+3    1.56%       4.07%  45.0 PB  2025-12-31  2025-12-12
+
+    Summary
+    batches           4 in service, 1 retired
+    traffic today     4.0 PB of the 4.0 PB allowed
+    allowance needed  900000000000000
+
+**These dates are forecasts, and can move earlier, so run `plan` every morning.** One bad day can make a
+retreat that was months away due at once.
+
+Retreats ahead are as they stand before today's orders, and in the order that they get the allowance.
+Their figures suppose that they run one after another on all of it.
+- `ceiling` is the most that the batch's yearly failure rate is thought to be today.
+- `to move` is what's left of a retreat under way, or else the price of reaching the narrowest stripe.
+- `start by` is the last day, today at the earliest, that leaves this row and each one below it seven
+  whole days to spare. The orders may start it sooner, since it also has to wait for the rows above.
+- The note says how late a retreat would be if the whole list started today.
+- `allowance needed` is the least, in bytes a day, at which only retreats that are due at once are late.
+  It leaves no days to spare.
+
+Plan never guesses. It exits with 1 and names the batch if a stripe line is missing or makes no sense, or
+if a batch in service has counts that stop before another's. It doesn't read the clock: today is the day
+after the last count, so check the date at the top.
 
 ## How it decides
 - **The target** is to be as safe as the narrowest stripe is at a failure rate of 16% a year. The
@@ -101,9 +158,16 @@ These hold for a whole replay, with any fleet and any options:
 The last is in src/no_foresight.stet, and the others are claims on `replay` in src/replay.stet. The
 first four hold whatever the planner asks for.
 
-The proofs start from the fleet and options as they were read, and stop at the calendar and the days
-that are handed to the report. They cover replays that run to their end: overflow and indexes are
-checked at run time. A planner that never converted anything would keep all of these rules.
+These hold for any plan, whatever the stripe lines say, and are claims on `plan` in src/morning.stet:
+- **The allowance.** The orders' bytes add up to no more than the allowance.
+- **Old parity.** Tomorrow's line only has a new width if the stated progress toward it and today's bytes
+  are enough to read all of the data and write parity for all of it. Any `done` in it is their sum.
+- **Too little history, or too few drives.** A batch only gets bytes if its counts leave a working drive
+  for each piece of the new stripe, and, if that's wider, show 90 days and 1,000 drive-years.
+
+The proofs start from the fleet and options as they were read, and stop at the calendar, the days and the
+orders that are handed to the reports. They cover replays and plans that run to their end: overflow and
+indexes are checked at run time. A planner that never converted anything would keep all of these rules.
 
 ## What's only tested
 - **Conversions finish in time, and save space.** That's a forecast, so it can't be certain.
@@ -120,8 +184,13 @@ checked at run time. A planner that never converted anything would keep all of t
   the planner and the rate that each width can stand.
 - That rate, and so that wider stripes are the weaker ones. The estimates, reading the file and the
   options, and printing the report and its totals.
+- **Following `plan` every morning gives replay's conversions and daily traffic.** On generated fleets,
+  an operator who knows only what each plan prints has to agree with the replay, to the byte.
+- **The rest of a plan.** The dates, lateness and `allowance needed` are compared with working through
+  the retreats a day at a time. The notes, `since` and which stripe lines are refused are tested too.
 - **Hindsight.** Over 100 made-up fleets with three shocks each, 7,366 of 350,272 days were below the
   target. Without the true rates, it missed a batch on 58 days, and wrongly blamed one on 549.
 
 A fleet of 2,000 batches, with 4.4 million daily counts, replays in under 2 seconds and 200 MB, or in
-about 3 seconds and 210 MB without its true rates.
+about 3 seconds and 210 MB without its true rates. A plan for 2,000 batches, with 3.7 million counts,
+takes about a tenth of a second and 100 MB.
