@@ -9,7 +9,8 @@ None.
 3. What's decided for a day depends only on failures from earlier days.
 4. A batch with too little history is never moved to weaker protection.
 5. A batch whose wear-out could be foreseen is back on narrower stripes before it needs them. For a
-   small batch that's only likely, since its counts can hide a climb.
+   small batch that's only likely, since its counts can hide a climb. Freezes are known in advance, so
+   they're no excuse.
 6. The report is honest: it counts every day below the target, and every byte that's moved or stored.
 7. A retreat that begins due at once is always to the narrowest stripe.
 8. No byte is moved toward a stripe that has more pieces than the batch has working drives that morning.
@@ -18,6 +19,8 @@ None.
 10. Whatever the stripe lines say, plan's orders stay within the allowance, keep old parity until the new
     is complete, and move no byte toward weaker protection on too little history, or toward a stripe that
     doesn't fit.
+11. No conversion begins or moves a byte on a frozen day, not even one that's due at once.
+12. A valid file with no freeze line gives exactly the answers that it did before there were freezes.
 
 ## Other rules
 - The protection target is the chance of loss that the narrowest stripe has at a given yearly failure
@@ -60,6 +63,16 @@ None.
   they're written as in TiB.
 - A batch has at most a billion drives and 1000PB of data, which keeps byte counts exact.
 
+## Rules for freezes
+- The planner counts on no allowance from a frozen day, so a retreat starts early enough to work around
+  the freezes ahead. Its week to spare is in calendar days, frozen or not.
+- A width is only chosen if the batch can reach it, hold it for 120 days and leave it in time, working
+  only on days that aren't frozen.
+- On a frozen day, a conversion is only abandoned if it would be with no freezes. On any other, a widening
+  is also abandoned if the freezes ahead leave no time to come back, and its note is the usual
+  `abandoned: the forecast worsened`.
+- A conversion that's dropped on a frozen day frees its parity that day. Its replacement waits.
+
 ## Rules for `plan`
 - A batch has at most one stripe line, with its parts in the order width, `since`, `to … done …`. Replay
   checks only its form, so it accepts any whole number as a width, and `done 0`.
@@ -81,5 +94,8 @@ None.
   if it ends before its due date, so one that's due at once is always late.
 - Wide batches that no stripe fits come last, in file order, and count toward no figure. One that's
   already on the narrowest stripe has no retreat, so it isn't listed, however few drives it has.
-- `allowance needed` is `none` if there's no retreat but those that are due at once.
+- The retreats ahead move nothing on frozen days. `start by` is never a frozen day: if it has passed, it's
+  the first day from today that isn't frozen. Lateness is in calendar days.
+- A retreat that has only frozen days before it's due is late at any allowance, like one that's due at once.
+  `allowance needed` lets those be late, and is `none` if there's no other retreat.
 - A date after the year 9999 is printed with a five-digit year.
