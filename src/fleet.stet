@@ -2,6 +2,7 @@
 import settings { SizeBase }
 import time { Date, DayNumber }
 import ./curve { Curve, Point }
+import ./freezes { Freeze }
 import ./history { Drives }
 import ./planner { Allowance }
 import ./stripes { Bytes, DataBytes }
@@ -36,13 +37,15 @@ pub fn BatchLog.stripe(self) -> Stripe? {
   if @state is some(:in_service(stripe)) { stripe } else { none }
 }
 
-pub data Fleet { allowance: Allowance, batches: List<BatchLog> }
+pub data Fleet { allowance: Allowance, freezes: List<Freeze> = [], batches: List<BatchLog> }
 
 pub table Problem   | message: Str {
   not_utf8          | "it isn't UTF-8"
-  unknown_line      | "a line has to begin with allowance, batch, stripe, rates or failures"
+  unknown_line      | "a line has to begin with allowance, freeze, batch, stripe, rates or failures"
   bad_allowance     | "expected a size of at least 1 byte, as in: allowance 2PB"
   second_allowance  | "the allowance was already given"
+  bad_freeze        | "expected a first and a last day, as in: freeze 2024-12-20 2025-01-05"
+  backward_freeze   | "this freeze ends before it begins"
   bad_batch         | "expected a name, a date, drives and data, as in: batch ash 2020-01-06 5000 30PB"
   bad_date          | "expected a date, such as 2020-01-06"
   bad_drives        | "a batch has from 1 to 1,000,000,000 drives"
@@ -90,11 +93,12 @@ pub fn parse(input: [u8]) -> Fleet {
 
   if parser.batches.is_empty() { fail Invalid { line: none, problem: :no_batches } }
   allowance = parser.allowance else fail Invalid { line: none, problem: :no_allowance }
-  Fleet { allowance, batches: take parser.batches }
+  Fleet { allowance, freezes: take parser.freezes, batches: take parser.batches }
 }
 
 type Parser {
   allowance: Allowance? = none,
+  freezes: List<Freeze> = [],
   batches: List<BatchLog> = [],
   name_lines: Map<Text, Int> = Map(),
   working: Drives = 0,  // The latest batch's drives that haven't failed yet.
@@ -107,6 +111,7 @@ fn Parser.read_line(edit self, line: [u8], number: Int) {
   values = words[1..]
   match keyword {
     "allowance" => @read_allowance(values)
+    "freeze" => @read_freeze(values)
     "batch" => @read_batch(values, number)
     "stripe" => @read_stripe(values)
     "rates" => @read_rates(values)
@@ -120,6 +125,14 @@ fn Parser.read_allowance(edit self, values: [Str]) {
   [size] = values else fail Problem.bad_allowance
   allowance = parse_allowance(size) else fail Problem.bad_allowance
   @allowance = allowance
+}
+
+fn Parser.read_freeze(edit self, values: [Str]) {
+  [from, through] = values else fail Problem.bad_freeze
+  first = Date.parse(from)?.day_number() else fail Problem.bad_date
+  last = Date.parse(through)?.day_number() else fail Problem.bad_date
+  if last < first { fail Problem.backward_freeze }
+  @freezes.push(Freeze { first, last })
 }
 
 fn Parser.read_batch(edit self, values: [Str], number: Int) {
@@ -190,6 +203,10 @@ const counts_per_line = 40
 // The fleet as a file that `parse` reads back.
 pub fn Fleet.file_text(self) -> Text {
   var text = "allowance {exact_size(@allowance)}\n"
+  for freeze in @freezes {
+    text.add("freeze {date_text(freeze.first)} {date_text(freeze.last)}\n")
+  }
+
   for batch in @batches {
     arrives = Date.from_day_number(batch.arrives)
     text.add("\nbatch {batch.name} {arrives} {batch.drives} {exact_size(batch.data)}\n")

@@ -1,5 +1,6 @@
 const sample = """
   allowance 1500TB
+  freeze 1970-01-03 1970-01-05
 
   batch ash 1970-01-11 100 30PB
   stripe 14 since 1970-01-12 to 10 done 4000
@@ -14,6 +15,7 @@ const sample = """
 test "a file is read, and written back the same" {
   fleet = parse(sample)
   expect fleet.allowance == 1_500_000_000_000_000
+  expect fleet.freezes == [Freeze { first: 2, last: 4 }]
   expect fleet.batches[0].failures == [0, 2, 98] and fleet.batches[0].retires() == 13
   expect fleet.batches[0].rates?.rate_at(90) == 0.01
   expect fleet.batches[0].state == State.in_service(Stripe {
@@ -30,6 +32,19 @@ test "a file is read, and written back the same" {
 test "comments, spacing and line endings don't matter, and counts go on over lines" {
   fleet =
     parse("\u{feff}# hi\r\n batch\ta 2020-01-01 9 1 # b\r\nfailures 1\r\nfailures  2\nallowance 1")
+  expect fleet.batches[0].failures == [1, 2]
+}
+
+test "a freeze can be anywhere, and doesn't end a batch" {
+  fleet = parse("""
+    freeze 1970-01-09 1970-01-09
+    allowance 1
+    batch a 2020-01-01 9 1
+    failures 1
+    freeze 1970-01-01 1970-01-20  # overlaps the first
+    failures 2
+    """)
+  expect fleet.freezes == [Freeze { first: 8, last: 8 }, Freeze { first: 0, last: 19 }]
   expect fleet.batches[0].failures == [1, 2]
 }
 
@@ -51,6 +66,13 @@ test problem_after {
   "failures 99999999999999999999"   => :bad_count
   "failure 1"                       => :unknown_line
   "allowance 2"                     => :second_allowance
+  "freeze 0000-01-01 9999-12-31"    => none
+  "freeze"                          => :bad_freeze
+  "freeze 2020-01-04"               => :bad_freeze
+  "freeze 2020-01-04 2020-01-05 x"  => :bad_freeze
+  "freeze 2020-02-30 2020-03-01"    => :bad_date
+  "freeze 2020-02-01 soon"          => :bad_date
+  "freeze 2020-01-03 2020-01-02"    => :backward_freeze
   "batch b 2020-01-01 5"            => :bad_batch
   "batch b 2020-02-30 5 1"          => :bad_date
   "batch b 2020-01-01 0 1"          => :bad_drives

@@ -285,3 +285,22 @@ test "a plan needs a batch in service, and has no daily rows" with scenarios {
     expect run_command("plan --daily", input: fleet).exit_code == 2
   })
 }
+
+test "a freeze that's backward or has one date exits with 1, and names the line" with scenarios {
+  backward =
+    "allowance 2PB\nbatch ash 2020-01-01 5000 10PB\nfreeze 2020-01-03 2020-01-02\nfailures 0 1 0"
+  short =
+    "allowance 2PB\nfreeze 2020-01-04\nbatch ash 2020-01-01 5000 10PB\nstripe 6\nfailures 0 1 0"
+  command = each("replay", "plan")
+  with_tool(() => {
+    expect run_command(command, input: backward) == CommandResult {
+      exit_code: 1,
+      stderr: "parity: line 3: this freeze ends before it begins\n",
+    }
+
+    expect run_command(command, input: short) == CommandResult {
+      exit_code: 1,
+      stderr: "parity: line 2: expected a first and a last day, as in: freeze 2024-12-20 2025-01-05\n",
+    }
+  })
+}
