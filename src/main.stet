@@ -3,6 +3,7 @@ import cli
 import io
 import system
 import ./fleet { BatchLog }
+import ./freezes { Freezes }
 import ./make_up { BatchCount, Years }
 import ./morning
 import ./plan_report
@@ -68,6 +69,7 @@ fn load(file: cli.FileOrDash?, options: Rules) -> (List<BatchLog>, Policy) {
     ladder: Ladder.new(widths, options.parity, options.target / 100.0),
     allowance: allowance else loaded.allowance,
     surprise: options.surprise / 100.0,
+    freezes: Freezes.new(loaded.freezes),
   }
 
   (take loaded.batches, policy)

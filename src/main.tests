@@ -304,3 +304,64 @@ test "a freeze that's backward or has one date exits with 1, and names the line"
     }
   })
 }
+
+// The lines of a batch that loses one of its 36,500 drives a day.
+fn steady(name: Str, arrives: Str, data: Str, line: Str, days: Size) -> Text {
+  "batch {name} {arrives} 36500 {data}\n{line}\nfailures{" 1".repeat(days)}"
+}
+
+test "a conversion waits through a freeze, and keeps its progress" with scenarios {
+  expect_report("freeze_pauses.txt", "", [
+    "allowance 2PB",
+    "freeze 2020-04-03 2020-04-07",
+    steady("ash", "2020-01-01", "10PB", "rates 0:1", 120),
+  ])
+}
+
+test "frozen days have no traffic whatever the allowance, and none is carried over" with scenarios {
+  expect_report("freeze_daily.csv", "--daily --allowance 5PB", [
+    "freeze 2020-04-04 2020-04-04",
+    "allowance 2PB",
+    steady("ash", "2020-01-01", "10PB", "rates 0:1", 50),
+    "freeze 2020-03-30 2020-04-02  # overlaps the next",
+    "failures{" 1".repeat(50)}",
+    "freeze 2020-03-25 2020-03-31",
+    "freeze 2019-01-01 2019-02-01",
+  ])
+}
+
+test "even a retreat that's due at once waits, and its days are below the target" with scenarios {
+  expect_report("freeze_after_shock.txt", "", [
+    "allowance 2PB",
+    "freeze 2020-04-18 2020-04-27",
+    jumping("ash", "10PB", "12 ".repeat(30)),
+  ])
+}
+
+test "a frozen plan pauses or abandons, and says when the freeze ends" with scenarios {
+  expect_plan("plan_frozen.txt", "", [
+    "allowance 2PB",
+    "freeze 2024-12-27 2025-01-05",
+    "freeze 2025-01-07 2025-01-08",
+    "freeze 2024-12-20 2024-12-26",
+    steady("ash", "2024-09-01", "10PB", "stripe 6 to 14 done 4PB", 112),
+    "batch birch 2024-12-02 5000 3PB\nstripe 6 to 10 done 1PB\nfailures{" 0".repeat(20)}",
+  ])
+}
+
+test "the morning after a freeze, a plan carries on" with scenarios {
+  expect_plan("plan_thawed.txt", "", [
+    "allowance 2PB",
+    "freeze 2024-12-20 2025-01-05",
+    steady("ash", "2024-09-01", "10PB", "stripe 6 to 14 done 4PB", 127),
+    steady("cedar", "2024-09-01", "5PB", "stripe 14 since 2024-12-05", 127),
+  ])
+}
+
+test "a plan begins nothing in a freeze of one day" with scenarios {
+  expect_plan("plan_one_frozen_day.txt", "", [
+    "allowance 2PB",
+    steady("ash", "2024-09-01", "10PB", "stripe 6", 90),
+    "freeze 2024-11-30 2024-11-30",
+  ])
+}

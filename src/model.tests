@@ -108,7 +108,7 @@ fn plain_replay(logs: [BatchLog], policy: Policy) -> Outcome {
     batches.retain(batch => today < logs[batch.id].retires())
     if batches.is_empty() { continue }
 
-    orders = planner.plan(batches, policy)
+    orders = planner.plan(batches, policy, today)
     var day = Day { number: today, traffic: Traffic {}, space: Space {}, batches_below_target: 0 }
     for at, batch in batches {
       log = logs[batch.id]

@@ -35,8 +35,8 @@ pub fn plan(logs: [BatchLog], policy: Policy) -> Plan {
 
   var now = standing.read(logs, policy.ladder)
   ahead = timetable.draw_up(now.batches, policy)
-  orders = planner.plan(now.batches, policy)
-  _ = pool.run_day(edit now.batches, orders, policy.allowance)
+  orders = planner.plan(now.batches, policy, now.today)
+  _ = pool.run_day(edit now.batches, orders, policy.allowance_on(now.today))
 
   var steps = now.batches.map(batch => step_of(batch, logs[batch.id], now.today, policy))
   steps.sort_by_int(step => step.batch)

@@ -90,14 +90,20 @@ fn lateness(days: i128) -> Text {
 
 fn summary(logs: [BatchLog], policy: Policy, plan: Plan) -> Text {
   in_service = plan.steps.size
-  traffic = plan.steps.sum(step => step.bytes)
+  moved = size(F64(plan.steps.sum(step => step.bytes)))
+  traffic = if policy.freezes.frozen_through(plan.today) is some(last) {
+    "{moved}, frozen through {date_text(last)}"
+  } else {
+    "{moved} of the {size(F64(policy.allowance))} allowed"
+  }
+
   unicode.format_table(
     [
       [
         "batches",
         "{in_service.with_commas()} in service, {(logs.size - in_service).with_commas()} retired",
       ],
-      ["traffic today", "{size(F64(traffic))} of the {size(F64(policy.allowance))} allowed"],
+      ["traffic today", traffic],
       ["allowance needed", plan.ahead.allowance_needed?.text() else "none"],
     ],
     [],

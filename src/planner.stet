@@ -8,6 +8,7 @@
 part proofs/planner
 
 import ./forecast { Outlook }
+import ./freezes { Freezes }
 import ./pool { Batch, Order }
 import ./stripes { Bytes, Ladder, Width }
 
@@ -23,7 +24,16 @@ const rest_days = 180
 pub type Allowance = Int where 1 <= it
 
 // `surprise` is the yearly climb in failure rate that could begin unseen.
-pub data Policy { ladder: Ladder, allowance: Allowance, surprise: F64 }
+pub data Policy {
+  ladder: Ladder,
+  allowance: Allowance,
+  surprise: F64,
+  freezes: Freezes = Freezes.new([]),
+}
+
+pub fn Policy.allowance_on(self, day: Int) -> Bytes {
+  if @freezes.is_frozen(day) { 0 } else { @allowance }
+}
 
 // `at` is a position among the batches, and `due` is in days from today.
 pub data Retreat { at: Size, due: Int, strain: F64, bytes: Bytes, is_started: Bool }
@@ -32,14 +42,14 @@ pub data Retreat { at: Size, due: Int, strain: F64, bytes: Bytes, is_started: Bo
 data Draft { orders: List<Order>, left: Bytes, backlog: i128 = 0 }
 
 // Returns one order for each batch.
-pub fn plan(batches: [Batch], policy: Policy) -> List<Order> {
+pub fn plan(batches: [Batch], policy: Policy, today: Int) -> List<Order> {
   claim result.size == batches.size
   claim every at, batch in batches { policy.goes_far_enough(batch, result[at].goal) }
 
   outlooks = batches.map(batch => forecast.outlook(batch.history, policy.surprise))
   var draft = Draft {
     orders: batches.map(batch => Order { goal: batch.goal(), bytes: 0 }),
-    left: policy.allowance,
+    left: policy.allowance_on(today),
   }
 
   policy.plan_retreats(batches, outlooks, edit draft)

@@ -28,7 +28,7 @@ fn widths_by_day(
   var widths = List<List<Width>>()
   for failures in smooth_failures(200_000, days, rate_at) {
     widths.push(batches.map(batch => batch.width))
-    orders = plan(batches, policy)
+    orders = plan(batches, policy, 0)
     expect orders.sum(order => order.bytes) <= policy.allowance
     _ = pool.run_day(edit batches, orders, policy.allowance)
     for edit batch in batches { batch.record(failures) }
@@ -81,10 +81,10 @@ test "a small gain isn't worth a conversion" {
   policy = Policy { ..policy_with(petabyte), ladder: Ladder.new([6, 19, 20], 3, 0.16) }
   var batches: List<Batch> = [Batch.new(0, 200_000, petabyte, each(6, 19), 3)]
   for _ in 0..200 { batches[0].record(0) }
-  expect plan(batches, policy)[0].goal == if batches[0].width == 6 { 20 } else { 19 }
+  expect plan(batches, policy, 0)[0].goal == if batches[0].width == 6 { 20 } else { 19 }
 }
 
-test "an empty pool needs no orders" { expect plan([], policy_with(1)).is_empty() }
+test "an empty pool needs no orders" { expect plan([], policy_with(1), 0).is_empty() }
 
 test "a batch whose rate is climbing isn't widened, even while it's low" {
   var batches: List<Batch> = [Batch.new(0, 2_000_000, petabyte, 6, 3)]
@@ -92,7 +92,7 @@ test "a batch whose rate is climbing isn't widened, even while it's low" {
     batches[0].record(failures)
   }
 
-  expect plan(batches, policy_with(petabyte)) == [Order { goal: 6, bytes: 0 }]
+  expect plan(batches, policy_with(petabyte), 0) == [Order { goal: 6, bytes: 0 }]
 }
 
 test "a batch rests between one widening and the next" {
@@ -109,7 +109,7 @@ test "a few quiet weeks don't get a worn batch widened" {
   }
 
   expect forecast.outlook(batches[0].history, 0.02).ceiling < 0.06
-  expect plan(batches, policy_with(petabyte)) == [Order { goal: 6, bytes: 0 }]
+  expect plan(batches, policy_with(petabyte), 0) == [Order { goal: 6, bytes: 0 }]
 }
 
 // Four batches of 10 PB that fail by chance at 1% a year for 500 days, and then all climb by
@@ -225,7 +225,7 @@ test "retreats that are due at once come first, by danger for each byte left" (
   }
 
   batches = plights[..].map(plight => plight.batch(parity))
-  orders = plan(batches, policy)
+  orders = plan(batches, policy, 0)
 
   goals = batches.map(batch => if batch.conversion is some(work) { work.to } else { Width(6) })
   needs = List.filled_by(4, at => batches[at].remaining(goals[at]))
@@ -258,7 +258,7 @@ test "no other order of overdue retreats would run less risk in all" (plights: [
       if batch.width != 6 { risk += dangers[at] }
     }
 
-    orders = plan(batches, policy)
+    orders = plan(batches, policy, 0)
     _ = pool.run_day(edit batches, orders, policy.allowance)
   }
 
@@ -304,7 +304,7 @@ test "a batch with few drives left only retreats to a stripe that fits them" (pl
   before = plight.batch(3)
   for survivors in 0..13 {
     var batches: List<Batch> = [with_survivors(before, survivors)]
-    orders = plan(batches, policy_with(petabyte))
+    orders = plan(batches, policy_with(petabyte), 0)
     moved = pool.run_day(edit batches, orders, petabyte).total()
     expect batches[0].conversion is none
     if survivors >= 9 {
@@ -325,8 +325,8 @@ test "a batch that no stripe fits makes no difference to the others" (
   policy = policy_with(9_000_000)
   others = plights[..].map(plight => plight.batch(3))
   huge = with_survivors(Batch.new(0, 200_000, petabyte, 20, 3), survivors)
-  orders = plan(others + [huge, with_survivors(wreck.batch(3), survivors)], policy)
-  expect orders[..3] == plan(others, policy)
+  orders = plan(others + [huge, with_survivors(wreck.batch(3), survivors)], policy, 0)
+  expect orders[..3] == plan(others, policy, 0)
   expect orders[3..].all(order => order.bytes == 0)
 }
 

@@ -265,8 +265,8 @@ fn Schedule.convert(edit self) {
   claim if @batches.is_empty() { @calendar.entries == old @calendar.entries }
 
   widths = @batches.map(batch => batch.width)
-  orders = planner.plan(@batches, @policy)
-  traffic = pool.run_day(edit @batches, orders, @policy.allowance)
+  orders = planner.plan(@batches, @policy, @today)
+  traffic = pool.run_day(edit @batches, orders, @policy.allowance_on(@today))
 
   // The pool leaves each batch's id and history alone. The calendar then catches up with it, one
   // batch at a time.

@@ -96,7 +96,7 @@ test "the allowance goes down the rows, and none is left waiting past its start"
 ) {
   policy = policy_with(megabytes * megabyte)
   batches = List.filled_by(5, id => samples[id].batch(id))
-  orders = planner.plan(batches, policy)
+  orders = planner.plan(batches, policy, 0)
   rows = draw_up(batches, policy).rows
   ends = last_days(rows, 1, policy.allowance)
   var left: Int = policy.allowance
