@@ -6,6 +6,7 @@ import ./calendar { Ending, Entry }
 import ./curve { Curve, Point }
 import ./fleet { BatchLog }
 import ./forecast
+import ./freezes { Freeze, Freezes }
 import ./make_up
 import ./planner { Policy }
 import ./pool { Batch, Order }
@@ -45,6 +46,7 @@ fn plain_work(
   from = plain_width(calendar, batch.id, policy)
   if order.goal == from or order.bytes == 0 { return Traffic {} }
   if working < order.goal + policy.ladder.parity { return Traffic {} }
+  if policy.freezes.runs.any(run => run.first <= today <= run.last) { return Traffic {} }
   if not calendar.any(entry => entry.batch == batch.id and entry.ending is none) {
     outlook = forecast.outlook(batch.history, policy.surprise)
     calendar.push(Entry {
@@ -203,6 +205,18 @@ pub fn wrecked_fleet(seed: Int) -> (List<BatchLog>, Policy) {
   (logs, policy)
 }
 
+// One of those fleets, with a freeze near the start of each of its conversions. They may overlap.
+pub fn frozen_fleet(seed: Int) -> (List<BatchLog>, Policy) {
+  var rng = random.stream(seed, 2)
+  (logs, policy) = if rng.below(2) == 0 { any_fleet(seed) } else { wrecked_fleet(seed) }
+  stated = replay.replay(logs, policy).calendar.map(entry => {
+    first = entry.first_day + rng.between(-3, 6)
+    Freeze { first, last: first + rng.below([1, 10, 60][rng.below(3)]) }
+  })
+
+  (logs, Policy { ..policy, freezes: Freezes.new(stated) })
+}
+
 // Checks one fleet, and returns its outcome.
 fn compare(fleet: (List<BatchLog>, Policy)) -> Outcome {
   (logs, policy) = fleet
@@ -222,6 +236,8 @@ test "and when a batch loses nearly all of its drives during a conversion" (seed
   _ = compare(wrecked_fleet(seed))
 }
 
+test "and with freezes" (seed: Int) { _ = compare(frozen_fleet(seed)) }
+
 test "and on fleets that between them have every kind of conversion and lapse" {
   set_time_limit(120s)
   outcomes = List.filled_by(60, seed => compare(any_fleet(seed)))
@@ -235,4 +251,13 @@ test "and on fleets that between them have every kind of conversion and lapse" {
 
   expect outcomes.any(outcome => outcome.days.any(day => day.batches_below_target > 1))
   expect outcomes.any(outcome => outcome.scores.any(score => score.lapses.size > 1))
+}
+
+test "and on frozen fleets that between them pause conversions with every kind of ending" {
+  set_time_limit(120s)
+  paused = List.filled_by(100, seed => frozen_fleet(seed)).flat_map(fleet => {
+    compare(fleet).calendar.filter(entry => fleet.1.freezes.is_frozen(entry.last_day + 1))
+  })
+
+  for ending in Ending.all { expect paused.any(entry => entry.ending == ending) }
 }

@@ -154,7 +154,12 @@ test "a batch retreats before it has too few drives for its stripes" {
 }
 
 test "on any fleet, conversions keep to the ladder and to the rules in NOTES.md" (seed: Int) {
-  (logs, policy) = if each(false, true) { model.wrecked_fleet(seed) } else { model.any_fleet(seed) }
+  (logs, policy) = match each(0..3) {
+    0 => model.any_fleet(seed)
+    1 => model.wrecked_fleet(seed)
+    else => model.frozen_fleet(seed)
+  }
+
   calendar = replay.replay(logs, policy).calendar
   for at, entry in calendar {
     expect policy.ladder.rungs.any(rung => rung.width == entry.to)
