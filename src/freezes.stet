@@ -1,24 +1,33 @@
-// Change freezes: the days on which no conversion may run, anywhere in the fleet.
+// Change freezes: the days on which no conversion may run, anywhere in the fleet. Any other day is
+// a working day.
 import time { DayNumber }
 
 // Its first and last days are both frozen.
 pub data Freeze { first: DayNumber, last: DayNumber } where first <= last
 
-// Each run is as long as it can be, so there's a day that isn't frozen between one and the next.
-pub type Freezes { pub readonly runs: List<Freeze> = [] }
+// Frozen days in a row. `earlier` counts the frozen days before them.
+pub data Run { first: DayNumber, last: DayNumber, earlier: Int }
+
+// Each run is as long as it can be, so there's a working day between one and the next.
+pub type Freezes { pub readonly runs: List<Run> }
 
 // The stated freezes may be in any order, and may touch or overlap.
 pub fn Freezes.new(stated: [Freeze]) -> Freezes {
-  var runs = List<Freeze>()
+  var runs = List<Run>()
   for freeze in stated.sorted_by(each => each.first) {
     if edit runs.last() is some(run) and freeze.first <= run.last + 1 {
-      run = Freeze { first: run.first, last: max(run.last, freeze.last) }
+      run.last = max(run.last, freeze.last)
     } else {
-      runs.push(freeze)
+      runs.push(Run { first: freeze.first, last: freeze.last, earlier: days_in(runs) })
     }
   }
 
   Freezes { runs }
+}
+
+// How many days there are in these runs, which start with the first.
+fn days_in(runs: [Run]) -> Int {
+  if runs.last() is some(run) { run.earlier + run.last - run.first + 1 } else { 0 }
 }
 
 // If the day is frozen, returns the last of the unbroken run of frozen days that includes it.
@@ -28,3 +37,19 @@ pub fn Freezes.frozen_through(self, day: Int) -> DayNumber? {
 }
 
 pub fn Freezes.is_frozen(self, day: Int) -> Bool { @frozen_through(day) is not none }
+
+// How many frozen days there are before this one.
+fn Freezes.count_before(self, day: i128) -> Int {
+  run = @runs.get(@runs.partition_point(each => each.last < day)) else return days_in(@runs)
+  run.earlier + Int(max(day - run.first, 0))
+}
+
+// How many frozen days hold up a job that may start on `day`, and takes this many working days.
+pub fn Freezes.delay(self, day: i128, working_days: i128) -> Int {
+  if working_days == 0 { return 0 }
+
+  // A day's number less the frozen days before it is its place among the working days.
+  before = @count_before(day)
+  end = day - before + working_days
+  days_in(@runs[..@runs.partition_point(run => run.first - run.earlier < end)]) - before
+}

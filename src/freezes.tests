@@ -19,3 +19,21 @@ test "a run of frozen days goes on until a day that no freeze has" (spans: List<
     expect freezes.frozen_through(day) == if thaw == day { none } else { DayNumber(thaw - 1) }
   }
 }
+
+test "a job is held up by each frozen day before its last working one" (spans: List<(Day, Extra)>) {
+  stated = freezes_of(spans.first_items(6))
+  freezes = Freezes.new(stated)
+  for start in -22..30 {
+    var day = start
+    for working_days in 0..30 {
+      expect freezes.delay(start, working_days) == day - start - working_days
+      while is_stated(stated, day) { day += 1 }
+      day += 1
+    }
+  }
+}
+
+test "a job may outlast the calendar" {
+  freezes = Freezes.new([Freeze { first: -719_528, last: 2_932_896 }])
+  expect freezes.delay(2_932_890, i128(Int.max_value()) * 1000) == 7
+}

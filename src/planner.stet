@@ -4,7 +4,8 @@
 // Every batch on wide stripes has a retreat ahead of it: a conversion to narrower ones, which is
 // due on the day that its forecast passes what its width can stand, or leaves it too few drives.
 // Retreats get the allowance first, and start when waiting would make one of them late. What's left
-// goes to widening, but only as far as leaves time for every retreat.
+// goes to widening, but only as far as leaves time for every retreat. Freezes are known in advance,
+// so neither counts on any allowance from a frozen day.
 part proofs/planner
 
 import ./forecast { Outlook }
@@ -39,7 +40,7 @@ pub fn Policy.allowance_on(self, day: Int) -> Bytes {
 pub data Retreat { at: Size, due: Int, strain: F64, bytes: Bytes, is_started: Bool }
 
 // A day's plan as it's being made. `backlog` is the bytes that every retreat still has to move.
-data Draft { orders: List<Order>, left: Bytes, backlog: i128 = 0 }
+data Draft { today: Int, orders: List<Order>, left: Bytes, backlog: i128 = 0 }
 
 // Returns one order for each batch.
 pub fn plan(batches: [Batch], policy: Policy, today: Int) -> List<Order> {
@@ -48,6 +49,7 @@ pub fn plan(batches: [Batch], policy: Policy, today: Int) -> List<Order> {
 
   outlooks = batches.map(batch => forecast.outlook(batch.history, policy.surprise))
   var draft = Draft {
+    today,
     orders: batches.map(batch => Order { goal: batch.goal(), bytes: 0 }),
     left: policy.allowance_on(today),
   }
@@ -80,7 +82,7 @@ fn Policy.plan_retreats(self, batches: [Batch], outlooks: [Outlook], edit draft:
   retreats = @retreats(batches, outlooks)
   for retreat in retreats { draft.backlog += retreat.bytes }
 
-  for retreat in @pressing(retreats, draft.backlog) {
+  for retreat in @pressing(retreats, draft) {
     if draft.left == 0 { break }
     batch = batches[retreat.at]
     goal = if retreat.is_started {
@@ -89,7 +91,7 @@ fn Policy.plan_retreats(self, batches: [Batch], outlooks: [Outlook], edit draft:
       // A day or two of counts can't tell how high a jump went.
       @ladder.narrowest()
     } else {
-      @lasting_width(batch, outlooks[retreat.at], draft.backlog, below: batch.width)
+      @lasting_width(batch, outlooks[retreat.at], draft, below: batch.width)
     }
 
     draft.fund(retreat.at, batch, goal)
@@ -137,20 +139,21 @@ pub fn Policy.retreats_ahead(self, batches: [Batch], outlooks: [Outlook]) -> Lis
 
 // The retreats to work on today, earliest due first. If one can't wait another day, nor can those
 // that are ahead of it in the queue. One that has started is always carried on.
-fn Policy.pressing(self, retreats: [Retreat], backlog: i128) -> List<Retreat> {
+fn Policy.pressing(self, retreats: [Retreat], draft: Draft) -> List<Retreat> {
   claim every retreat in result {
     any each in retreats { identical(each, retreat) }
   }
 
   // Most are due so late that they could wait for all of the others, and those needn't be sorted.
-  last_day = @days_to_move(backlog) + margin_days
+  tomorrow = draft.today + 1
+  last_day = @days_to_finish(draft.backlog, tomorrow) + margin_days
   var queue = retreats.filter(retreat => retreat.is_started or retreat.due <= last_day)
   queue.sort_by(retreat => @rank(retreat))
 
   var bytes = i128(0), urgent = 0
   for place, retreat in queue {
     bytes += retreat.bytes
-    if retreat.due <= @days_to_move(bytes) + margin_days { urgent = place + 1 }
+    if retreat.due <= @days_to_finish(bytes, tomorrow) + margin_days { urgent = place + 1 }
   }
 
   copy queue[..urgent] + queue[urgent..].filter(retreat => retreat.is_started)
@@ -165,7 +168,7 @@ fn Policy.continue_widenings(self, batches: [Batch], outlooks: [Outlook], edit d
   for at, batch in batches {
     goal = draft.orders[at].goal
     if goal <= batch.width { continue }
-    if @days_safe(batch, outlooks[at], goal) >= @lead(batch, goal, draft.backlog) {
+    if @days_safe(batch, outlooks[at], goal) >= @lead(batch, goal, draft, hold: 0) {
       draft.fund(at, batch, goal)
       draft.backlog += @added_retreat(batch)
     } else {
@@ -183,7 +186,7 @@ fn Policy.start_widenings(self, batches: [Batch], outlooks: [Outlook], edit draf
   var queue = List<(Size, F64)>()
   for at, batch in batches {
     is_idle = batch.conversion is none and draft.orders[at].goal == batch.width
-    if is_idle and @widening(batch, outlooks[at], draft.backlog) is some(goal) {
+    if is_idle and @widening(batch, outlooks[at], draft) is some(goal) {
       queue.push(
         (at, F64(batch.parity_size(batch.width) - batch.parity_size(goal)) / F64(batch.cost(goal)))
       )
@@ -195,14 +198,14 @@ fn Policy.start_widenings(self, batches: [Batch], outlooks: [Outlook], edit draf
     if draft.left == 0 { break }
 
     // The widenings ahead of this one have added to the backlog, so it may no longer go as far.
-    goal = @widening(batches[at], outlooks[at], draft.backlog) else continue
+    goal = @widening(batches[at], outlooks[at], draft) else continue
     draft.fund(at, batches[at], goal)
     draft.backlog += @added_retreat(batches[at])
   }
 }
 
 // The wider width that a batch should move to, if there is one.
-fn Policy.widening(self, batch: Batch, outlook: Outlook, backlog: i128) -> Width? {
+fn Policy.widening(self, batch: Batch, outlook: Outlook, draft: Draft) -> Width? {
   claim if result is some(goal) { goal > batch.width }
 
   is_resting = batch.converted_at is some(age) and batch.history.age() - age < rest_days
@@ -210,7 +213,7 @@ fn Policy.widening(self, batch: Batch, outlook: Outlook, backlog: i128) -> Width
   if is_resting or is_wearing or not batch.history.is_enough() { return none }
 
   // Reading all of the data isn't worth it for less than a tenth of the parity.
-  goal = @lasting_width(batch, outlook.for_widening(batch.history), backlog)
+  goal = @lasting_width(batch, outlook.for_widening(batch.history), draft)
   parity = batch.parity_size(batch.width)
   if parity - batch.parity_size(goal) >= parity / 10 { goal } else { none }
 }
@@ -221,21 +224,31 @@ fn Policy.lasting_width(
   self,
   batch: Batch,
   outlook: Outlook,
-  backlog: i128,
+  draft: Draft,
   below: Int = 256,
 ) -> Width {
   for rung in reverse @ladder.rungs {
     if rung.width >= below or outlook.days_until(rung.tolerance) <= hold_days { continue }
     days = @days_safe(batch, outlook, rung.width)
-    if days >= @lead(batch, rung.width, backlog) + hold_days { return rung.width }
+    if days >= @lead(batch, rung.width, draft, hold: hold_days) { return rung.width }
   }
 
   @ladder.narrowest()
 }
 
-// The days needed to reach `goal` and then retreat from it, behind every other retreat.
-fn Policy.lead(self, batch: Batch, goal: Width, backlog: i128) -> i128 {
-  @days_to_move(backlog + batch.remaining(goal) + @added_retreat(batch)) + margin_days
+// The days needed to reach `goal`, stay for `hold` days and then retreat, behind every other
+// retreat.
+fn Policy.lead(self, batch: Batch, goal: Width, draft: Draft, hold: Int) -> i128 {
+  (there, back) = (batch.remaining(goal), draft.backlog + @added_retreat(batch))
+  days = @days_to_move(there + back) + hold + margin_days
+
+  // Nothing moves today, so whether freezes rule out a widening can wait for a later forecast.
+  if @freezes.is_frozen(draft.today) { return days }
+
+  days_there = @days_to_move(there)
+  delay = @freezes.delay(draft.today, days_there)
+  leaves = draft.today + days_there + delay + hold
+  days + delay + @freezes.delay(leaves, @days_to_move(back))
 }
 
 // What a widening adds to the backlog, which already counts a batch that isn't at the narrowest.
@@ -243,4 +256,11 @@ fn Policy.added_retreat(self, batch: Batch) -> Bytes {
   if batch.width == @ladder.narrowest() { batch.cost(batch.width) } else { 0 }
 }
 
+// This counts only working days.
 pub fn Policy.days_to_move(self, bytes: i128) -> i128 { (bytes + @allowance - 1) / @allowance }
+
+// The days that it takes from the morning of `day`, including any that are frozen.
+pub fn Policy.days_to_finish(self, bytes: i128, day: Int) -> i128 {
+  working_days = @days_to_move(bytes)
+  working_days + @freezes.delay(day, working_days)
+}

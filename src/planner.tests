@@ -2,10 +2,12 @@ import random
 import ./calendar { Entry }
 import ./curve { Curve, Point }
 import ./fleet { BatchLog }
+import ./freezes { Freeze, Freezes }
 import ./helpers { smooth_failures }
 import ./history { Drives }
 import ./make_up
 import ./model
+import ./pool { Conversion }
 import ./replay
 import ./stripes { ParityPieces }
 
@@ -26,9 +28,9 @@ fn widths_by_day(
 ) -> List<List<Width>> {
   var batches = List.filled_by(count, id => Batch.new(id, 200_000, 10 * petabyte, 6, 3))
   var widths = List<List<Width>>()
-  for failures in smooth_failures(200_000, days, rate_at) {
+  for today, failures in smooth_failures(200_000, days, rate_at) {
     widths.push(batches.map(batch => batch.width))
-    orders = plan(batches, policy, 0)
+    orders = plan(batches, policy, today)
     expect orders.sum(order => order.bytes) <= policy.allowance
     _ = pool.run_day(edit batches, orders, policy.allowance)
     for edit batch in batches { batch.record(failures) }
@@ -359,4 +361,67 @@ test "a retreat keeps its goal while that fits, and otherwise starts again the s
   expect retreats[0].ending == :too_few_drives and retreats[0].traffic.total() == 2 * petabyte
   expect retreats[1..].map(entry => (entry.first_day, entry.from, entry.to, entry.traffic.read))
     == if survivors == 8 { [] } else { [(day, 20, 6, 10 * petabyte)] }
+}
+
+fn frozen(policy: Policy, first: Int, days: Int) -> Policy {
+  Policy { ..policy, freezes: Freezes.new([Freeze { first, last: first + days - 1 }]) }
+}
+
+type Age = Int where 80 <= it <= 1200
+type Length = Int where 1 <= it <= 500
+
+test "wherever the freezes fall, batches that wear out together all retreat in time" (
+  spans: [(Age, Length); 2],
+) {
+  set_time_limit(120s)
+  stated = spans[..].map(((first, days)) => Freeze { first, last: first + days - 1 })
+  policy = Policy { ..policy_with(each(petabyte, 100 * petabyte)), freezes: Freezes.new(stated) }
+
+  // This climbs as fast as the policy allows for.
+  rate_at = List.filled_by(1800, age => 0.005 + 0.02 * F64(max(age - 500, 0)) / 365.0)
+  for age, day in widths_by_day(3, policy, 1800, age => rate_at[age]) {
+    expect day.all(width => rate_at[age] <= policy.ladder.tolerance(width))
+  }
+}
+
+// The batch is on 14+3, and is due to leave it in 72 days. That takes 9 days of the allowance.
+fn is_retreat_begun(first: Int, days: Int) -> Bool {
+  history = helpers.history_of(76_000, List.filled(100, 6))
+  batch = Batch.resume(0, history, 6 * petabyte, 14, 3, none, none)
+  policy = Policy { ladder: Ladder.new([6, 14], 3, 0.16), allowance: petabyte, surprise: 0.03 }
+  expect policy.days_safe(batch, forecast.outlook(history, 0.03), 14) == 72
+  plan([batch], frozen(policy, first, days), 0)[0].bytes > 0
+}
+
+test is_retreat_begun {
+  10, 1000    => false
+  9, 1000     => true
+  1, 55       => false
+  1, 56       => true
+  0, 1000     => false
+  -1000, 1000 => false
+}
+
+// A batch whose widening from 6+3 would take a day, and whose 20+3 would last 269 days.
+fn widening_order(begun: Conversion?, first: Int, days: Int) -> Order {
+  history = helpers.history_of(200_000, List.filled(200, 3))
+  batch = Batch.resume(0, history, petabyte, 6, 3, none, begun)
+  policy = Policy { ..policy_with(10 * petabyte), ladder: Ladder.new([6, 20], 3, 0.16) }
+  expect policy.days_safe(batch, forecast.outlook(history, 0.02), 20) == 269
+  plan([batch], frozen(policy, first, days), 0)[0]
+}
+
+test "a batch is only widened if it can stay for 120 days, and leave on a working day" {
+  expect widening_order(none, 122, 1000).goal == 20
+  expect widening_order(none, 121, 1000).goal == 6
+
+  // Frozen days count toward the 120.
+  expect widening_order(none, 1, 200).goal == 20
+}
+
+test "a widening that a freeze would trap is abandoned, but not on a frozen day" {
+  begun = Conversion { to: 20, done: 1 }
+  expect widening_order(begun, 2, 1000).goal == 20
+  expect widening_order(begun, 1, 1000) == Order { goal: 6, bytes: 0 }
+  expect widening_order(begun, 0, 1000) == Order { goal: 20, bytes: 0 }
 }
