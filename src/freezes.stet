@@ -44,6 +44,12 @@ fn Freezes.count_before(self, day: i128) -> Int {
   run.earlier + Int(max(day - run.first, 0))
 }
 
+// How many of the `days` days that begin with `day` aren't frozen. If `days` is negative,
+// it counts backward, and the answer is at most 0.
+pub fn Freezes.working_days(self, day: Int, days: Int) -> Int {
+  days - (@count_before(day + days) - @count_before(day))
+}
+
 // How many frozen days hold up a job that may start on `day`, and takes this many working days.
 pub fn Freezes.delay(self, day: i128, working_days: i128) -> Int {
   if working_days == 0 { return 0 }

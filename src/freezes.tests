@@ -27,6 +27,7 @@ test "a job is held up by each frozen day before its last working one" (spans: L
     var day = start
     for working_days in 0..30 {
       expect freezes.delay(start, working_days) == day - start - working_days
+      expect freezes.working_days(start, day - start) == working_days
       while is_stated(stated, day) { day += 1 }
       day += 1
     }

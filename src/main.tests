@@ -365,3 +365,19 @@ test "a plan begins nothing in a freeze of one day" with scenarios {
     "freeze 2024-11-30 2024-11-30",
   ])
 }
+
+// Birch needs three working days, and is due on 2025-03-11.
+test "the retreats ahead count only on days that aren't frozen" with scenarios {
+  (name, freeze) = each(
+    ("plan_before_freeze.txt", "2025-03-02 2025-03-20"),
+    ("plan_in_freeze.txt", "2025-03-01 2025-03-20"),
+  )
+
+  expect_plan(name, "", [
+    "allowance 4PB",
+    "freeze {freeze}",
+    "freeze 2025-12-01 2026-01-05",
+    batch_lines("birch", 76_000, "6PB", "14", [(100, 7)]),
+    batch_lines("cedar", 36_500, "30PB", "14 since 2024-09-20", [(300, 1)]),
+  ])
+}

@@ -34,7 +34,7 @@ pub fn plan(logs: [BatchLog], policy: Policy) -> Plan {
   }
 
   var now = standing.read(logs, policy.ladder)
-  ahead = timetable.draw_up(now.batches, policy)
+  ahead = timetable.draw_up(now.batches, policy, now.today)
   orders = planner.plan(now.batches, policy, now.today)
   _ = pool.run_day(edit now.batches, orders, policy.allowance_on(now.today))
 

@@ -1,5 +1,6 @@
 import ./calendar { Ending, Entry }
 import ./fleet { Progress, Stripe }
+import ./freezes { Freeze, Freezes }
 import ./helpers
 import ./history { Drives }
 import ./model
@@ -201,7 +202,14 @@ test "any sizes, states and options give a plan, with no number missing, even af
   today = each(0, 2_932_897)
   logs = batches[..].map(batch => batch.log(today, widths, parity))
   ladder = Ladder.new(widths, parity, F64(target) / 100.0)
-  policy = Policy { ladder, allowance, surprise: F64(surprise) / 100.0 }
+  stated: List<Freeze> = if each(false, true) { [Freeze { first: 1, last: 2_932_896 }] } else { [] }
+  policy = Policy {
+    ladder,
+    allowance,
+    surprise: F64(surprise) / 100.0,
+    freezes: Freezes.new(stated),
+  }
+
   text = report(logs, policy, morning.plan(logs, policy)).lower_ascii()
   expect not text.contains("nan") and not text.contains("inf")
 }

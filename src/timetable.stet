@@ -1,5 +1,5 @@
 // When each retreat has to start, and whether it would end in time, if they all ran one after
-// another on the whole allowance. Days are counted from today, which is day 0.
+// another on the whole allowance of each working day. Days are counted from today, which is day 0.
 import ./forecast
 import ./planner { Policy, Retreat, margin_days }
 import ./pool { Batch }
@@ -22,10 +22,10 @@ pub data Stranded { batch: Size, width: Width }
 // The rows are in the order that they get the allowance, and the stranded batches in the file's.
 pub data Timetable { rows: List<Row>, stranded: List<Stranded>, allowance_needed: i128? }
 
-pub fn draw_up(batches: [Batch], policy: Policy) -> Timetable {
+pub fn draw_up(batches: [Batch], policy: Policy, today: Int) -> Timetable {
   outlooks = batches.map(batch => forecast.outlook(batch.history, policy.surprise))
   retreats = policy.retreats_ahead(batches, outlooks)
-  starts = latest_starts(retreats, policy)
+  starts = latest_starts(retreats, policy, today)
   var rows = List<Row>(), moved = i128(0)
   for place, retreat in retreats {
     moved += retreat.bytes
@@ -36,39 +36,40 @@ pub fn draw_up(batches: [Batch], policy: Policy) -> Timetable {
       bytes: retreat.bytes,
       due: retreat.due,
       start_by: if retreat.is_started { none } else { starts[place] },
-      days_late: max(policy.days_to_move(moved) - retreat.due, 0),
+      days_late: max(policy.days_to_finish(moved, today) - retreat.due, 0),
     })
   }
 
   Timetable {
     rows,
     stranded: stranded(batches, policy.ladder.narrowest()),
-    allowance_needed: allowance_needed(retreats),
+    allowance_needed: allowance_needed(retreats, policy, today),
   }
 }
 
-// For each retreat, the last day from which it and all of those after it would be done with the
-// planner's margin to spare, or today if that has passed.
-fn latest_starts(retreats: [Retreat], policy: Policy) -> List<Int> {
+// For each retreat, the last working day from which it and all of those after it would be done with
+// the planner's margin to spare, or the next working day if that has passed.
+fn latest_starts(retreats: [Retreat], policy: Policy, today: Int) -> List<Int> {
   // Time is measured here in the bytes that the allowance could have moved by then.
   var starts = List.filled(retreats.size, 0), latest = i128.max_value()
   for place, retreat in reverse retreats {
-    latest = min(latest, i128(retreat.due - margin_days) * policy.allowance) - retreat.bytes
-    starts[place] = Int(max(latest, 0) / policy.allowance)
+    days = policy.freezes.working_days(today, retreat.due - margin_days)
+    latest = min(latest, i128(days) * policy.allowance) - retreat.bytes
+    wait = Int(max(latest, 0) / policy.allowance)
+    starts[place] = wait + policy.freezes.delay(today, wait + 1)
   }
 
   starts
 }
 
-// The least allowance at which only the retreats that are due at once are late. They still take
-// their turn ahead of the others.
-fn allowance_needed(retreats: [Retreat]) -> i128? {
+// The least allowance at which only the retreats with no working day before they're due are late.
+// They still take their turn ahead of the others.
+fn allowance_needed(retreats: [Retreat], policy: Policy, today: Int) -> i128? {
   var needed: i128? = none, moved = i128(0)
   for retreat in retreats {
     moved += retreat.bytes
-    if retreat.due > 0 {
-      needed = max(needed else 0, (moved + retreat.due - 1) / retreat.due)
-    }
+    days = policy.freezes.working_days(today, retreat.due)
+    if days > 0 { needed = max(needed else 0, (moved + days - 1) / days) }
   }
 
   needed

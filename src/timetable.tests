@@ -1,3 +1,4 @@
+import ./freezes { Freeze, Freezes }
 import ./helpers { history_of }
 import ./pool { Conversion }
 import ./stripes { Ladder }
@@ -25,18 +26,36 @@ fn Sample.batch(self, id: Size) -> Batch {
   Batch.resume(id, history, @units * 6 * megabyte, width, 3, none, begun)
 }
 
-fn policy_with(allowance: Int) -> Policy {
-  Policy { ladder: Ladder.new([6, 10, 14], 3, 0.16), allowance, surprise: 0.03 }
+const today = 1000
+
+type Length = Int where 1 <= it <= 30
+type Offset = Int where -5 <= it <= 80
+
+// A freeze, counted in days from today.
+data Pause { start: Offset, days: Length }
+
+fn policy_with(allowance: Int, pauses: [Pause]) -> Policy {
+  freezes = Freezes.new(pauses.map(pause => {
+    Freeze { first: today + pause.start, last: today + pause.start + pause.days - 1 }
+  }))
+
+  Policy { ladder: Ladder.new([6, 10, 14], 3, 0.16), allowance, surprise: 0.03, freezes }
+}
+
+// The first day from this one on that isn't frozen.
+fn thaw(day: Int, pauses: [Pause]) -> Int {
+  is_frozen = pauses.any(pause => pause.start <= day < pause.start + pause.days)
+  if is_frozen { thaw(day + 1, pauses) } else { day }
 }
 
 // Works through the rows a day at a time from `start`, and returns the day on which each one ends.
-fn last_days(rows: [Row], start: Int, allowance: Int) -> List<Int> {
-  var day = start, left = allowance, ends = List<Int>()
+fn last_days(rows: [Row], start: Int, allowance: Int, pauses: [Pause]) -> List<Int> {
+  var day = thaw(start, pauses), left = allowance, ends = List<Int>()
   for row in rows {
     var bytes: Int = row.bytes
     while bytes > left {
       bytes -= left
-      (day, left) = (day + 1, allowance)
+      (day, left) = (thaw(day + 1, pauses), allowance)
     }
 
     left -= bytes
@@ -46,14 +65,14 @@ fn last_days(rows: [Row], start: Int, allowance: Int) -> List<Int> {
   ends
 }
 
-fn has_week_to_spare(rows: [Row], start: Int, allowance: Int) -> Bool {
-  ends = last_days(rows, start, allowance)
+fn has_week_to_spare(rows: [Row], start: Int, allowance: Int, pauses: [Pause]) -> Bool {
+  ends = last_days(rows, start, allowance, pauses)
   range_of(rows).all(at => rows[at].due - ends[at] - 1 >= 7)
 }
 
-fn is_enough(rows: [Row], allowance: Int) -> Bool {
-  ends = last_days(rows, 0, allowance)
-  range_of(rows).all(at => rows[at].due == 0 or ends[at] < rows[at].due)
+fn is_enough(rows: [Row], allowance: Int, pauses: [Pause]) -> Bool {
+  ends = last_days(rows, 0, allowance, pauses)
+  range_of(rows).all(at => rows[at].due <= thaw(0, pauses) or ends[at] < rows[at].due)
 }
 
 fn range_of(rows: [Row]) -> List<Int> { List.filled_by(rows.size, at => at) }
@@ -63,29 +82,35 @@ type Megabytes = Int where 1 <= it <= 30
 test "the figures are those of working through the rows a day at a time" (
   samples: [Sample; 5],
   megabytes: Megabytes,
+  drawn: [Pause; 3],
 ) {
+  pauses = drawn[..each(0, 3)]
   allowance = megabytes * megabyte + each(-1, 0)
-  table = draw_up(List.filled_by(5, id => samples[id].batch(id)), policy_with(allowance))
+  table =
+    draw_up(List.filled_by(5, id => samples[id].batch(id)), policy_with(allowance, pauses), today)
   rows = table.rows
   expect rows.map(row => row.batch).sorted()
     == List.filled_by(5, id => Size(id)).filter(id => samples[id].is_wide)
   expect rows.map(row => row.due).is_sorted()
 
-  ends = last_days(rows, 0, allowance)
+  ends = last_days(rows, 0, allowance, pauses)
+  soonest = thaw(0, pauses)
   for at, row in rows {
     sample = samples[row.batch]
     expect row.bytes == (9 * sample.units - (sample.megabytes_done else 0)) * megabyte
     expect row.days_late == if ends[at] < row.due { 0 } else { ends[at] - row.due + 1 }
     expect (row.start_by is none) == (sample.megabytes_done is not none)
     if row.start_by is some(day) {
-      expect day == 0 or (day > 0 and has_week_to_spare(rows[at..], day, allowance))
-      expect not has_week_to_spare(rows[at..], day + 1, allowance)
+      expect day == thaw(day, pauses)
+      expect day == soonest
+        or (day > soonest and has_week_to_spare(rows[at..], day, allowance, pauses))
+      expect not has_week_to_spare(rows[at..], day + 1, allowance, pauses)
     }
   }
 
-  expect (table.allowance_needed is none) == rows.all(row => row.due == 0)
+  expect (table.allowance_needed is none) == rows.all(row => row.due <= soonest)
   if table.allowance_needed is some(needed) {
-    expect is_enough(rows, Int(needed)) and not is_enough(rows, Int(needed) - 1)
+    expect is_enough(rows, Int(needed), pauses) and not is_enough(rows, Int(needed) - 1, pauses)
   }
 }
 
@@ -93,13 +118,15 @@ test "the figures are those of working through the rows a day at a time" (
 test "the allowance goes down the rows, and none is left waiting past its start" (
   samples: [Sample; 5],
   megabytes: Megabytes,
+  drawn: [Pause; 3],
 ) {
-  policy = policy_with(megabytes * megabyte)
+  pauses = drawn[..each(0, 3)]
+  policy = policy_with(megabytes * megabyte, pauses)
   batches = List.filled_by(5, id => samples[id].batch(id))
-  orders = planner.plan(batches, policy, 0)
-  rows = draw_up(batches, policy).rows
-  ends = last_days(rows, 1, policy.allowance)
-  var left: Int = policy.allowance
+  orders = planner.plan(batches, policy, today)
+  rows = draw_up(batches, policy, today).rows
+  ends = last_days(rows, 1, policy.allowance, pauses)
+  var left: Int = if thaw(0, pauses) == 0 { policy.allowance } else { 0 }
   for at, row in rows {
     can_wait = row.start_by is not none
       and range_of(rows)[at..].all(below => rows[below].due - ends[below] - 1 >= 7)
@@ -123,7 +150,7 @@ test "wide batches that no stripe fits are set apart, in the file's order" {
     with_drives(1, 6, 8),
     with_drives(0, 10, 1),
   ]
-  table = draw_up(batches, policy_with(1))
+  table = draw_up(batches, policy_with(1, []), today)
   expect table.stranded == [Stranded { batch: 0, width: 10 }, Stranded { batch: 3, width: 14 }]
   expect table.rows.map(row => row.batch) == [2] and table.allowance_needed is none
 }
