@@ -3,6 +3,7 @@ part proofs/calendar
 
 import time { DayNumber }
 import ./forecast
+import ./freezes { Freezes }
 import ./planner { Policy }
 import ./pool { Batch }
 import ./stripes { Traffic, Width }
@@ -94,6 +95,10 @@ pub spec fn goes_far_enough(entry: Entry, narrowest: Int) -> Bool {
   if entry.to < entry.from and entry.days_in_hand == 0 { entry.to == narrowest }
 }
 
+pub spec fn avoids(entry: Entry, freezes: Freezes) -> Bool {
+  not freezes.covers(entry.first_day) and not freezes.covers(entry.last_day)
+}
+
 pub spec fn bytes_moved(entries: [Entry]) -> Int {
   entries.sum(entry => entry.traffic.read + entry.traffic.written)
 }
@@ -173,6 +178,12 @@ pub fn Calendar.note(
   claim every at, entry in @entries {
     (old @entries).get(at) == entry
       or (entry.last_day <= today and is_paid_for(entry, batch.data, batch.parity))
+  }
+
+  claim if batch.traffic.total() == 0 or not policy.freezes.covers(today) {
+    if every entry in old @entries { avoids(entry, policy.freezes) } {
+      every entry in @entries { avoids(entry, policy.freezes) }
+    }
   }
 
   to = batch.goal()

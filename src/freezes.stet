@@ -10,11 +10,39 @@ pub data Run { first: DayNumber, last: DayNumber, earlier: Int }
 
 // Each run is as long as it can be, so there's a working day between one and the next.
 pub type Freezes { pub readonly runs: List<Run> }
+  claim are_apart(@runs)
+
+spec fn are_apart(runs: [Run]) -> Bool {
+  every later in 0..runs.size {
+    runs[later].first <= runs[later].last
+      and every before in 0..later { runs[before].last + 1 < runs[later].first }
+  }
+}
+
+spec fn has_day(runs: [Run], day: Int) -> Bool {
+  any run in runs { run.first <= day <= run.last }
+}
+
+pub spec fn Freezes.covers(self, day: Int) -> Bool { has_day(@runs, day) }
 
 // The stated freezes may be in any order, and may touch or overlap.
 pub fn Freezes.new(stated: [Freeze]) -> Freezes {
+  claim every day: Int {
+    result.covers(day) == any freeze in stated { freeze.first <= day <= freeze.last }
+  }
+
+  sorted = stated.sorted_by(each => each.first)
   var runs = List<Run>()
-  for freeze in stated.sorted_by(each => each.first) {
+  for at, freeze in sorted {
+    invariant are_apart(runs)
+    invariant every run in runs {
+      every later in at..sorted.size { run.first <= sorted[later].first }
+    }
+
+    invariant every day: Int {
+      has_day(runs, day) == any done in 0..at { sorted[done].first <= day <= sorted[done].last }
+    }
+
     if edit runs.last() is some(run) and freeze.first <= run.last + 1 {
       run.last = max(run.last, freeze.last)
     } else {
@@ -32,6 +60,11 @@ fn days_in(runs: [Run]) -> Int {
 
 // If the day is frozen, returns the last of the unbroken run of frozen days that includes it.
 pub fn Freezes.frozen_through(self, day: Int) -> DayNumber? {
+  claim (result is not none) == @covers(day)
+  claim if result is some(last) {
+    last >= day and not @covers(last + 1) and every each in day..=last { @covers(each) }
+  }
+
   run = try @runs.get(@runs.partition_point(each => each.last < day))
   if run.first <= day { run.last } else { none }
 }

@@ -33,6 +33,10 @@ pub fn plan(logs: [BatchLog], policy: Policy) -> Plan {
     every step in result.steps { is_safe(step, logs, policy.ladder.parity) }
   }
 
+  claim if succeeds and policy.freezes.covers(result.today) {
+    every step in result.steps { is_still(step) }
+  }
+
   var now = standing.read(logs, policy.ladder)
   ahead = timetable.draw_up(now.batches, policy, now.today)
   orders = planner.plan(now.batches, policy, now.today)
@@ -48,6 +52,13 @@ spec fn is_safe(step: Step, logs: [BatchLog], parity: Int) -> Bool {
   log.state == State.in_service(step.before)
     and keeps_old_parity(step, log.data, parity)
     and (step.bytes == 0 or may_move(step, log, parity))
+}
+
+// No byte moves, and nothing begins or finishes. A conversion stays as it was, or is dropped.
+spec fn is_still(step: Step) -> Bool {
+  step.bytes == 0
+    and step.after.width == step.before.width
+    and (step.after.conversion is none or step.after.conversion == step.before.conversion)
 }
 
 // Tomorrow's line only has progress that the stated line and today's bytes add up to. It only has a

@@ -28,6 +28,10 @@ pub fn replay(logs: [BatchLog], policy: Policy) -> Outcome {
   claim calendar.bytes_moved(result.calendar)
     == result.days.sum(day => day.traffic.read + day.traffic.written)
 
+  // Nothing is read or written on a frozen day, and no conversion begins or ends its work on one.
+  claim every day in result.days { is_still_if_frozen(day, policy) }
+  claim every entry in result.calendar { calendar.avoids(entry, policy.freezes) }
+
   // A batch only leaves a width by a finished conversion, and that has read all of its data and
   // written parity for all of it.
   claim calendar.is_unbroken(result.calendar, policy.ladder.rungs[0].width)
@@ -66,6 +70,8 @@ pub fn replay(logs: [BatchLog], policy: Policy) -> Outcome {
       has_drives_for(entry, logs, policy.ladder.parity)
     }
 
+    invariant schedule.is_still_if_frozen()
+    invariant every day in days { is_still_if_frozen(day, policy) }
     invariant every day in days { day.number < schedule.today or schedule.batches.is_empty() }
     invariant every day in days { day.traffic.read + day.traffic.written <= policy.allowance }
 
@@ -81,6 +87,10 @@ pub fn replay(logs: [BatchLog], policy: Policy) -> Outcome {
 
   for id, space in schedule.spaces { judge.scores[id].space = space }
   Outcome { days, calendar: schedule.calendar.entries, scores: take judge.scores }
+}
+
+spec fn is_still_if_frozen(day: Day, policy: Policy) -> Bool {
+  if policy.freezes.covers(day.number) { day.traffic.read == 0 and day.traffic.written == 0 }
 }
 
 spec fn has_history_for(entry: Entry, logs: [BatchLog]) -> Bool {

@@ -4,7 +4,8 @@ part proofs/schedule
 
 import time { DayNumber }
 import ./calendar {
-  Calendar, Entry, bytes_moved, continues, is_begun_by, is_paid_for, is_untouched, is_worked_by,
+  Calendar, Entry, avoids, bytes_moved, continues, is_begun_by, is_paid_for, is_untouched,
+  is_worked_by,
 }
 import ./history { Drives }
 import ./planner { Policy }
@@ -45,6 +46,8 @@ pub type Schedule {
   claim every entry in @calendar.entries {
     entry.last_day <= @today and is_paid(entry, @arrivals, @policy)
   }
+
+  claim every entry in @calendar.entries { avoids(entry, @policy.freezes) }
 
   // A batch's history ends yesterday.
   claim every batch in @batches { is_up_to_date(batch, @arrivals, @today, @policy) }
@@ -95,6 +98,10 @@ pub spec fn Schedule.has_moved_since(self, bytes: Int) -> Bool {
   bytes_moved(@calendar.entries) == bytes + moved and (moved == 0 or not @batches.is_empty())
 }
 
+pub spec fn Schedule.is_still_if_frozen(self) -> Bool {
+  if @policy.freezes.covers(@today) { @work.traffic.read == 0 and @work.traffic.written == 0 }
+}
+
 // Starts on the day that the first batch arrives.
 pub fn Schedule.new(take arrivals: List<Arrival>, take policy: Policy) -> Schedule {
   claim result.arrivals == old arrivals and identical(result.policy, old policy)
@@ -102,6 +109,7 @@ pub fn Schedule.new(take arrivals: List<Arrival>, take policy: Policy) -> Schedu
   claim result.began_entries_from(0)
   claim result.had_drives_since([])
   claim result.has_moved_since(0)
+  claim result.is_still_if_frozen()
 
   var queue = List.filled_by(arrivals.size, id => Size(id))
   queue.sort_by_int(id => arrivals[id].day)
@@ -129,6 +137,7 @@ pub fn Schedule.next_day(edit self, news: [News]) {
   claim @began_entries_from(old @calendar.entries.size)
   claim @had_drives_since(old @calendar.entries)
   claim @has_moved_since(bytes_moved(old @calendar.entries))
+  claim @is_still_if_frozen()
 
   @turn_day(news)
   @convert()
@@ -262,6 +271,7 @@ fn Schedule.convert(edit self) {
   claim @began_entries_from(old @calendar.entries.size)
   claim @had_drives_since(old @calendar.entries)
   claim @has_moved_since(bytes_moved(old @calendar.entries))
+  claim @is_still_if_frozen()
   claim if @batches.is_empty() { @calendar.entries == old @calendar.entries }
 
   widths = @batches.map(batch => batch.width)
@@ -278,6 +288,7 @@ fn Schedule.convert(edit self) {
       entry.last_day <= @today and is_paid(entry, @arrivals, @policy)
     }
 
+    invariant every entry in @calendar.entries { avoids(entry, @policy.freezes) }
     invariant if at == 0 { @calendar.entries == old @calendar.entries }
     invariant keeps_waiting(old @batches, old @calendar, @calendar)
     invariant bytes_moved(@calendar.entries)
