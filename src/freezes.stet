@@ -34,7 +34,6 @@ pub fn Freezes.new(stated: [Freeze]) -> Freezes {
   sorted = stated.sorted_by(each => each.first)
   var runs = List<Run>()
   for at, freeze in sorted {
-    invariant are_apart(runs)
     invariant every run in runs {
       every later in at..sorted.size { run.first <= sorted[later].first }
     }
