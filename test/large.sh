@@ -9,6 +9,15 @@ for years in 0 100; do
   grep -q '^space saved   1[0-9]\.' report
 done
 
+# The odd days up to the 27th are frozen, in every month that a date can name.
+awk 'BEGIN {
+  for (year = 9999; year >= 0; year--) for (month = 12; month > 0; month--) for (day = 27; day > 0; day -= 2)
+    printf "freeze %04d-%02d-%02d %04d-%02d-%02d\n", year, month, day, year, month, day
+}' > freezes
+cat fleet freezes | "$PROGRAM" replay --daily > report
+awk -F, '$2 + $3 > 0 { worked = 1; day = substr($1, 9) + 0; if (day % 2 && day < 28) thawed = 1 }
+  END { exit !worked || thawed }' report
+
 # Without the true rates, every batch's life is searched for jumps.
 grep -v '^rates' fleet | "$PROGRAM" replay > report
 grep -q '^pine200 ' report

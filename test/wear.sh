@@ -42,6 +42,9 @@ check() {
     }'
 }
 
+# Each fleet is also replayed with four frozen months in every year.
+for year in $(seq 2020 2049); do echo "freeze $year-12-01 $((year + 1))-03-31"; done > freezes
+
 for drives in 2000 10000 50000; do
   for climb in 0.5 1.5 3; do
     for seed in $(seq 1 10); do
@@ -53,6 +56,7 @@ for drives in 2000 10000 50000; do
       done
 
       "$PROGRAM" replay fleet --allowance 2PB --widths 4,8,12,17 --parity 2 --target 20
+      cat fleet freezes | "$PROGRAM" replay --allowance 900TB >> frozen
     done >> "climb-$climb"
   done
 done
@@ -63,3 +67,4 @@ check climb-1.5 6 0
 # This climb uses up all of --surprise, so counts that chance leaves more than two standard
 # deviations low can hide it for a few days.
 check climb-3 7 5
+check frozen 4 0
