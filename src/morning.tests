@@ -1,12 +1,14 @@
+import ./freezes { Freezes }
 import ./helpers { batch_lines }
 import ./stripes { Ladder }
 
 const petabyte = 1_000_000_000_000_000
 
 fn steps_for(batches: [Text]) -> List<Step> {
-  logs = fleet.parse("allowance 1\n{batches.join("")}").batches
+  file = fleet.parse("allowance 1\n{batches.join("")}")
+  freezes = Freezes.new(file.freezes)
   ladder = Ladder.new([6, 10, 14], 3, 0.16)
-  plan(logs, Policy { ladder, allowance: petabyte, surprise: 0.03 }).steps
+  plan(file.batches, Policy { ladder, allowance: petabyte, surprise: 0.03, freezes }).steps
 }
 
 test "a batch is widened once it has rested for 180 days, or if it gives no date" {
@@ -60,4 +62,24 @@ test "a tie goes to the earlier arrival, though the steps are in the file's orde
   ])
 
   expect steps.map(step => (step.batch, step.bytes)) == [(0, 0), (1, petabyte)]
+}
+
+test "frozen days count toward a batch's history and its rest" {
+  ash = batch_lines("ash", 36_500, "6PB", "6 since 2024-09-02", [(200, 1)])
+  expect steps_for(["freeze 2024-01-01 2025-02-28\n", ash])[0].bytes == petabyte
+}
+
+// As `drop_after`, on a frozen day. Returns any reason for a drop, and tomorrow's line.
+fn frozen_after(line: Str, failures: Int) -> (Drop?, Text) {
+  ash = batch_lines("ash", 36_500, "6PB", line, [(89, 1), (1, failures)])
+  step = steps_for(["freeze 2025-03-01 9999-12-31\n", ash])[0]
+  (step.dropped, fleet.State.in_service(step.after).line())
+}
+
+test frozen_after {
+  "6 to 14 done 1", 1       => (none, "stripe 6 to 14 done 1")
+  "6 to 14 done 1", 500     => (:forecast_worsened, "stripe 6")
+  "14 to 10 done 1", 500    => (none, "stripe 14 to 10 done 1")
+  "14 to 10 done 1", 36_400 => (:too_few_drives, "stripe 14")
+  "14", 500                 => (none, "stripe 14")
 }
