@@ -36,6 +36,7 @@ The exit code is 1 for an invalid fleet, 2 for a wrong option or unreadable file
 
 ## A fleet file
     allowance 2PB                   # bytes read plus bytes written, each day
+    freeze 2024-12-20 2025-01-05    # optional: the first and last day on which no conversion may run
     batch ash 2020-01-06 5000 30PB  # name, first day, drives, data
     stripe 14 since 2020-04-25      # for `plan`: its state this morning
     rates 0:4.5 60:1 1400:1 2000:7  # optional: the true yearly failure rate, as AGE_IN_DAYS:PERCENT
@@ -47,6 +48,13 @@ days around it, as far as the nearest clear jump or burst. That's good to about 
 batch, though a slight jump is blurred. With a few hundred drives, months can be misjudged either way.
 So the summary says how many batches were estimated, as in `0 of 3 days (1 of 2 batches estimated in
 hindsight)`. The CSV doesn't.
+
+A freeze covers the whole fleet, in `replay` and `plan`, whatever `--allowance` says. There may be any
+number, anywhere in the file, and they may touch or overlap. On a frozen day no conversion begins or moves
+a byte, even if it's due at once, and the allowance isn't carried over. One that's under way keeps its
+progress and its space, unless it's abandoned for the usual reasons. A plan lists it as `paused`, and gives
+`traffic today` as `0 B, frozen through 2025-01-05`. **Add a freeze as soon as it's fixed,** so that
+retreats can start early enough to work around it.
 
 ## An operator's daily round
 `plan` takes replay's options, except `--daily`. It needs the counts up to yesterday, and one stripe line
@@ -89,14 +97,16 @@ Here is one morning's plan:
 retreat that was months away due at once.
 
 Retreats ahead are as they stand before today's orders, and in the order that they get the allowance.
-Their figures suppose that they run one after another on all of it.
+Their figures suppose that they run one after another on all of it, on each day that isn't frozen.
 - `ceiling` is the most that the batch's yearly failure rate is thought to be today.
 - `to move` is what's left of a retreat under way, or else the price of reaching the narrowest stripe.
 - `start by` is the last day, today at the earliest, that leaves this row and each one below it seven
   whole days to spare. The orders may start it sooner, since it also has to wait for the rows above.
+  It's never a frozen day, so during a freeze the earliest is the day after that ends.
 - The note says how late a retreat would be if the whole list started today.
 - `allowance needed` is the least, in bytes a day, at which only retreats that are due at once are late.
-  It leaves no days to spare.
+  It leaves no days to spare. A retreat with only frozen days before it's due is let off too, since no
+  allowance would help it.
 
 Plan never guesses. It exits with 1 and names the batch if a stripe line is missing or makes no sense, or
 if a batch in service has counts that stop before another's. It doesn't read the clock: today is the day
@@ -112,6 +122,8 @@ after the last count, so check the date at the top.
 - **The schedule** queues each wide batch's way back by the day that it's due, and starts it when
   waiting would leave anything in the queue less than a week to spare. What's left of the allowance
   goes to widening, but only if the batch could wait for the whole queue and still come back in time.
+- **Freezes** are planned around. A retreat starts sooner by the frozen days in its way, and a batch isn't
+  moved to a width that a freeze would keep it on for too long.
 - **After a shock,** retreats that are due at once go first, in order of danger for each byte that they
   have left to move. So like batches go one at a time, and a small one doesn't wait for a large one.
   One that begins due at once goes straight to the narrowest stripe, since a day or two of counts can't
@@ -124,6 +136,8 @@ after the last count, so check the date at the top.
 - **A climb that's steeper than `--surprise` can be late.** If batches climb twice as fast together, and
   the allowance needs a year to bring them all back, they spend months below the target. A
   higher `--surprise` is safer, and saves less.
+- **A freeze holds up even an emergency.** A batch whose failures jump in one, or just before, stays below
+  the target until it has retreated afterward. Freezes also cost space, since batches go back sooner.
 - **Small batches need no more history than large ones,** though their counts can hide even a
   foreseeable climb. With 30 batches of 500 or 1,000 drives climbing at `--surprise`, about one fleet
   in four has a late batch, sometimes for months.
@@ -141,6 +155,8 @@ after the last count, so check the date at the top.
 These hold for a whole replay, with any fleet and any options:
 - **The allowance.** No day's reads and writes add up to more than the allowance, and the days' total
   is the same as the calendar's.
+- **Freezes.** A frozen day has no reads or writes, and isn't the start or end of any conversion in the
+  calendar.
 - **Old parity.** A batch only leaves a width by a conversion that the calendar lists as finished.
   That has read all of the batch's data and written parity for all of it, and the batch's next
   conversion begins on a later day, from the width that it reached.
@@ -153,17 +169,22 @@ These hold for a whole replay, with any fleet and any options:
 - **Only failures already seen.** If two fleets look the same on some morning, they begin the same
   conversions, and have the same traffic and space, on that day and every earlier one. Their later
   failures, when their batches will retire and their true rates make no difference. The two fleets
-  have the same batches, including any that are yet to arrive.
+  have the same freezes and batches, including any that are yet to arrive.
 
 The last is in src/no_foresight.stet, and the others are claims on `replay` in src/replay.stet. The
-first four hold whatever the planner asks for.
+first five hold whatever the planner asks for.
 
 These hold for any plan, whatever the stripe lines say, and are claims on `plan` in src/morning.stet:
 - **The allowance.** The orders' bytes add up to no more than the allowance.
+- **Freezes.** On a frozen day no order has any bytes. Tomorrow's lines have the same widths, and no
+  conversion or progress that today's don't.
 - **Old parity.** Tomorrow's line only has a new width if the stated progress toward it and today's bytes
   are enough to read all of the data and write parity for all of it. Any `done` in it is their sum.
 - **Too little history, or too few drives.** A batch only gets bytes if its counts leave a working drive
   for each piece of the new stripe, and, if that's wider, show 90 days and 1,000 drive-years.
+
+In both, the frozen days are exactly those that some freeze covers, in whatever order they're given. That's
+a claim in src/freezes.stet, and so is the last day of an unbroken run of them.
 
 The proofs start from the fleet and options as they were read, and stop at the calendar, the days and the
 orders that are handed to the reports. They cover replays and plans that run to their end: overflow and
@@ -176,12 +197,16 @@ indexes are checked at run time. A planner that never converted anything would k
   - In fleets whose six batches, of 2,000 to 50,000 drives, wear out together on noisy counts, with 10
     to 400 days needed for all of their retreats, none of 1.4 million days was below the target when
     the climb was at most half of `--surprise`, and 6 of 246,136 were when it equaled it.
+  - With four frozen months in every year, and 100 days needed for the retreats, those fleets had no day
+    below the target.
+- **Planning around freezes,** and which conversions are paused or abandoned in one. That a file with no
+  freeze gives the same answers as before is tested by the earlier cases, which are unchanged.
 - **Who gets the allowance.** On generated mornings, retreats that are due at once get it in order of
   danger for each byte, and a batch that no stripe fits makes no difference to the others. That a
   dropped retreat starts again is tested too.
 - **Each day's stored bytes, and the days below the target.** A plain version of the replay has to
-  agree to the byte, on generated fleets with varied widths, parity, targets and allowances. It shares
-  the planner and the rate that each width can stand.
+  agree to the byte, on generated fleets with varied widths, parity, targets, allowances and freezes. It
+  shares the planner, the frozen days and the rate that each width can stand.
 - That rate, and so that wider stripes are the weaker ones. The estimates, reading the file and the
   options, and printing the report and its totals.
 - **Following `plan` every morning gives replay's conversions and daily traffic.** On generated fleets,
@@ -193,4 +218,5 @@ indexes are checked at run time. A planner that never converted anything would k
 
 A fleet of 2,000 batches, with 4.4 million daily counts, replays in under 2 seconds and 200 MB, or in
 about 3 seconds and 210 MB without its true rates. A plan for 2,000 batches, with 3.7 million counts,
-takes about a tenth of a second and 100 MB.
+takes about a tenth of a second and 100 MB. With 1.8 million freeze lines, each takes up to a second and
+100 MB more.
