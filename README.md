@@ -153,42 +153,43 @@ after the last count, so check the date at the top.
 
 ## What's proved
 These hold for a whole replay, with any fleet and any options:
-- **The allowance.** No day's reads and writes add up to more than the allowance, and the days' total
-  is the same as the calendar's.
-- **Freezes.** A frozen day has no reads or writes, and isn't the start or end of any conversion in the
-  calendar.
-- **Old parity.** A batch only leaves a width by a conversion that the calendar lists as finished.
-  That has read all of the batch's data and written parity for all of it, and the batch's next
-  conversion begins on a later day, from the width that it reached.
+- **The allowance.** No day's reads and writes add up to more than the allowance. The days and the
+  calendar add up to the same total.
+- **Freezes.** No conversion begins, finishes or moves a byte on a frozen day. One may still be abandoned.
+- **Old parity.** A batch only changes width when a conversion has read all of its data and written
+  parity for all of it. Its next conversion begins on a later day, from the new width.
 - **Too little history.** No conversion to wider stripes begins before the batch's own counts show
   90 days and 1,000 drive-years.
 - **Too few drives.** No byte is moved toward a stripe that has more pieces than the batch has working
   drives that morning.
 - **Overdue retreats.** A retreat that begins due at once, by that morning's forecast, is to the
   narrowest stripe.
-- **Only failures already seen.** If two fleets look the same on some morning, they begin the same
-  conversions, and have the same traffic and space, on that day and every earlier one. Their later
-  failures, when their batches will retire and their true rates make no difference. The two fleets
-  have the same freezes and batches, including any that are yet to arrive.
+- **Only failures already seen.** Changing the failures from some day on changes nothing up to and
+  including that day: not the conversions that begin, the traffic or the space. Nor do the true rates, or
+  a retirement that's still to come. Freezes and the arrival of new batches count as known in advance.
 
 The last is in src/no_foresight.stet, and the others are claims on `replay` in src/replay.stet. The
 first five hold whatever the planner asks for.
 
 These hold for any plan, whatever the stripe lines say, and are claims on `plan` in src/morning.stet:
 - **The allowance.** The orders' bytes add up to no more than the allowance.
-- **Freezes.** On a frozen day no order has any bytes. Tomorrow's lines have the same widths, and no
-  conversion or progress that today's don't.
-- **Old parity.** Tomorrow's line only has a new width if the stated progress toward it and today's bytes
-  are enough to read all of the data and write parity for all of it. Any `done` in it is their sum.
-- **Too little history, or too few drives.** A batch only gets bytes if its counts leave a working drive
-  for each piece of the new stripe, and, if that's wider, show 90 days and 1,000 drive-years.
+- **Freezes.** If the date at the top is frozen, no order has any bytes, and tomorrow's lines show no new
+  width, conversion or progress.
+- **Old parity.** Tomorrow's line only has a new width if the `done` that you stated, plus today's bytes,
+  is enough to read all of the data and write parity for all of it. Any `done` in it is that sum.
+- **Too little history, or too few drives.** A batch only gets bytes if it has a working drive for each
+  piece of the new stripe. For a wider stripe, its counts also have to show 90 days and 1,000 drive-years.
 
-In both, the frozen days are exactly those that some freeze covers, in whatever order they're given. That's
-a claim in src/freezes.stet, and so is the last day of an unbroken run of them.
+In both, a day is frozen exactly when some freeze covers it, in whatever order the freezes are given. That's
+proved in src/freezes.stet, along with finding the last day of an unbroken run of frozen days.
 
-The proofs start from the fleet and options as they were read, and stop at the calendar, the days and the
-orders that are handed to the reports. They cover replays and plans that run to their end: overflow and
-indexes are checked at run time. A planner that never converted anything would keep all of these rules.
+What the proofs leave out:
+- **They don't say that any work gets done, or gets done in time.** A planner that never converted anything
+  would keep all of these rules, and so would a `plan` that refused every file.
+- That a plan's date is the day after the last count is only tested. So is that a paused conversion keeps
+  its progress and its space.
+- They begin after the file and options are read, and end before anything is printed.
+- They cover runs that reach their end. Overflow and indexes are checked at run time.
 
 ## What's only tested
 - **Conversions finish in time, and save space.** That's a forecast, so it can't be certain.
@@ -198,7 +199,7 @@ indexes are checked at run time. A planner that never converted anything would k
     to 400 days needed for all of their retreats, none of 1.4 million days was below the target when
     the climb was at most half of `--surprise`, and 6 of 246,136 were when it equaled it.
   - With four frozen months in every year, and 100 days needed for the retreats, those fleets had no day
-    below the target.
+    below the target. Other fleets have been weeks late after a freeze of months, as REVIEWS.md shows.
 - **Planning around freezes,** and which conversions are paused or abandoned in one. That a file with no
   freeze gives the same answers as before is tested by the earlier cases, which are unchanged.
 - **Who gets the allowance.** On generated mornings, retreats that are due at once get it in order of
