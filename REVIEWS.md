@@ -78,3 +78,65 @@ was seen to cause one.
 - Odd dates, sizes and names, CRLF, a file cut short, doubled or reached by a link, a folder, the report piped
   back in, a full disk, a batch with no drives left, and a freeze over every date.
 - Extreme options, 250 widths on 2,000 batches (under 3 s), and one batch of 3 million days (under 5 s).
+
+## 2027-01-09, of d91ae20 (hindsight, jumps, options and fleets with no freeze)
+One small bug, and more gaps for the owner to decide. The code is as it was for the review above, so that
+one's bug is still open. This prints a batch with no noise and no `rates`, whose rate is level but for one spell.
+
+```sh
+spell() {  # DRIVES PERCENT SPELL_PERCENT FIRST_AGE SPELL_DAYS DAYS
+  awk -v w=$1 -v r=$2 -v h=$3 -v k=$4 -v n=$5 -v days=$6 'BEGIN {
+    printf "allowance 2PB\nbatch a 2020-01-01 %d 10PB\nfailures", w; c = 0.5
+    for (a = 0; a < days; a++) {
+      c += w * (a >= k && a < k + n ? h : r) / 36500; f = int(c); c -= f; w -= f; printf " %d", f
+    }
+    print "" }'
+}
+```
+
+### Bug: hindsight misses a clear burst on some dates, and reports no day below the target
+
+    spell 10000 2 45 709 1 1200 | tmp/main replay
+
+**The right answer** is 1 day below the target, 2021-12-10. Twelve drives fail that day, and never more than
+one on any other. That's 45% a year, on a stripe that stands 7.07%. NOTES.md says that a clear burst is judged
+at its own rate, even if it lasts one day, and its rule 6 is that every day below the target is counted.
+
+**What it did.** It printed `none`, and `0 of 1,200 days (1 of 1 batch estimated in hindsight)`. With 708 or 710
+in place of 709, it counts the day, though those bursts have only 11 failures.
+- Of the 365 first ages from 700, that burst is missed at 30. With noise, twelve in a day were missed in 36 of
+  1,000 fleets. Fourteen were never missed, at 128 ages with no noise.
+- A week at 12% (`spell 10000 2 12 AGE 7 1200`) gives 7 days at 197 of those ages, and 0 at the other 168.
+- `spell 10000 1.5 5 806 45 1500` has 59 failures in 45 days, after 18 in the 45 before. The calendar has a
+  retreat that's due at once, yet there are **0 days** below the target. With `rates 805:1.5 806:5 850:5
+  851:1.5` there are **34**. README.md only warns of slight jumps, and of batches of a few hundred drives.
+
+It changes no conversion or order, and the summary does say that it's an estimate.
+
+### Gaps that could hurt, for the owner to decide
+1. **Plan says nothing of a batch that's below the target on the narrowest stripe.** `spell 10000 1 60 370 99
+   400` at `stripe 6` has been failing at 60% a year for a month. Its plan is `none` throughout, like a healthy
+   fleet's. So is the plan for one with no drives left.
+2. **A widening can finish, and release the old parity, after a plain jump.** `spell 100000 1 9 400 999 402` ends
+   `3 2 3 24 25`. At `stripe 6 to 14 done 11PB`, plan finishes the widening, with the note `saves space`. In a
+   replay, `spell 100000 1 9 94 999 200` finishes one on 2020-04-06 and starts back the next day. With `rates
+   93:1 94:9` that's 8 days below the target, where staying on 6+3 had none.
+3. **"A jump can take several days to be acted on" is weeks for an ordinary batch.** From 1.5% to 5% on 14+3
+   (`spell DRIVES 1.5 5 800 999 1200`), the retreat begins after 7 days with 40,000 drives, 27 with 10,000 and
+   36 with 5,000. README.md's only example has a million.
+4. **The file doesn't record the options, so a forgotten one can release old parity early.** Take `spell 100000
+   3 3 0 0 400` at `stripe 14 to 10 done 12PB`, with `--allowance 1PB`. With `--parity 4`, 1 PB is left for
+   tomorrow. Without it, tomorrow's line is `stripe 10`. Only the `+3` in the tables shows the slip.
+5. **Leaving the narrowest width out of `--widths` loosens the target for the rest.** `spell 100000 5 5 0 0 400`
+   at `stripe 14` is due at once. With `--widths 10,14,20,30`, it's due in 14 months.
+6. **Bits are read as bytes.** `10Gb` is taken as 10 GB, so an allowance written that way is eight times too large.
+
+### What else was tried, and held
+- Rule 12. On 6,000 fleets with no freeze and varied options and stripe lines, the report, the CSV and the plan
+  were the same, byte for byte, as from a build of 5d020dd. None had a panic or a NaN.
+- Rule 5 with no freeze, on 20,000 fleets of unlike batches, half of them with other widths, parity, targets and
+  `--surprise`. None of the 10,000 without noise was late, and a search for a late one never got within three
+  weeks. With noise and the default options, 3 of 5,000 were late, by up to 16 days for 10,000 drives. With other
+  options 13 of 5,000 were, by up to 153 days at `--surprise 0.5`.
+- Odd sizes, `make-up` at its limits, a plan for a wide batch three days old, and `--surprise 0` in a plan.
+- 100,000 short-lived batches (under 1 s), and 20,000 batches of 400 days in hindsight (4 s).
