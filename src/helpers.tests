@@ -3,9 +3,14 @@ import time { Date }
 import ./history { Drives, History }
 
 // Daily failure counts with no noise: each day has as many failures as its yearly rate gives, and
-// fractions carry over to the next day.
-pub fn smooth_failures(drives: Drives, days: Size, rate_at: fn(Int) -> F64) -> List<Drives> {
-  var counts = List<Drives>(), working: Int = drives, owed = 0.0
+// fractions carry over to the next day. `carried` is the fraction that the first day starts with.
+pub fn smooth_failures(
+  drives: Drives,
+  days: Size,
+  rate_at: fn(Int) -> F64,
+  carried: F64 = 0.0,
+) -> List<Drives> {
+  var counts = List<Drives>(), working: Int = drives, owed = carried
   for age in 0..days {
     owed += F64(working) * rate_at(age) / 365.0
     failures = owed.floor().to_int_clamped(0, working)

@@ -381,3 +381,29 @@ test "the retreats ahead count only on days that aren't frozen" with scenarios {
     batch_lines("cedar", 36_500, "30PB", "14 since 2024-09-20", [(300, 1)]),
   ])
 }
+
+// The failures line of a batch of this many drives, whose counts are the expected ones, rounded.
+fn expected_counts(drives: Int, days: Size, rate_at: fn(Int) -> F64) -> Text {
+  counts = helpers.smooth_failures(drives, days, rate_at, carried: 0.5)
+  "failures{counts.map(count => " {count}").join("")}"
+}
+
+test "wear-out that falls due in a long freeze is dealt with before it" with scenarios {
+  expect_report("long_freeze.txt", "", [
+    "allowance 2PB",
+    "freeze 2022-01-01 2022-08-28",
+    "batch ash 2020-01-01 100000 20PB\nrates 631:0.7 1361:6.7",
+    expected_counts(100_000, 1131, age => 0.007 + 0.03 * F64(max(age - 631, 0)) / 365.0),
+    "batch birch 2020-01-01 100000 40PB\nrates 671:1.9 1401:7.9",
+    expected_counts(100_000, 1131, age => 0.019 + 0.03 * F64(max(age - 671, 0)) / 365.0),
+  ])
+}
+
+test "start by leaves five days' work and a week to spare before a freeze" with scenarios {
+  expect_plan("plan_long_freeze.txt", "", [
+    "allowance 2PB",
+    "freeze 2021-12-06 2022-05-31",
+    "batch ash 2020-01-01 100000 6660TB\nstripe 10",
+    expected_counts(100_000, 680, _ => 0.06),
+  ])
+}
