@@ -425,3 +425,44 @@ test "a widening that a freeze would trap is abandoned, but not on a frozen day"
   expect widening_order(begun, 1, 1000) == Order { goal: 6, bytes: 0 }
   expect widening_order(begun, 0, 1000) == Order { goal: 20, bytes: 0 }
 }
+
+// The morning after a job that may start on `start`, and takes this many working days.
+fn day_after(start: Int, working_days: Int, stated: [Freeze]) -> Int {
+  var day = start, left = working_days
+  while left > 0 {
+    if not stated.any(freeze => freeze.first <= day <= freeze.last) { left -= 1 }
+    day += 1
+  }
+
+  day
+}
+
+type Start = Int where 1 <= it <= 270
+type DaysDone = Int where 0 <= it <= 22
+
+// The widening takes 23 days of the allowance, and the way back takes 30.
+test "a width is chosen or kept just when its way back leaves seven working days to spare" (
+  length: Length,
+  other: (Start, Units),
+  days_done: DaysDone,
+) {
+  history = helpers.history_of(200_000, List.filled(200, 3))
+  done = each(0, days_done)
+  begun = if done == 0 { none } else { Conversion { to: 20, done: done * 3 * petabyte } }
+  batch = Batch.resume(0, history, 60 * petabyte, 6, 3, none, begun)
+  policy = Policy { ..policy_with(3 * petabyte), ladder: Ladder.new([6, 20], 3, 0.16) }
+  outlook = forecast.outlook(history, policy.surprise)
+  due = policy.days_safe(batch, if done == 0 { outlook.for_widening(history) } else { outlook }, 20)
+  expect 200 < due < 270
+  days = each(length, 300)
+  for start in 1..270 {
+    stated = [
+      Freeze { first: start, last: start + days - 1 },
+      Freeze { first: other.0, last: other.0 + other.1 },
+    ]
+
+    leaves = day_after(0, 23 - done, stated) + if done == 0 { 120 } else { 0 }
+    expect plan([batch], Policy { ..policy, freezes: Freezes.new(stated) }, 0)[0].goal
+      == if day_after(leaves, 30 + 7, stated) <= due { 20 } else { 6 }
+  }
+}

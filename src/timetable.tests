@@ -65,9 +65,16 @@ fn last_days(rows: [Row], start: Int, allowance: Int, pauses: [Pause]) -> List<I
   ends
 }
 
+// Whether there are seven working days after a row's last day, and before it's due.
+fn Row.has_week_after(self, last_day: Int, pauses: [Pause]) -> Bool {
+  var day = last_day
+  for _ in 0..7 { day = thaw(day + 1, pauses) }
+  day < @due
+}
+
 fn has_week_to_spare(rows: [Row], start: Int, allowance: Int, pauses: [Pause]) -> Bool {
   ends = last_days(rows, start, allowance, pauses)
-  range_of(rows).all(at => rows[at].due - ends[at] - 1 >= 7)
+  range_of(rows).all(at => rows[at].has_week_after(ends[at], pauses))
 }
 
 fn is_enough(rows: [Row], allowance: Int, pauses: [Pause]) -> Bool {
@@ -129,7 +136,7 @@ test "the allowance goes down the rows, and none is left waiting past its start"
   var left: Int = if thaw(0, pauses) == 0 { policy.allowance } else { 0 }
   for at, row in rows {
     can_wait = row.start_by is not none
-      and range_of(rows)[at..].all(below => rows[below].due - ends[below] - 1 >= 7)
+      and range_of(rows)[at..].all(below => rows[below].has_week_after(ends[below], pauses))
     expect not (can_wait and row.start_by == 0)
 
     order = orders[row.batch]
