@@ -10,7 +10,7 @@ None.
 4. A batch with too little history is never moved to weaker protection.
 5. A batch whose wear-out could be foreseen is back on narrower stripes before it needs them. For a
    small batch that's only likely, since its counts can hide a climb. Freezes are known in advance, so
-   they're no excuse.
+   they're no excuse, though a forecast that worsens just before a long one can still leave a batch late.
 6. The report is honest: it counts every day below the target, and every byte that's moved or stored.
 7. A retreat that begins due at once is always to the narrowest stripe.
 8. No byte is moved toward a stripe that has more pieces than the batch has working drives that morning.
@@ -65,12 +65,12 @@ None.
 
 ## Rules for freezes
 - The planner counts on no allowance from a frozen day, so a retreat starts early enough to work around
-  the freezes ahead. Its week to spare is in calendar days, frozen or not.
-- A width is only chosen if the batch can reach it, hold it for 120 days and leave it in time, working
-  only on days that aren't frozen.
+  the freezes ahead. Its week to spare is seven days that aren't frozen.
+- A width is only chosen if the batch can reach it, hold it for 120 days and leave it with that week to
+  spare, working only on days that aren't frozen.
 - On a frozen day, a conversion is only abandoned if it would be with no freezes. On any other, a widening
-  is also abandoned if the freezes ahead leave no time to come back, and its note is the usual
-  `abandoned: the forecast worsened`.
+  is also abandoned if the freezes ahead leave no time to come back with that week to spare, and its note
+  is the usual `abandoned: the forecast worsened`.
 - A conversion that's dropped on a frozen day frees its parity that day. Its replacement waits.
 
 ## Rules for `plan`

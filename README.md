@@ -101,8 +101,8 @@ Their figures suppose that they run one after another on all of it, on each day 
 - `ceiling` is the most that the batch's yearly failure rate is thought to be today.
 - `to move` is what's left of a retreat under way, or else the price of reaching the narrowest stripe.
 - `start by` is the last day, today at the earliest, that leaves this row and each one below it seven
-  whole days to spare. The orders may start it sooner, since it also has to wait for the rows above.
-  It's never a frozen day, so during a freeze the earliest is the day after that ends.
+  days to spare that aren't frozen. The orders may start it sooner, since it also has to wait for the rows
+  above. It's never a frozen day, so during a freeze the earliest is the day after that ends.
 - The note says how late a retreat would be if the whole list started today.
 - `allowance needed` is the least, in bytes a day, at which only retreats that are due at once are late.
   It leaves no days to spare. A retreat with only frozen days before it's due is let off too, since no
@@ -122,8 +122,9 @@ after the last count, so check the date at the top.
 - **The schedule** queues each wide batch's way back by the day that it's due, and starts it when
   waiting would leave anything in the queue less than a week to spare. What's left of the allowance
   goes to widening, but only if the batch could wait for the whole queue and still come back in time.
-- **Freezes** are planned around. A retreat starts sooner by the frozen days in its way, and a batch isn't
-  moved to a width that a freeze would keep it on for too long.
+- **Freezes** are planned around. A retreat starts sooner by the frozen days in its way, its week to spare
+  is seven days that aren't frozen, and a batch isn't moved to a width that a freeze would keep it on for
+  too long.
 - **After a shock,** retreats that are due at once go first, in order of danger for each byte that they
   have left to move. So like batches go one at a time, and a small one doesn't wait for a large one.
   One that begins due at once goes straight to the narrowest stripe, since a day or two of counts can't
@@ -136,6 +137,8 @@ after the last count, so check the date at the top.
 - **A climb that's steeper than `--surprise` can be late.** If batches climb twice as fast together, and
   the allowance needs a year to bring them all back, they spend months below the target. A
   higher `--surprise` is safer, and saves less.
+- **A forecast that worsens just before a long freeze can still leave a batch late.** If a retreat that
+  could wait until after the freeze no longer can, there may be too few working days left for it.
 - **A freeze holds up even an emergency.** A batch whose failures jump in one, or just before, stays below
   the target until it has retreated afterward. Freezes also cost space, since batches go back sooner.
 - **Small batches need no more history than large ones,** though their counts can hide even a
@@ -199,7 +202,7 @@ What the proofs leave out:
     to 400 days needed for all of their retreats, none of 1.4 million days was below the target when
     the climb was at most half of `--surprise`, and 6 of 246,136 were when it equaled it.
   - With four frozen months in every year, and 100 days needed for the retreats, those fleets had no day
-    below the target. Other fleets have been weeks late after a freeze of months, as REVIEWS.md shows.
+    below the target.
 - **Planning around freezes,** and which conversions are paused or abandoned in one. That a file with no
   freeze gives the same answers as before is tested by the earlier cases, which are unchanged.
 - **Who gets the allowance.** On generated mornings, retreats that are due at once get it in order of

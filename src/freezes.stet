@@ -76,8 +76,7 @@ fn Freezes.count_before(self, day: i128) -> Int {
   run.earlier + Int(max(day - run.first, 0))
 }
 
-// How many of the `days` days that begin with `day` aren't frozen. If `days` is negative,
-// it counts backward, and the answer is at most 0.
+// How many of the `days` days that begin with `day` aren't frozen.
 pub fn Freezes.working_days(self, day: Int, days: Int) -> Int {
   days - (@count_before(day + days) - @count_before(day))
 }

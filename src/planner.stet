@@ -13,7 +13,7 @@ import ./freezes { Freezes }
 import ./pool { Batch, Order }
 import ./stripes { Bytes, Ladder, Width }
 
-// A retreat aims to finish this many days before it's due.
+// A retreat aims to finish with this many working days to spare before it's due.
 pub const margin_days = 7
 
 // A new width has to be expected to last this many days, so that noise doesn't undo it at once.
@@ -146,14 +146,14 @@ fn Policy.pressing(self, retreats: [Retreat], draft: Draft) -> List<Retreat> {
 
   // Most are due so late that they could wait for all of the others, and those needn't be sorted.
   tomorrow = draft.today + 1
-  last_day = @days_to_finish(draft.backlog, tomorrow) + margin_days
+  last_day = @days_with_margin(draft.backlog, tomorrow)
   var queue = retreats.filter(retreat => retreat.is_started or retreat.due <= last_day)
   queue.sort_by(retreat => @rank(retreat))
 
   var bytes = i128(0), urgent = 0
   for place, retreat in queue {
     bytes += retreat.bytes
-    if retreat.due <= @days_to_finish(bytes, tomorrow) + margin_days { urgent = place + 1 }
+    if retreat.due <= @days_with_margin(bytes, tomorrow) { urgent = place + 1 }
   }
 
   copy queue[..urgent] + queue[urgent..].filter(retreat => retreat.is_started)
@@ -248,7 +248,7 @@ fn Policy.lead(self, batch: Batch, goal: Width, draft: Draft, hold: Int) -> i128
   days_there = @days_to_move(there)
   delay = @freezes.delay(draft.today, days_there)
   leaves = draft.today + days_there + delay + hold
-  days + delay + @freezes.delay(leaves, @days_to_move(back))
+  days + delay + @freezes.delay(leaves, @days_to_move(back) + margin_days)
 }
 
 // What a widening adds to the backlog, which already counts a batch that isn't at the narrowest.
@@ -262,5 +262,11 @@ pub fn Policy.days_to_move(self, bytes: i128) -> i128 { (bytes + @allowance - 1)
 // The days that it takes from the morning of `day`, including any that are frozen.
 pub fn Policy.days_to_finish(self, bytes: i128, day: Int) -> i128 {
   working_days = @days_to_move(bytes)
+  working_days + @freezes.delay(day, working_days)
+}
+
+// The same, with the working days to spare that follow it.
+fn Policy.days_with_margin(self, bytes: i128, day: Int) -> i128 {
+  working_days = @days_to_move(bytes) + margin_days
   working_days + @freezes.delay(day, working_days)
 }

@@ -394,8 +394,8 @@ fn is_retreat_begun(first: Int, days: Int) -> Bool {
 }
 
 test is_retreat_begun {
-  10, 1000    => false
-  9, 1000     => true
+  17, 1000    => false
+  16, 1000    => true
   1, 55       => false
   1, 56       => true
   0, 1000     => false
@@ -411,9 +411,9 @@ fn widening_order(begun: Conversion?, first: Int, days: Int) -> Order {
   plan([batch], frozen(policy, first, days), 0)[0]
 }
 
-test "a batch is only widened if it can stay for 120 days, and leave on a working day" {
-  expect widening_order(none, 122, 1000).goal == 20
-  expect widening_order(none, 121, 1000).goal == 6
+test "a batch is only widened if it can stay for 120 days, and leave with a week to spare" {
+  expect widening_order(none, 129, 1000).goal == 20
+  expect widening_order(none, 128, 1000).goal == 6
 
   // Frozen days count toward the 120.
   expect widening_order(none, 1, 200).goal == 20
@@ -421,8 +421,8 @@ test "a batch is only widened if it can stay for 120 days, and leave on a workin
 
 test "a widening that a freeze would trap is abandoned, but not on a frozen day" {
   begun = Conversion { to: 20, done: 1 }
-  expect widening_order(begun, 2, 1000).goal == 20
-  expect widening_order(begun, 1, 1000) == Order { goal: 6, bytes: 0 }
+  expect widening_order(begun, 9, 1000).goal == 20
+  expect widening_order(begun, each(1, 8), 1000) == Order { goal: 6, bytes: 0 }
   expect widening_order(begun, 0, 1000) == Order { goal: 20, bytes: 0 }
 }
 

@@ -53,7 +53,7 @@ fn latest_starts(retreats: [Retreat], policy: Policy, today: Int) -> List<Int> {
   // Time is measured here in the bytes that the allowance could have moved by then.
   var starts = List.filled(retreats.size, 0), latest = i128.max_value()
   for place, retreat in reverse retreats {
-    days = policy.freezes.working_days(today, retreat.due - margin_days)
+    days = policy.freezes.working_days(today, retreat.due) - margin_days
     latest = min(latest, i128(days) * policy.allowance) - retreat.bytes
     wait = Int(max(latest, 0) / policy.allowance)
     starts[place] = wait + policy.freezes.delay(today, wait + 1)

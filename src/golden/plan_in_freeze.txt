@@ -7,7 +7,7 @@ none
 Retreats ahead
 batch  stripe  ceiling  safe up to  to move  due         start by    note
 birch    14+3    3.98%       4.07%   9.0 PB  2025-03-11  2025-03-21  13 days late
-cedar    14+3    1.56%       4.07%  45.0 PB  2025-12-31  2025-11-19
+cedar    14+3    1.56%       4.07%  45.0 PB  2025-12-31  2025-11-12
 
 Summary
 batches           2 in service, 0 retired
