@@ -407,3 +407,22 @@ test "start by leaves five days' work and a week to spare before a freeze" with 
     expected_counts(100_000, 680, _ => 0.06),
   ])
 }
+
+test "a widening doesn't finish after a plain jump" with scenarios {
+  expect_report("jump_in_widening.txt", "", [
+    "allowance 2PB",
+    "batch ash 2020-01-01 100000 10PB\nrates 93:1 94:9",
+    expected_counts(100_000, 120, age => if age < 94 { 0.01 } else { 0.09 }),
+  ])
+}
+
+test "a plan pauses a widening after a plain jump, and gives the allowance to another"
+    with scenarios {
+  expect_plan("plan_jump_in_widening.txt", "", [
+    "allowance 2PB",
+    "batch ash 2024-01-24 100000 10PB\nstripe 6 to 14 done 11PB",
+    expected_counts(100_000, 402, age => if age < 400 { 0.01 } else { 0.09 }),
+    "batch birch 2024-01-24 100000 5PB\nstripe 6 to 14 done 1PB",
+    expected_counts(100_000, 401, _ => 0.01) + " 6",
+  ])
+}
