@@ -5,6 +5,9 @@ pub const days_per_year = 365
 const min_days = 90
 const min_drive_days = 1000 * days_per_year
 
+// The spans of recent days that can show a batch to be failing too fast.
+const recent_windows = [1, 2, 4, 8, 16, 32]
+
 pub type Drives = Int where 0 <= it <= 1_000_000_000
 
 // What happened over some days. A drive that fails counts as working on the day that it fails.
@@ -14,6 +17,13 @@ pub fn Tally.drive_years(self) -> F64 { F64(@drive_days) / F64(days_per_year) }
 
 // Failures for each drive-year.
 pub fn Tally.rate(self) -> F64 { F64(@failures) / @drive_years() }
+
+// Whether there are too many failures for chance to explain, at a yearly rate of `tolerance`.
+pub fn Tally.is_plainly_too_high(self, tolerance: F64) -> Bool {
+  if @failures < 3 { return false }
+  root = F64(@failures).sqrt() - 1.5
+  root * root / @drive_years() > tolerance
+}
 
 // `totals[age]` is the tally of the batch's first `age` days.
 pub type History { pub readonly working: Drives, totals: List<Tally> } where totals.size > 0
@@ -52,4 +62,11 @@ pub fn History.between(self, from: Int, to: Int) -> Tally {
     failures: @totals[to].failures - @totals[from].failures,
     drive_days: @totals[to].drive_days - @totals[from].drive_days,
   }
+}
+
+// Whether its latest counts are plainly too high for a stripe that stands `tolerance`. This can
+// show a jump days before the forecast does.
+pub fn History.is_failing_too_fast(self, tolerance: F64) -> Bool {
+  age = @age()
+  recent_windows.any(days => @between(max(age - days, 0), age).is_plainly_too_high(tolerance))
 }

@@ -24,6 +24,26 @@ fn plain_width(calendar: [Entry], id: Size, policy: Policy) -> Int {
   latest?.to else policy.ladder.rungs[0].width
 }
 
+// Whether the counts from age `from`, up to but not including `to`, are plainly too high.
+fn plain_is_too_high(log: BatchLog, from: Int, to: Int, width: Int, policy: Policy) -> Bool {
+  var working = log.drives - log.failures[..from].sum(count => Int(count))
+  var failures = 0, drive_days = 0
+  for count in log.failures[from..to] {
+    failures += count
+    drive_days += working
+    working -= count
+  }
+
+  failures >= 3
+    and (F64(failures).sqrt() - 1.5).powi(2) / (F64(drive_days) / 365.0)
+      > policy.ladder.tolerance(width)
+}
+
+pub fn plain_is_too_fast(log: BatchLog, today: Int, width: Int, policy: Policy) -> Bool {
+  age = today - log.arrives
+  [1, 2, 4, 8, 16, 32].any(days => plain_is_too_high(log, age - min(days, age), age, width, policy))
+}
+
 // Carries out an order on the calendar, and returns what it moved.
 fn plain_work(
   edit calendar: List<Entry>,
@@ -46,6 +66,7 @@ fn plain_work(
   from = plain_width(calendar, batch.id, policy)
   if order.goal == from or order.bytes == 0 { return Traffic {} }
   if working < order.goal + policy.ladder.parity { return Traffic {} }
+  if order.goal > from and plain_is_too_fast(log, today, order.goal, policy) { return Traffic {} }
   if policy.freezes.runs.any(run => run.first <= today <= run.last) { return Traffic {} }
   if not calendar.any(entry => entry.batch == batch.id and entry.ending is none) {
     outlook = forecast.outlook(batch.history, policy.surprise)
@@ -205,6 +226,24 @@ pub fn wrecked_fleet(seed: Int) -> (List<BatchLog>, Policy) {
   (logs, policy)
 }
 
+// The same fleet, with a burst of failures just before or during each of its widenings. A burst is
+// about the least that's plainly too high for the new stripe, and may last several days.
+pub fn jolted_fleet(seed: Int) -> (List<BatchLog>, Policy) {
+  (calm, policy) = any_fleet(seed)
+  var rng = random.stream(seed, 3), logs = copy calm
+  for entry in replay.replay(calm, policy).calendar {
+    if entry.to < entry.from { continue }
+    edit log = logs[entry.batch]
+    days = [1, 1, 2, 4][rng.below(4)]
+    end = rng.between(entry.first_day, entry.last_day) - log.arrives
+    allowed = policy.ladder.tolerance(entry.to) * F64(log.drives * days) / 365.0
+    least = (allowed.sqrt() + 1.5).powi(2).to_int_clamped(0, log.drives)
+    for age in end - days..end { log.failures[age] = least / days + rng.below(3) }
+  }
+
+  (logs, policy)
+}
+
 // One of those fleets, with a freeze near the start of each of its conversions. They may overlap.
 pub fn frozen_fleet(seed: Int) -> (List<BatchLog>, Policy) {
   var rng = random.stream(seed, 2)
@@ -236,6 +275,8 @@ test "and when a batch loses nearly all of its drives during a conversion" (seed
   _ = compare(wrecked_fleet(seed))
 }
 
+test "and when failures jump during a widening" (seed: Int) { _ = compare(jolted_fleet(seed)) }
+
 test "and with freezes" (seed: Int) { _ = compare(frozen_fleet(seed)) }
 
 test "and on fleets that between them have every kind of conversion and lapse" {
@@ -260,4 +301,18 @@ test "and on frozen fleets that between them pause conversions with every kind o
   })
 
   for ending in Ending.all { expect paused.any(entry => entry.ending == ending) }
+}
+
+test "and on jolted fleets that between them pause a widening, and then finish or abandon it" {
+  set_time_limit(120s)
+  paused = List.filled_by(60, seed => jolted_fleet(seed)).flat_map(fleet => {
+    (logs, policy) = fleet
+    compare(fleet).calendar.filter(entry => {
+      log = logs[entry.batch]
+      days = List.filled_by(entry.last_day - entry.first_day, day => entry.first_day + day)
+      entry.to > entry.from and days.any(day => plain_is_too_fast(log, day, entry.to, policy))
+    })
+  })
+
+  for ending in [Ending.finished, :abandoned] { expect paused.any(entry => entry.ending == ending) }
 }

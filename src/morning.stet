@@ -33,6 +33,11 @@ pub fn plan(logs: [BatchLog], policy: Policy) -> Plan {
     every step in result.steps { is_safe(step, logs, policy.ladder.parity) }
   }
 
+  // No byte goes toward a wider stripe that the batch is failing too fast for.
+  claim if succeeds {
+    every step in result.steps { heeds_jumps(step, logs, policy) }
+  }
+
   claim if succeeds and policy.freezes.covers(result.today) {
     every step in result.steps { is_still(step) }
   }
@@ -52,6 +57,13 @@ spec fn is_safe(step: Step, logs: [BatchLog], parity: Int) -> Bool {
   log.state == State.in_service(step.before)
     and keeps_old_parity(step, log.data, parity)
     and (step.bytes == 0 or may_move(step, log, parity))
+}
+
+spec fn heeds_jumps(step: Step, logs: [BatchLog], policy: Policy) -> Bool {
+  log = logs.get(step.batch) else return false
+  if step.bytes > 0 and step.goal > step.before.width {
+    if standing.history_in(log) returns history { policy.allows_widening(history, step.goal) }
+  }
 }
 
 // No byte moves, and nothing begins or finishes. A conversion stays as it was, or is dropped.

@@ -138,10 +138,11 @@ fn tied_fleet(seed: Int) -> (List<BatchLog>, Policy) {
 
 test "following plan every morning gives replay's conversions and daily traffic" (seed: Int) {
   set_time_limit(120s)
-  _ = expect_same_as_replay(match each(0..4) {
+  _ = expect_same_as_replay(match each(0..5) {
     0 => model.any_fleet(seed)
     1 => model.wrecked_fleet(seed)
     2 => model.frozen_fleet(seed)
+    3 => model.jolted_fleet(seed)
     else => tied_fleet(seed)
   })
 }

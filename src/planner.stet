@@ -10,6 +10,7 @@ part proofs/planner
 
 import ./forecast { Outlook }
 import ./freezes { Freezes }
+import ./history { History }
 import ./pool { Batch, Order }
 import ./stripes { Bytes, Ladder, Width }
 
@@ -46,6 +47,7 @@ data Draft { today: Int, orders: List<Order>, left: Bytes, backlog: i128 = 0 }
 pub fn plan(batches: [Batch], policy: Policy, today: Int) -> List<Order> {
   claim result.size == batches.size
   claim every at, batch in batches { policy.goes_far_enough(batch, result[at].goal) }
+  claim every at, batch in batches { policy.heeds_jumps(batch, result[at].goal, result[at].bytes) }
 
   outlooks = batches.map(batch => forecast.outlook(batch.history, policy.surprise))
   var draft = Draft {
@@ -75,8 +77,8 @@ fn Draft.fund(edit self, at: Size, batch: Batch, goal: Width) {
 }
 
 fn Policy.plan_retreats(self, batches: [Batch], outlooks: [Outlook], edit draft: Draft) {
-  claim if @all_go_far_enough(batches, outlooks, old draft.orders) {
-    @all_go_far_enough(batches, outlooks, draft.orders)
+  claim if @all_keep_rules(batches, outlooks, old draft.orders) {
+    @all_keep_rules(batches, outlooks, draft.orders)
   }
 
   retreats = @retreats(batches, outlooks)
@@ -101,11 +103,11 @@ fn Policy.plan_retreats(self, batches: [Batch], outlooks: [Outlook], edit draft:
 // A retreat that hasn't started is priced at the dearest that it could be. One whose goal no longer
 // fits has to start again, and a batch that no stripe fits has none.
 fn Policy.retreats(self, batches: [Batch], outlooks: [Outlook]) -> List<Retreat> {
-  claim every retreat in result { @has_true_due(retreat, batches, outlooks) }
+  claim every retreat in result { @is_true_retreat(retreat, batches, outlooks) }
 
   var retreats = List<Retreat>()
   for at, batch in batches {
-    if batch.width == @ladder.narrowest() or not batch.fits(@ladder.narrowest()) { continue }
+    if batch.width <= @ladder.narrowest() or not batch.fits(@ladder.narrowest()) { continue }
     is_started = batch.goal() < batch.width and batch.fits(batch.goal())
     retreats.push(Retreat {
       at,
@@ -161,8 +163,8 @@ fn Policy.pressing(self, retreats: [Retreat], draft: Draft) -> List<Retreat> {
 
 // A widening that has begun comes before any new one, unless the forecast has turned against it.
 fn Policy.continue_widenings(self, batches: [Batch], outlooks: [Outlook], edit draft: Draft) {
-  claim if @all_go_far_enough(batches, outlooks, old draft.orders) {
-    @all_go_far_enough(batches, outlooks, draft.orders)
+  claim if @all_keep_rules(batches, outlooks, old draft.orders) {
+    @all_keep_rules(batches, outlooks, draft.orders)
   }
 
   for at, batch in batches {
@@ -179,8 +181,8 @@ fn Policy.continue_widenings(self, batches: [Batch], outlooks: [Outlook], edit d
 
 // Those that free the most space for each byte that they move go first.
 fn Policy.start_widenings(self, batches: [Batch], outlooks: [Outlook], edit draft: Draft) {
-  claim if @all_go_far_enough(batches, outlooks, old draft.orders) {
-    @all_go_far_enough(batches, outlooks, draft.orders)
+  claim if @all_keep_rules(batches, outlooks, old draft.orders) {
+    @all_keep_rules(batches, outlooks, draft.orders)
   }
 
   var queue = List<(Size, F64)>()

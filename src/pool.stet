@@ -201,6 +201,10 @@ pub fn run_day(edit batches: [Batch], orders: [Order], allowance: Bytes) -> Traf
     batch.goal() == orders[at].goal or batch.goal() == (old batches)[at].width
   }
 
+  claim every at, batch in batches {
+    batch.traffic.read + batch.traffic.written <= orders[at].bytes
+  }
+
   var spent = Traffic {}
   for at, order in orders {
     // `spent` is the traffic of the batches that have had their turn.

@@ -102,6 +102,15 @@ pub spec fn Schedule.is_still_if_frozen(self) -> Bool {
   if @policy.freezes.covers(@today) { @work.traffic.read == 0 and @work.traffic.written == 0 }
 }
 
+// No byte went today toward a wider stripe that its batch is failing too fast for.
+pub spec fn Schedule.has_heeded_jumps(self) -> Bool {
+  @work.widths.size == @batches.size and every at, batch in @batches {
+    if batch.traffic.read + batch.traffic.written > 0 and batch.goal() > @work.widths[at] {
+      @policy.allows_widening(batch.history, batch.goal())
+    }
+  }
+}
+
 // Starts on the day that the first batch arrives.
 pub fn Schedule.new(take arrivals: List<Arrival>, take policy: Policy) -> Schedule {
   claim result.arrivals == old arrivals and identical(result.policy, old policy)
@@ -110,6 +119,7 @@ pub fn Schedule.new(take arrivals: List<Arrival>, take policy: Policy) -> Schedu
   claim result.had_drives_since([])
   claim result.has_moved_since(0)
   claim result.is_still_if_frozen()
+  claim result.has_heeded_jumps()
 
   var queue = List.filled_by(arrivals.size, id => Size(id))
   queue.sort_by_int(id => arrivals[id].day)
@@ -138,6 +148,7 @@ pub fn Schedule.next_day(edit self, news: [News]) {
   claim @had_drives_since(old @calendar.entries)
   claim @has_moved_since(bytes_moved(old @calendar.entries))
   claim @is_still_if_frozen()
+  claim @has_heeded_jumps()
 
   @turn_day(news)
   @convert()
@@ -272,6 +283,7 @@ fn Schedule.convert(edit self) {
   claim @had_drives_since(old @calendar.entries)
   claim @has_moved_since(bytes_moved(old @calendar.entries))
   claim @is_still_if_frozen()
+  claim @has_heeded_jumps()
   claim if @batches.is_empty() { @calendar.entries == old @calendar.entries }
 
   widths = @batches.map(batch => batch.width)

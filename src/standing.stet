@@ -36,6 +36,7 @@ pub spec fn is_as_stated(batch: Batch, logs: [BatchLog], parity: Int) -> Bool {
   log = logs.get(batch.id) else return false
   some(:in_service(stripe)) = log.state else return false
   is_history_of(batch.history, log, log.failures.size)
+    and (if history_in(log) returns history { identical(batch.history, history) })
     and batch.data == log.data
     and batch.parity == parity
     and batch.width == stripe.width
@@ -105,7 +106,7 @@ fn width_on(ladder: Ladder, stated: Int) -> Width {
   rung.width
 }
 
-fn history_in(log: BatchLog) -> History {
+pub fn history_in(log: BatchLog) -> History {
   claim is_history_of(result, log, log.failures.size)
 
   var history = History.new(log.drives)

@@ -14,7 +14,18 @@ spec fn Policy.goes_far_enough_for(self, batch: Batch, outlook: Outlook, goal: I
   }
 }
 
-spec fn Policy.all_go_far_enough(
+// No byte goes toward a wider stripe that the batch is failing too fast for.
+pub spec fn Policy.heeds_jumps(self, batch: Batch, goal: Width, bytes: Int) -> Bool {
+  if bytes > 0 and goal > batch.width { @allows_widening(batch.history, goal) }
+}
+
+pub spec fn Policy.allows_widening(self, history: History, goal: Width) -> Bool {
+  if @ladder.tolerance(goal) returns tolerance {
+    if history.is_failing_too_fast(tolerance) returns is_too_fast { not is_too_fast }
+  }
+}
+
+spec fn Policy.all_keep_rules(
   self,
   batches: [Batch],
   outlooks: [Outlook],
@@ -23,10 +34,18 @@ spec fn Policy.all_go_far_enough(
   orders.size == batches.size
     and outlooks.size == batches.size
     and every at, batch in batches { @goes_far_enough_for(batch, outlooks[at], orders[at].goal) }
+    and every at, batch in batches { @heeds_jumps(batch, orders[at].goal, orders[at].bytes) }
 }
 
-spec fn Policy.has_true_due(self, retreat: Retreat, batches: [Batch], outlooks: [Outlook]) -> Bool {
+spec fn Policy.is_true_retreat(
+  self,
+  retreat: Retreat,
+  batches: [Batch],
+  outlooks: [Outlook],
+) -> Bool {
   batch = batches.get(retreat.at) else return false
   outlook = outlooks.get(retreat.at) else return false
-  if @days_safe(batch, outlook, batch.width) returns due { retreat.due == due }
+  @ladder.rungs[0].width < batch.width
+    and (if retreat.is_started { batch.goal() < batch.width })
+    and if @days_safe(batch, outlook, batch.width) returns due { retreat.due == due }
 }
