@@ -20,7 +20,8 @@ None.
     is complete, and move no byte toward weaker protection on too little history, or toward a stripe that
     doesn't fit.
 11. No conversion begins or moves a byte on a frozen day, not even one that's due at once.
-12. A valid file with no freeze line gives exactly the answers that it did before there were freezes.
+12. The rules for freezes change no answer for a file that has no freeze line.
+13. No byte moves toward a wider stripe that the batch is failing too fast for that morning.
 
 ## Other rules
 - The protection target is the chance of loss that the narrowest stripe has at a given yearly failure
@@ -29,7 +30,9 @@ None.
 - Replacement parity is complete when all of the batch's has been written. Old parity is released by
   whole batches.
 - Wear-out could be foreseen if it climbs no faster than `--surprise`, which is 3% a year by default.
-- The forecast's shortest window is 8 days, so a jump can take several days to be acted on.
+- The forecast's shortest window is 8 days, so a jump can take days or weeks to start a retreat.
+- A batch that's failing too fast for a widening is judged against the width that it would get today, after
+  the widenings ahead of it. If that widening hasn't begun, no time is kept for its way back.
 - In a replay, every batch arrives on the narrowest stripe. Space saved is measured against staying
   there, and counts unfinished parity as used.
 - Failed drives aren't replaced, and the batch's data stays the same size. Repair traffic isn't

@@ -125,6 +125,12 @@ after the last count, so check the date at the top.
 - **Freezes** are planned around. A retreat starts sooner by the frozen days in its way, its week to spare
   is seven days that aren't frozen, and a batch isn't moved to a width that a freeze would keep it on for
   too long.
+- **A plain jump holds up a widening.** Counts are *plainly too high* for a stripe if they total at least
+  3 failures, and (√failures − 1.5)² ÷ drive-years is above the rate that it stands. A batch is *failing too
+  fast* for it if that's so of its last 1, 2, 4, 8, 16 or 32 days, or of its whole life where that's shorter.
+  Then a widening to that stripe doesn't begin, and no other width is tried. One under way is `paused`, and
+  leaves the allowance to others. It keeps its progress, and time is still kept for its way back, unless it's
+  abandoned for the usual reasons.
 - **After a shock,** retreats that are due at once go first, in order of danger for each byte that they
   have left to move. So like batches go one at a time, and a small one doesn't wait for a large one.
   One that begins due at once goes straight to the narrowest stripe, since a day or two of counts can't
@@ -165,14 +171,16 @@ These hold for a whole replay, with any fleet and any options:
   90 days and 1,000 drive-years.
 - **Too few drives.** No byte is moved toward a stripe that has more pieces than the batch has working
   drives that morning.
+- **Failing too fast.** No byte is moved toward a wider stripe that the batch is failing too fast for that
+  morning.
 - **Overdue retreats.** A retreat that begins due at once, by that morning's forecast, is to the
   narrowest stripe.
 - **Only failures already seen.** Changing the failures from some day on changes nothing up to and
   including that day: not the conversions that begin, the traffic or the space. Nor do the true rates, or
   a retirement that's still to come. Freezes and the arrival of new batches count as known in advance.
 
-The last is in src/no_foresight.stet, and the others are claims on `replay` in src/replay.stet. The
-first five hold whatever the planner asks for.
+The last is in src/no_foresight.stet. Failing too fast is a claim on each day's work in src/schedule.stet, and
+the others are claims on `replay` in src/replay.stet. The first five hold whatever the planner asks for.
 
 These hold for any plan, whatever the stripe lines say, and are claims on `plan` in src/morning.stet:
 - **The allowance.** The orders' bytes add up to no more than the allowance.
@@ -182,6 +190,7 @@ These hold for any plan, whatever the stripe lines say, and are claims on `plan`
   is enough to read all of the data and write parity for all of it. Any `done` in it is that sum.
 - **Too little history, or too few drives.** A batch only gets bytes if it has a working drive for each
   piece of the new stripe. For a wider stripe, its counts also have to show 90 days and 1,000 drive-years.
+- **Failing too fast.** A batch gets no bytes toward a wider stripe that it's failing too fast for.
 
 In both, a day is frozen exactly when some freeze covers it, in whatever order the freezes are given. That's
 proved in src/freezes.stet, along with finding the last day of an unbroken run of frozen days.
@@ -189,6 +198,8 @@ proved in src/freezes.stet, along with finding the last day of an unbroken run o
 What the proofs leave out:
 - **They don't say that any work gets done, or gets done in time.** A planner that never converted anything
   would keep all of these rules, and so would a `plan` that refused every file.
+- The proofs take the code's word for whether a batch is failing too fast. That sum is only tested, against
+  a plain version that works from the counts.
 - That a plan's date is the day after the last count is only tested. So is that a paused conversion keeps
   its progress and its space.
 - They begin after the file and options are read, and end before anything is printed.

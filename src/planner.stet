@@ -69,6 +69,10 @@ pub fn Policy.days_safe(self, batch: Batch, outlook: Outlook, width: Width) -> I
   forecast.days_until_too_few(batch.history.working, width + batch.parity, tolerance, days)
 }
 
+pub fn Policy.is_failing_too_fast(self, batch: Batch, width: Width) -> Bool {
+  batch.history.is_failing_too_fast(@ladder.tolerance(width))
+}
+
 // Gives a conversion as much of what's left of the allowance as it can use.
 fn Draft.fund(edit self, at: Size, batch: Batch, goal: Width) {
   bytes = min(@left, batch.remaining(goal))
@@ -162,6 +166,7 @@ fn Policy.pressing(self, retreats: [Retreat], draft: Draft) -> List<Retreat> {
 }
 
 // A widening that has begun comes before any new one, unless the forecast has turned against it.
+// It's paused while the batch is failing too fast, and time is still kept for its way back.
 fn Policy.continue_widenings(self, batches: [Batch], outlooks: [Outlook], edit draft: Draft) {
   claim if @all_keep_rules(batches, outlooks, old draft.orders) {
     @all_keep_rules(batches, outlooks, draft.orders)
@@ -171,7 +176,7 @@ fn Policy.continue_widenings(self, batches: [Batch], outlooks: [Outlook], edit d
     goal = draft.orders[at].goal
     if goal <= batch.width { continue }
     if @days_safe(batch, outlooks[at], goal) >= @lead(batch, goal, draft, hold: 0) {
-      draft.fund(at, batch, goal)
+      if not @is_failing_too_fast(batch, goal) { draft.fund(at, batch, goal) }
       draft.backlog += @added_retreat(batch)
     } else {
       draft.orders[at].goal = batch.width
@@ -201,6 +206,7 @@ fn Policy.start_widenings(self, batches: [Batch], outlooks: [Outlook], edit draf
 
     // The widenings ahead of this one have added to the backlog, so it may no longer go as far.
     goal = @widening(batches[at], outlooks[at], draft) else continue
+    if @is_failing_too_fast(batches[at], goal) { continue }
     draft.fund(at, batches[at], goal)
     draft.backlog += @added_retreat(batches[at])
   }

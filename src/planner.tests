@@ -466,3 +466,38 @@ test "a width is chosen or kept just when its way back leaves seven working days
       == if day_after(leaves, 30 + 7, stated) <= due { 20 } else { 6 }
   }
 }
+
+// A batch on 6+3 that has lost 3 of its 200,000 drives a day, until yesterday. From 25 in a day
+// it's failing too fast for 20+3, and from 60 for 10+3.
+fn jolted(yesterday: Drives, data: Int, begun: Conversion?) -> Batch {
+  history = helpers.history_of(200_000, List.filled(200, Drives(3)) + [yesterday])
+  Batch.resume(0, history, data, 6, 3, none, begun)
+}
+
+// Returns the order's goal, and whether it has any bytes.
+fn order_after(yesterday: Drives, is_begun: Bool) -> (Width, Bool) {
+  begun = if is_begun { Conversion { to: 20, done: 1 } } else { none }
+  order = plan([jolted(yesterday, petabyte, begun)], policy_with(petabyte), 0)[0]
+  (order.goal, order.bytes > 0)
+}
+
+// It doesn't try 10+3 instead, and only the forecast abandons a widening.
+test order_after {
+  24, false => (20, true)
+  25, false => (6, false)
+  24, true  => (20, true)
+  25, true  => (20, false)
+  200, true => (6, false)
+}
+
+// The large batch's way back takes 150 days, which leaves the other no time for 20+3.
+test "time is kept for a paused widening's way back, but not for one that hasn't begun" {
+  other = jolted(3, petabyte, none)
+  paused = jolted(25, 100 * petabyte, Conversion { to: 20, done: 114 * petabyte })
+  expect plan([paused, other], policy_with(petabyte), 0)
+    == [Order { goal: 20, bytes: 0 }, Order { goal: 10, bytes: petabyte }]
+
+  unbegun = jolted(25, 100 * petabyte, none)
+  expect plan([unbegun, other], policy_with(petabyte), 0)
+    == [Order { goal: 6, bytes: 0 }, Order { goal: 20, bytes: petabyte }]
+}
