@@ -426,3 +426,16 @@ test "a plan pauses a widening after a plain jump, and gives the allowance to an
     expected_counts(100_000, 401, _ => 0.01) + " 6",
   ])
 }
+
+test "a plan lists the batches that even the narrowest stripe doesn't protect" with scenarios {
+  expect_plan("plan_worst_batches.txt", "", [
+    "allowance 2PB",
+    "batch ash 2024-11-01 10000 10PB\nstripe 6",
+    expected_counts(10_000, 120, age => if age < 90 { 0.01 } else { 0.6 }),
+    batch_lines("birch", 500, "1PB", "6", [(20, 0), (1, 500), (40, 0)]),
+    batch_lines("cedar", 36_500, "5PB", "14 since 2025-02-01", [(130, 1)]),
+    batch_lines("elm", 100, "1PB", "6", [(2, 0), (1, 2)]),
+    "batch fir 2024-12-31 100000 10PB\nstripe 6",
+    expected_counts(100_000, 60, _ => 0.22),
+  ])
+}
