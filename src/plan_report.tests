@@ -215,6 +215,42 @@ test "any sizes, states and options give a plan, with no number missing, even af
   expect not text.contains("nan") and not text.contains("inf")
 }
 
+// What a plan has to say of a batch that no retreat can help, going by its counts.
+fn plain_warning(log: BatchLog, today: Int, policy: Policy) -> Text? {
+  narrowest = policy.ladder.narrowest()
+  working = log.drives - log.failures.sum(count => Int(count))
+  if working < narrowest + policy.ladder.parity { return "too few drives" }
+  is_narrowest = log.stripe()?.width == Int(narrowest)
+  is_too_fast = model.plain_is_too_fast(log, today, narrowest, policy)
+  if is_narrowest and is_too_fast { "failing too fast" } else { none }
+}
+
+test "a batch that isn't listed is on the narrowest stripe, fits it and isn't failing too fast" (
+  batches: [Extreme; 5],
+  widths: [Width; 3],
+  parity: ParityPieces,
+  target: Share,
+) {
+  logs = List.filled_by(5, id => BatchLog { ..batches[id].log(0, widths, parity), name: "b{id}" })
+  ladder = Ladder.new(widths, parity, F64(target) / 100.0)
+  policy = Policy { ladder, allowance: 1, surprise: 0.03 }
+  printed = report(logs, policy, morning.plan(logs, policy))
+  rows = rows_of(printed.split_text("\n\n").list()[2], 2)
+
+  var retreating = List<Text>(), warnings = List<Text>()
+  for log in logs {
+    width = log.stripe()?.width else panic("it's in service")
+    if plain_warning(log, 0, policy) is some(note) {
+      warnings.push("{log.name} {width}+{parity} - - - - - {note}")
+    } else if width > ladder.narrowest() {
+      retreating.push(log.name)
+    }
+  }
+
+  expect rows[..retreating.size].map(row => row[0]).sorted() == retreating
+  expect rows[retreating.size..].map(row => row.join(" ")) == warnings
+}
+
 test lateness {
   0                          => ""
   1                          => "1 day late"
