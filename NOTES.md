@@ -95,8 +95,8 @@ None.
   to today, and nothing else changes it.
 - Among the retreats ahead, one begins on what another leaves of a day's allowance. A retreat is in time
   if it ends before its due date, so one that's due at once is always late.
-- Wide batches that no stripe fits come last, in file order, and count toward no figure. One that's
-  already on the narrowest stripe has no retreat, so it isn't listed, however few drives it has.
+- A batch on the narrowest stripe is listed as `too few drives` or `failing too fast` even on a frozen day, or
+  with a widening under way.
 - The retreats ahead move nothing on frozen days. `start by` is never a frozen day: if it has passed, it's
   the first day from today that isn't frozen. Lateness is in calendar days.
 - A retreat that has only frozen days before it's due is late at any allowance, like one that's due at once.

@@ -108,6 +108,11 @@ Their figures suppose that they run one after another on all of it, on each day 
   It leaves no days to spare. A retreat with only frozen days before it's due is let off too, since no
   allowance would help it.
 
+**Batches that no retreat can help come last,** in file order and with dashes for figures. `too few drives`
+means that even the narrowest stripe has more pieces than the batch has working drives. `failing too fast`
+means that it's already on the narrowest stripe, and its latest counts are plainly too high for that (see
+below). These rows change no order or figure.
+
 Plan never guesses. It exits with 1 and names the batch if a stripe line is missing or makes no sense, or
 if a batch in service has counts that stop before another's. It doesn't read the clock: today is the day
 after the last count, so check the date at the top.
@@ -227,7 +232,8 @@ What the proofs leave out:
 - **Following `plan` every morning gives replay's conversions and daily traffic.** On generated fleets,
   an operator who knows only what each plan prints has to agree with the replay, to the byte.
 - **The rest of a plan.** The dates, lateness and `allowance needed` are compared with working through
-  the retreats a day at a time. The notes, `since` and which stripe lines are refused are tested too.
+  the retreats a day at a time. The notes, `since`, which stripe lines are refused and which batches are
+  listed last are tested too.
 - **Hindsight.** Over 100 made-up fleets with three shocks each, 7,366 of 350,272 days were below the
   target. Without the true rates, it missed a batch on 58 days, and wrongly blamed one on 549.
 

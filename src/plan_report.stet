@@ -5,6 +5,7 @@ import ./morning { Drop, Plan, Step }
 import ./planner { Policy }
 import ./report { rate, size, stripe }
 import ./stripes { Ladder }
+import ./timetable { Trouble }
 
 pub fn report(logs: [BatchLog], policy: Policy, plan: Plan) -> Text {
   sections = [
@@ -76,11 +77,25 @@ fn retreats_table(logs: [BatchLog], ladder: Ladder, plan: Plan) -> Text {
 
   for each in plan.ahead.stranded {
     name = logs[each.batch].name
-    rows.push([name, stripe(ladder, each.width), "-", "-", "-", "-", "-", "too few drives"])
+    rows.push([
+      name,
+      stripe(ladder, each.width),
+      "-",
+      "-",
+      "-",
+      "-",
+      "-",
+      trouble_note(each.trouble),
+    ])
   }
 
   if rows.size == 1 { return "none\n" }
   unicode.format_table(rows, [:left, :right, :right, :right, :right])
+}
+
+table trouble_note(trouble: Trouble) -> Str {
+  :too_few_drives   => "too few drives"
+  :failing_too_fast => "failing too fast"
 }
 
 fn lateness(days: i128) -> Text {

@@ -16,8 +16,9 @@ pub data Row {
   days_late: i128,
 }
 
-// A wide batch that no stripe fits.
-pub data Stranded { batch: Size, width: Width }
+// A batch that no retreat can help: no stripe fits it, or it's failing too fast on the narrowest.
+pub data Stranded { batch: Size, width: Width, trouble: Trouble }
+pub type Trouble = too_few_drives | failing_too_fast
 
 // The rows are in the order that they get the allowance, and the stranded batches in the file's.
 pub data Timetable { rows: List<Row>, stranded: List<Stranded>, allowance_needed: i128? }
@@ -42,7 +43,7 @@ pub fn draw_up(batches: [Batch], policy: Policy, today: Int) -> Timetable {
 
   Timetable {
     rows,
-    stranded: stranded(batches, policy.ladder.narrowest()),
+    stranded: stranded(batches, policy),
     allowance_needed: allowance_needed(retreats, policy, today),
   }
 }
@@ -75,11 +76,17 @@ fn allowance_needed(retreats: [Retreat], policy: Policy, today: Int) -> i128? {
   needed
 }
 
-fn stranded(batches: [Batch], narrowest: Width) -> List<Stranded> {
+fn stranded(batches: [Batch], policy: Policy) -> List<Stranded> {
   found = batches.filter_map(batch => {
-    is_stranded = batch.width > narrowest and not batch.fits(narrowest)
-    if is_stranded { Stranded { batch: batch.id, width: batch.width } } else { none }
+    Stranded { batch: batch.id, width: batch.width, trouble: try trouble_of(batch, policy) }
   })
 
   found.sorted_by(each => each.batch)
+}
+
+fn trouble_of(batch: Batch, policy: Policy) -> Trouble? {
+  narrowest = policy.ladder.narrowest()
+  if not batch.fits(narrowest) { return :too_few_drives }
+  is_too_fast = batch.width == narrowest and policy.is_failing_too_fast(batch, narrowest)
+  if is_too_fast { :failing_too_fast } else { none }
 }

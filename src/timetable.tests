@@ -150,7 +150,7 @@ fn with_drives(id: Size, width: Width, drives: Int) -> Batch {
   Batch.resume(id, history_of(drives, [0]), megabyte, width, 3, none, none)
 }
 
-test "wide batches that no stripe fits are set apart, in the file's order" {
+test "batches that no stripe fits are set apart, in the file's order" {
   batches = [
     with_drives(3, 14, 8),
     with_drives(2, 14, 9),
@@ -158,6 +158,7 @@ test "wide batches that no stripe fits are set apart, in the file's order" {
     with_drives(0, 10, 1),
   ]
   table = draw_up(batches, policy_with(1, []), today)
-  expect table.stranded == [Stranded { batch: 0, width: 10 }, Stranded { batch: 3, width: 14 }]
+  expect table.stranded.map(each => (each.batch, each.width)) == [(0, 10), (1, 6), (3, 14)]
+  expect table.stranded.all(each => each.trouble == :too_few_drives)
   expect table.rows.map(row => row.batch) == [2] and table.allowance_needed is none
 }
