@@ -439,3 +439,11 @@ test "a plan lists the batches that even the narrowest stripe doesn't protect" w
     expected_counts(100_000, 60, _ => 0.22),
   ])
 }
+
+test "hindsight counts a burst that lasts one day" with scenarios {
+  expect_report("one_day_burst.txt", "", [
+    "allowance 2PB",
+    "batch ash 2020-01-01 10000 10PB",
+    expected_counts(10_000, 740, age => if age == 709 { 0.45 } else { 0.02 }),
+  ])
+}
