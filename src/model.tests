@@ -1,7 +1,8 @@
 // Compares the whole of a replay's outcome with a plain version's, to the byte. The plain version
-// asks the real planner what to do, but works out the rest by itself, so keep it apart from the
-// code.
+// asks the real planner what to do, and the audit for its estimates, but works out the rest by
+// itself, so keep it apart from the code.
 import random { Rng }
+import ./audit
 import ./calendar { Ending, Entry }
 import ./curve { Curve, Point }
 import ./fleet { BatchLog }
@@ -117,8 +118,18 @@ fn joined(days: [Lapse]) -> List<Lapse> {
   runs
 }
 
-// Every batch has to have its true rates, and to be in service only between days 0 and 999.
+// The rate that a day is judged at.
+fn plain_rate(log: BatchLog, age: Size, estimate: F64, width: Int, policy: Policy) -> F64 {
+  if log.rates is some(rates) { return rates.rate_at(age) }
+  would_pass = estimate <= policy.ladder.tolerance(width)
+  if not (would_pass and plain_is_too_high(log, age, age + 1, width, policy)) { return estimate }
+  working = log.drives - log.failures[..age].sum(count => Int(count))
+  F64(log.failures[age]) / (F64(working) / 365.0)
+}
+
+// Every batch has to be in service only between days 0 and 999.
 fn plain_replay(logs: [BatchLog], policy: Policy) -> Outcome {
+  estimates = logs.map(log => audit.actual_rates(log))
   var outcome = Outcome { scores: List.filled(logs.size, Score {}) }
   var batches = List<Batch>()  // These are only for the planner to look at.
   for today in 0..1000 {
@@ -137,7 +148,7 @@ fn plain_replay(logs: [BatchLog], policy: Policy) -> Outcome {
       log = logs[batch.id]
       age = today - log.arrives
       width = plain_width(outcome.calendar, batch.id, policy)
-      rate = log.rates?.rate_at(age) else panic("it has its true rates")
+      rate = plain_rate(log, age, estimates[batch.id][age], width, policy)
       working = log.drives - log.failures[..age].sum(count => Int(count))
       edit score = outcome.scores[batch.id]
       if rate > policy.ladder.tolerance(width) or working < width + policy.ladder.parity {
@@ -315,4 +326,45 @@ test "and on jolted fleets that between them pause a widening, and then finish o
   })
 
   for ending in [Ending.finished, :abandoned] { expect paused.any(entry => entry.ending == ending) }
+}
+
+// One of those fleets, whose batches each have a few one-day bursts, and mostly have no true rates.
+// A burst is about the least that's plainly too high for one of the stripes.
+fn bursty_fleet(seed: Int) -> (List<BatchLog>, Policy) {
+  (calm, policy) = any_fleet(seed)
+  var rng = random.stream(seed, 4), logs = copy calm
+  for edit log in logs {
+    if rng.below(4) > 0 { log.rates = none }
+    for _ in 0..4 {
+      rung = policy.ladder.rungs[rng.below(policy.ladder.rungs.size)]
+      least = ((rung.tolerance * F64(log.drives) / 365.0).sqrt() + 1.5).powi(2)
+      survivors = log.drives - log.failures.sum(count => Int(count))
+      log.failures[rng.below(log.failures.size)] = (least + 1.0).to_int_clamped(0, survivors)
+    }
+  }
+
+  (logs, policy)
+}
+
+test "and in hindsight" (seed: Int) { _ = compare(bursty_fleet(seed)) }
+
+test "without true rates, every day whose own count is plainly too high is below the target" {
+  set_time_limit(120s)
+  var bursts = 0
+  for seed in 0..100 {
+    (logs, policy) = bursty_fleet(seed)
+    outcome = replay.replay(logs, policy)
+    for id, log in logs {
+      if log.rates is not none { continue }
+      for today in log.arrives..log.retires() {
+        age = today - log.arrives
+        width = plain_width(outcome.calendar.filter(entry => entry.last_day < today), id, policy)
+        if not plain_is_too_high(log, age, age + 1, width, policy) { continue }
+        bursts += 1
+        expect outcome.scores[id].lapses.any(lapse => 0 <= today - lapse.first_day < lapse.days)
+      }
+    }
+  }
+
+  expect bursts > 100
 }
