@@ -22,6 +22,7 @@ None.
 11. No conversion begins or moves a byte on a frozen day, not even one that's due at once.
 12. The rules for freezes change no answer for a file that has no freeze line.
 13. No byte moves toward a wider stripe that the batch is failing too fast for that morning.
+14. Without `rates`, every day whose own count is plainly too high for its stripe is counted below the target.
 
 ## Other rules
 - The protection target is the chance of loss that the narrowest stripe has at a given yearly failure
@@ -39,8 +40,10 @@ None.
   charged to the allowance.
 - New parity protects a batch from the day after it's finished.
 - A day is also below the target if the batch has fewer working drives than its stripe has pieces.
-- Hindsight takes each count as that day's own failures. A clear burst is judged at its own rate, even
-  if it lasts one day, so a log that puts a week's failures on one day can show that day below target.
+- Hindsight takes each count as that day's own failures, so a log that puts a week's failures on one day can
+  show that day below target.
+- The estimate passes a day if its rate is no more than the stripe stands. So a day with a plain burst is
+  judged at its own rate even if it also has too few drives.
 - The summary counts a day once, however many batches were below the target, and leaves out days on
   which no batch was in service.
 - The planner doesn't know when a batch will retire, so a conversion may be left unfinished.

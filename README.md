@@ -47,7 +47,8 @@ In a replay, a batch is in service for as many days as it has counts, whatever i
 days around it, as far as the nearest clear jump or burst. That's good to about a tenth in a large
 batch, though a slight jump is blurred. With a few hundred drives, months can be misjudged either way.
 So the summary says how many batches were estimated, as in `0 of 3 days (1 of 2 batches estimated in
-hindsight)`. The CSV doesn't.
+hindsight)`. The CSV doesn't. A day that the estimate would pass, but whose own count is plainly too high
+for its stripe (see "How it decides"), is judged at its own rate.
 
 A freeze covers the whole fleet, in `replay` and `plan`, whatever `--allowance` says. There may be any
 number, anywhere in the file, and they may touch or overlap. On a frozen day no conversion begins or moves
@@ -160,8 +161,12 @@ after the last count, so check the date at the top.
 - **A retreat that has begun keeps its goal,** even if a jump makes that unsafe too. The batch is off
   its weakest stripes sooner, but needs a second retreat, so it can be below the target for nearly
   twice as long.
-- **A jump can take several days to be acted on,** since the shortest window is 8 days. When a million
-  drives go from 2% to 9% overnight, their retreat from 10+3 starts after 5 days.
+- **With 10,000 drives, a jump can take weeks to be acted on.** When they go from 1.5% to 5% overnight,
+  their retreat from 14+3 starts after 27 days. Even a million that go from 2% to 9% stay on 10+3 for 5
+  days before theirs starts, since the forecast's shortest window is 8 days.
+- **Hindsight can miss weeks of a milder spell,** in which no one day's count is plainly too high. For 10,000
+  drives on 14+3 that spend 45 days at 5% in place of 1.5%, it can give 0 days below the target where the true
+  rates give 34.
 - **A small jump costs as much space as a large one,** if it makes a retreat due at once, and so does a
   false alarm. The batch goes to the narrowest stripe, and isn't widened again for 180 days.
 
@@ -226,7 +231,7 @@ What the proofs leave out:
   dropped retreat starts again is tested too.
 - **Each day's stored bytes, and the days below the target.** A plain version of the replay has to
   agree to the byte, on generated fleets with varied widths, parity, targets, allowances and freezes. It
-  shares the planner, the frozen days and the rate that each width can stand.
+  shares the planner, the frozen days, hindsight's estimates and the rate that each width can stand.
 - That rate, and so that wider stripes are the weaker ones. The estimates, reading the file and the
   options, and printing the report and its totals.
 - **Following `plan` every morning gives replay's conversions and daily traffic.** On generated fleets,
@@ -235,7 +240,8 @@ What the proofs leave out:
   the retreats a day at a time. The notes, `since`, which stripe lines are refused and which batches are
   listed last are tested too.
 - **Hindsight.** Over 100 made-up fleets with three shocks each, 7,366 of 350,272 days were below the
-  target. Without the true rates, it missed a batch on 58 days, and wrongly blamed one on 549.
+  target. Without the true rates, it missed a batch on 58 days, and wrongly blamed one on 551. On
+  generated fleets with one-day bursts, every day whose count is plainly too high is counted.
 
 A fleet of 2,000 batches, with 4.4 million daily counts, replays in under 2 seconds and 200 MB, or in
 about 3 seconds and 210 MB without its true rates. A plan for 2,000 batches, with 3.7 million counts,

@@ -1,6 +1,6 @@
 // Judges a batch's protection after the fact. Unlike the planner, this may look at its whole life.
 import ./fleet { BatchLog }
-import ./history { History }
+import ./history { History, Tally }
 import ./jumps { Stretch }
 import ./stripes { Ladder, Width }
 
@@ -34,6 +34,15 @@ fn rate_in_hindsight(whole_life: History, stretch: Stretch, age: Int) -> F64 {
     if around.failures >= enough_failures or is_whole_stretch { return around.rate() }
     reach *= 2
   }
+}
+
+// The rate that a batch's next day is judged at, given that day's item of `actual_rates`. An
+// estimate can spread a burst over the days around it, so it doesn't pass a day whose count is
+// plainly too high.
+pub fn judged_rate(log: BatchLog, past: History, rate: F64, tolerance: F64) -> F64 {
+  if log.rates is not none or rate > tolerance { return rate }
+  day = Tally { failures: log.failures[past.age()], drive_days: past.working }
+  if day.is_plainly_too_high(tolerance) { day.rate() } else { rate }
 }
 
 // A stripe is also below the target if there are too few drives to give each piece its own.

@@ -145,6 +145,7 @@ type Judge {
 
 // Notes each batch that's below the target today, and returns how many there are.
 fn Judge.count_below_target(edit self, schedule: Schedule, logs: [BatchLog]) -> Int {
+  ladder = schedule.policy.ladder
   var count = 0
   for at, batch in schedule.batches {
     edit rates = @rates[batch.id]
@@ -152,8 +153,9 @@ fn Judge.count_below_target(edit self, schedule: Schedule, logs: [BatchLog]) -> 
     if age == 0 { rates = audit.actual_rates(logs[batch.id]) }
 
     width = schedule.work.widths[at]
-    if audit.is_below_target(schedule.policy.ladder, width, rates[age], batch.history.working) {
-      @scores[batch.id].add_lapse(schedule.today, width, rates[age])
+    rate = audit.judged_rate(logs[batch.id], batch.history, rates[age], ladder.tolerance(width))
+    if audit.is_below_target(ladder, width, rate, batch.history.working) {
+      @scores[batch.id].add_lapse(schedule.today, width, rate)
       count += 1
     }
 
