@@ -447,3 +447,21 @@ test "hindsight counts a burst that lasts one day" with scenarios {
     expected_counts(10_000, 740, age => if age == 709 { 0.45 } else { 0.02 }),
   ])
 }
+
+test "an allowance in bits exits with 2" with scenarios {
+  with_tool(() => {
+    write_file(
+      "fleet.txt",
+      "allowance 2PB\n{batch_lines("ash", 5000, "3PB", "6", [(1, 0), (1, 1), (1, 0)])}",
+    )
+    result = run_command("plan --allowance 10Gb fleet.txt")
+    expect result.exit_code == 2 and result.stdout == "" and result.stderr.contains("bits")
+  })
+}
+
+test "sizes may be in EB, as a report prints them" with scenarios {
+  expect_report("exabytes.txt", "", [
+    "allowance 1EB",
+    "batch ash 2025-02-26 5000 0.5EB\nrates 0:1\nfailures 0 1 0",
+  ])
+}
