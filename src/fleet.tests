@@ -127,6 +127,63 @@ test "every size is written exactly" (bytes: Allowance) {
   expect parse_allowance(exact_size(bytes)) == bytes
 }
 
+// Each place in a file that takes a size, and the fewest and most bytes that it allows.
+table Place | least: Int | most: Int {
+  allowance | 1          | 9_223_372_036_854_775_807
+  data      | 1          | 1_000_000_000_000_000_000
+  done      | 0          | 9_223_372_036_854_775_807
+}
+
+fn Place.read(self, size: Str) -> Int {
+  sizes = Place.all.map(place => if place == self { Text(size) } else { "1" })
+  fleet = parse("""
+    allowance {sizes[0]}
+    batch a 2020-01-01 1 {sizes[1]}
+    stripe 6 to 10 done {sizes[2]}
+    failures 0
+    """)
+
+  match self {
+    :allowance => fleet.allowance
+    :data => fleet.batches[0].data
+    :done => fleet.batches[0].stripe()?.conversion?.done else panic("it has a conversion")
+  }
+}
+
+type Whole = Int where 0 <= it <= 10
+type Thousandths = Int where 0 <= it <= 999
+
+test "wherever a size is, it's read to the byte within its limits, and refused if it's in bits" (
+  whole: Whole,
+  thousandths: Thousandths,
+) {
+  place = each(Place.all)
+  count = 1000 * whole + thousandths
+  number = each("{whole}.{thousandths.zero_pad(3)}", "{count}e-3")
+  for at, prefix in ["k", "M", "G", "T", "P", "E"] {
+    for (unit, base) in [(Text(prefix), 1000), ("{prefix}i", 1024)] {
+      bytes = i128(count) * base.pow(at + 1) / 1000
+      if place.least <= bytes <= place.most {
+        expect place.read("{number}{unit}B") == bytes
+      } else {
+        expect place.read("{number}{unit}B") fails Invalid { .. }
+      }
+
+      expect is_refused_as_bits(place, "{number}{unit}b")
+    }
+  }
+
+  expect is_refused_as_bits(place, "{count}b")
+}
+
+fn is_refused_as_bits(place: Place, size: Str) -> Bool {
+  _ = place.read(size) catch invalid {
+    return invalid.line == Int(place) + 1 and invalid.text().contains("bits")
+  }
+
+  false
+}
+
 test "every stripe line reads back the same" (
   width: Size,
   since: DayNumber?,
