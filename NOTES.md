@@ -67,7 +67,8 @@ None.
 - "Due in" in the calendar is the forecast on the day that the conversion started.
 - Pieces are 1 MB, and a partly filled stripe has all of its parity. Units are powers of 1,000, unless
   they're written as in TiB.
-- A batch has at most a billion drives and 1000PB of data, which keeps byte counts exact.
+- A batch has at most a billion drives and 1000PB of data, which keeps byte counts exact. So 1EB of
+  data is accepted, and 1EiB isn't. Any other size has to be under 8EiB. EB and EiB need their B.
 
 ## Rules for freezes
 - The planner counts on no allowance from a frozen day, so a retreat starts early enough to work around

@@ -1,10 +1,10 @@
 // A fleet's daily failure counts, and the text file that holds them. README.md has the format.
-import settings { SizeBase }
 import time { Date, DayNumber }
 import ./curve { Curve, Point }
 import ./freezes { Freeze }
 import ./history { Drives }
 import ./planner { Allowance }
+import ./sizes
 import ./stripes { Bytes, DataBytes }
 
 // What a stripe line says of a batch this morning. Only its form has been checked, so its numbers
@@ -43,6 +43,7 @@ pub table Problem   | message: Str {
   not_utf8          | "it isn't UTF-8"
   unknown_line      | "a line has to begin with allowance, freeze, batch, stripe, rates or failures"
   bad_allowance     | "expected a size of at least 1 byte, as in: allowance 2PB"
+  size_in_bits      | sizes.bits_message
   second_allowance  | "the allowance was already given"
   bad_freeze        | "expected a first and a last day, as in: freeze 2024-12-20 2025-01-05"
   backward_freeze   | "this freeze ends before it begins"
@@ -73,16 +74,19 @@ Invalid is Shown {
   }
 }
 
-pub fn parse_allowance(text: Str) -> Allowance? {
-  Allowance.of(try SizeBase.decimal.parse_size(text))
-}
+pub fn parse_allowance(text: Str) -> Allowance? { Allowance.of(try sizes.parse(text)) }
 
 pub fn parse(input: [u8]) -> Fleet {
   var parser = Parser {}, number = 0
   unmarked = input.strip_prefix("\u{feff}") else input
   for line in unmarked.split('\n') {
     number += 1
-    parser.read_line(line.cut('#').0, number) catch problem {
+    parser.read_line(line.cut('#').0, number) catch e {
+      problem = match e {
+        Problem(found) => found
+        sizes.InBits(_) => Problem.size_in_bits
+      }
+
       fail Invalid { line: number, problem }
     }
   }
@@ -141,7 +145,7 @@ fn Parser.read_batch(edit self, values: [Str], number: Int) {
   drives = count.parse_digits(10) else fail Problem.bad_drives
   if drives == 0 { fail Problem.bad_drives }
   @working = Drives.of(drives) else fail Problem.bad_drives
-  bytes = SizeBase.decimal.parse_size(size) else fail Problem.bad_data
+  bytes = sizes.parse(size) else fail Problem.bad_data
   data = DataBytes.of(bytes) else fail Problem.bad_data
   if @name_lines.has(name) { fail Problem.same_name }
 
@@ -166,7 +170,7 @@ fn parse_state(values: [Str]) -> State? {
 
   if not rest.is_empty() {
     ["to", to, "done", size] = rest else return none
-    done = try SizeBase.decimal.parse_size(size)
+    done = try sizes.parse(size)
     stripe.conversion = Progress { to: try to.parse_digits(10), done }
   }
 

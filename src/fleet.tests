@@ -135,11 +135,11 @@ table Place | least: Int | most: Int {
 }
 
 fn Place.read(self, size: Str) -> Int {
-  sizes = Place.all.map(place => if place == self { Text(size) } else { "1" })
+  texts = Place.all.map(place => if place == self { Text(size) } else { "1" })
   fleet = parse("""
-    allowance {sizes[0]}
-    batch a 2020-01-01 1 {sizes[1]}
-    stripe 6 to 10 done {sizes[2]}
+    allowance {texts[0]}
+    batch a 2020-01-01 1 {texts[1]}
+    stripe 6 to 10 done {texts[2]}
     failures 0
     """)
 

@@ -7,9 +7,10 @@ import ./freezes { Freezes }
 import ./make_up { BatchCount, Years }
 import ./morning
 import ./plan_report
-import ./planner { Policy }
+import ./planner { Allowance, Policy }
 import ./replay
 import ./report
+import ./sizes
 import ./standing
 import ./stripes { Ladder, ParityPieces, Width }
 
@@ -56,14 +57,19 @@ fn parse_widths(list: Str) -> List<Width>? {
   widths
 }
 
+fn read_allowance(size: Str) -> Allowance {
+  allowance = fleet.parse_allowance(size) catch _ {
+    fail cli.invalid("parity", "--allowance: {sizes.bits_message}")
+  }
+
+  allowance
+    else fail cli.invalid("parity", "--allowance has to be a size of at least 1 byte, as in 2PB")
+}
+
 fn load(file: cli.FileOrDash?, options: Rules) -> (List<BatchLog>, Policy) {
   widths = parse_widths(options.widths)
     else fail cli.invalid("parity", "--widths has to be numbers from 1 to 250, as in 6,10,20")
-  allowance = options.allowance.map(
-    size => fleet.parse_allowance(size)
-      else fail cli.invalid("parity", "--allowance has to be a size of at least 1 byte, as in 2PB")
-  )
-
+  allowance = options.allowance.map(size => read_allowance(size))
   loaded = fleet.parse(io.reader_or_stdin(file?.path()).read_all())
   policy = Policy {
     ladder: Ladder.new(widths, options.parity, options.target / 100.0),
