@@ -465,3 +465,13 @@ test "sizes may be in EB, as a report prints them" with scenarios {
     "batch ash 2025-02-26 5000 0.5EB\nrates 0:1\nfailures 0 1 0",
   ])
 }
+
+test "a rate above 36,500% exits with 1, and names the line" with scenarios {
+  fleet = "allowance 2PB\nbatch ash 2020-01-01 5000 3PB\nrates 0:1e308\nfailures 0 1 0"
+  with_tool(() => {
+    expect run_command("replay", input: fleet) == CommandResult {
+      exit_code: 1,
+      stderr: "parity: line 3: a rate is at most 36,500%, which is every drive failing in a day\n",
+    }
+  })
+}
