@@ -184,6 +184,17 @@ fn is_refused_as_bits(place: Place, size: Str) -> Bool {
   false
 }
 
+fn is_rate_accepted(percent: F64) -> Bool {
+  problem_after(each("rates 0:{percent}", "rates 0:1 9:{percent} 99:1")) is none
+}
+
+test "a rate is accepted just when it's from none of the drives to all of them in a day" (
+  drawn: F64,
+) {
+  percent = each(drawn, 36_500.0 + drawn, 36_500.0, 36_500.000_001)
+  expect is_rate_accepted(percent) == (0.0 <= percent <= 36_500.0)
+}
+
 test "every stripe line reads back the same" (
   width: Size,
   since: DayNumber?,
