@@ -43,7 +43,7 @@ The exit code is 1 for an invalid fleet, 2 for a wrong option or unreadable file
     failures 1 0 0 2 0 1 0          # one count for each day, on as many lines as you like
 
 A size is in bytes, with a unit up to EB or EiB. One that ends in a small `b`, such as `10Gb`, means bits,
-and is refused here and in `--allowance`.
+and is refused here and in `--allowance`. A rate is at most 36,500%, which is every drive failing in a day.
 
 In a replay, a batch is in service for as many days as it has counts, whatever its stripe line says.
 `rates` is only used to judge the result. Without it, each day's rate is estimated in hindsight from the

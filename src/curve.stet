@@ -1,6 +1,9 @@
 // A batch's true yearly failure rate at each age. A made-up fleet's failures are drawn from one,
 // and a replay is judged by it. The planner never sees it.
 
+// At this rate, every drive fails in a day.
+pub const max_percent = 36_500.0
+
 // The age is in days, and the rate is in percent, as it's written in a fleet file.
 pub data Point { age: Size, percent: F64 }
 
@@ -9,14 +12,14 @@ pub type Curve { pub readonly points: List<Point> } where is_curve(points)
 
 fn is_curve(points: [Point]) -> Bool {
   for at, point in points {
-    if not (point.percent >= 0.0 and point.percent.is_finite()) { return false }
+    if not (0.0 <= point.percent <= max_percent) { return false }
     if at > 0 and point.age <= points[at - 1].age { return false }
   }
 
   points.size > 0
 }
 
-// Returns none unless there's a point, the ages rise and no rate is negative.
+// Returns none unless there's a point, the ages rise and each rate is from 0 to `max_percent`.
 pub fn Curve.of_points(take points: List<Point>) -> Curve? {
   if is_curve(points) { Curve { points } } else { none }
 }

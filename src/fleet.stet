@@ -56,6 +56,7 @@ pub table Problem   | message: Str {
   bad_stripe        | "expected retired or a width, as in: stripe 14 since 2024-09-20 to 10 done 4PB"
   second_stripe     | "this batch's stripe was already given"
   bad_rates         | "expected AGE:PERCENT pairs with rising ages, as in: rates 0:4.5 90:1"
+  rate_too_high     | "a rate is at most 36,500%, which is every drive failing in a day"
   second_rates      | "this batch's rates were already given"
   bad_count         | "a failure count has to be a whole number, 0 or more"
   too_many_failures | "more drives fail than the batch has"
@@ -181,6 +182,7 @@ fn Parser.read_rates(edit self, values: [Str]) {
   edit batch = @batches.last() else fail Problem.outside_batch
   if batch.rates is not none { fail Problem.second_rates }
   points = values.map(pair => parse_point(pair) else fail Problem.bad_rates)
+  if points.any(point => point.percent > curve.max_percent) { fail Problem.rate_too_high }
   rates = Curve.of_points(points) else fail Problem.bad_rates
   batch.rates = rates
 }
