@@ -1,7 +1,9 @@
 # Notes
 
 ## Open questions
-None.
+- Should a retreat that's nearly done be finished before a long freeze, ahead of one that's due sooner but
+  can't be finished? Today the earlier due date goes first, so both can be left unfinished, and a batch can be
+  weeks late in spite of rule 5.
 
 ## Rules that must always hold
 1. Conversions never read and write more in a day than the daily allowance.

@@ -226,7 +226,8 @@ What the proofs leave out:
     to 400 days needed for all of their retreats, none of 1.4 million days was below the target when
     the climb was at most half of `--surprise`, and 6 of 246,136 were when it equaled it.
   - With four frozen months in every year, and 100 days needed for the retreats, those fleets had no day
-    below the target.
+    below the target. Of 12,000 fleets of up to three unlike batches, half with noise, that climb at
+    `--surprise` into a freeze of two to nine months, 13 had a late batch, for up to 37 days.
 - **Planning around freezes,** and which conversions are paused or abandoned in one. That a file with no
   freeze gives the same answers as before is tested by the earlier cases, which are unchanged.
 - **Who gets the allowance.** On generated mornings, retreats that are due at once get it in order of
