@@ -154,6 +154,8 @@ after the last count, so check the date at the top.
   higher `--surprise` is safer, and saves less.
 - **A forecast that worsens just before a long freeze can still leave a batch late.** If a retreat that
   could wait until after the freeze no longer can, there may be too few working days left for it.
+- **Two retreats can both be left unfinished when a long freeze begins.** The earlier due date always goes
+  first, even if that retreat can't be finished before the freeze and the one that it interrupts could.
 - **A freeze holds up even an emergency.** A batch whose failures jump in one, or just before, stays below
   the target until it has retreated afterward. Freezes also cost space, since batches go back sooner.
 - **Small batches need no more history than large ones,** though their counts can hide even a
