@@ -475,3 +475,67 @@ test "a rate above 36,500% exits with 1, and names the line" with scenarios {
     }
   })
 }
+
+test "a conversion is left unfinished when its batch's counts end" with scenarios {
+  expect_report("counts_end.txt", "", [
+    "allowance 2PB",
+    steady("ash", "2024-11-28", "10PB", "rates 0:1", 93),
+  ])
+}
+
+// The way there takes 77.5 days and the way back 220.5, and there's only time for 298.
+test "a widening is kept if its way there and its way back only fit by sharing a day"
+    with scenarios {
+  expect_plan("plan_shared_day.txt", "", [
+    "allowance 2PB",
+    steady("ash", "2024-08-13", "294PB", "stripe 6 to 14 done 202PB", 200),
+  ])
+}
+
+test "a plan abandons a widening that a freeze would trap, unless today is frozen" with scenarios {
+  (name, first_day) = each(
+    ("plan_trapped_by_freeze.txt", "2025-03-02"),
+    ("plan_trapped_but_frozen.txt", "2025-03-01"),
+  )
+
+  expect_plan(name, "", [
+    "allowance 2PB",
+    "freeze {first_day} 2026-03-01",
+    steady("ash", "2024-08-13", "14PB", "stripe 6 to 14 done 4PB", 200),
+  ])
+}
+
+test "a retreat may fall due after the year 9999" with scenarios {
+  expect_plan("plan_after_9999.txt", "", [
+    "allowance 2PB",
+    steady("ash", "9999-05-15", "14PB", "stripe 14", 200),
+  ])
+}
+
+test "for a batch with no counts, replay names the line and plan names the batch" with scenarios {
+  (command, place) = each(("replay", "line 5"), ("plan", "batch birch"))
+  fleet = """
+    allowance 2PB
+    batch ash 2025-02-26 5000 3PB
+    stripe 6
+    failures 0 1 0
+    batch birch 2025-03-01 5000 3PB
+    stripe 6
+    """
+  with_tool(() => {
+    expect run_command(command, input: fleet) == CommandResult {
+      exit_code: 1,
+      stderr: "parity: {place}: this batch has no failure counts\n",
+    }
+  })
+}
+
+test "a size in bits exits with 1, even on a stripe line that a replay ignores" with scenarios {
+  fleet = "allowance 2PB\nbatch ash 2025-02-26 5000 3PB\nstripe 6 to 10 done 1Pb\nfailures 0 1 0"
+  with_tool(() => {
+    expect run_command("replay", input: fleet) == CommandResult {
+      exit_code: 1,
+      stderr: "parity: line 3: a small b means bits, so give this size in bytes, as in 2PB\n",
+    }
+  })
+}
