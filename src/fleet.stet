@@ -3,7 +3,7 @@ import time { Date, DayNumber }
 import ./curve { Curve, Point }
 import ./freezes { Freeze }
 import ./history { Drives }
-import ./planner { Allowance }
+import ./pace { Allowance }
 import ./sizes
 import ./stripes { Bytes, DataBytes }
 

@@ -81,12 +81,14 @@ pub fn Freezes.working_days(self, day: Int, days: Int) -> Int {
   days - (@count_before(day + days) - @count_before(day))
 }
 
-// How many frozen days hold up a job that may start on `day`, and takes this many working days.
-pub fn Freezes.delay(self, day: i128, working_days: i128) -> Int {
+// How many days a job takes, frozen ones included, if it may start on `day` and needs this many
+// working days.
+pub fn Freezes.calendar_days(self, day: i128, working_days: i128) -> i128 {
   if working_days == 0 { return 0 }
 
   // A day's number less the frozen days before it is its place among the working days.
   before = @count_before(day)
   end = day - before + working_days
-  days_in(@runs[..@runs.partition_point(run => run.first - run.earlier < end)]) - before
+  passed = @runs[..@runs.partition_point(run => run.first - run.earlier < end)]
+  working_days + days_in(passed) - before
 }

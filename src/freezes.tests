@@ -26,7 +26,7 @@ test "a job is held up by each frozen day before its last working one" (spans: L
   for start in -22..30 {
     var day = start
     for working_days in 0..30 {
-      expect freezes.delay(start, working_days) == day - start - working_days
+      expect freezes.calendar_days(start, working_days) == day - start
       expect freezes.working_days(start, day - start) == working_days
       while is_stated(stated, day) { day += 1 }
       day += 1
@@ -36,5 +36,6 @@ test "a job is held up by each frozen day before its last working one" (spans: L
 
 test "a job may outlast the calendar" {
   freezes = Freezes.new([Freeze { first: -719_528, last: 2_932_896 }])
-  expect freezes.delay(2_932_890, i128(Int.max_value()) * 1000) == 7
+  working_days = i128(Int.max_value()) * 1000
+  expect freezes.calendar_days(2_932_890, working_days) == working_days + 7
 }

@@ -6,8 +6,9 @@ import ./fleet { BatchLog }
 import ./freezes { Freezes }
 import ./make_up { BatchCount, Years }
 import ./morning
+import ./pace { Allowance }
 import ./plan_report
-import ./planner { Allowance, Policy }
+import ./planner { Policy }
 import ./replay
 import ./report
 import ./sizes

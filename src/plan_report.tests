@@ -4,7 +4,7 @@ import ./freezes { Freeze, Freezes }
 import ./helpers
 import ./history { Drives }
 import ./model
-import ./planner { Allowance }
+import ./pace { Allowance }
 import ./replay
 import ./stripes { DataBytes, ParityPieces, Width }
 

@@ -11,11 +11,9 @@ part proofs/planner
 import ./forecast { Outlook }
 import ./freezes { Freezes }
 import ./history { History }
+import ./pace { Allowance, Pace, margin_days }
 import ./pool { Batch, Order }
 import ./stripes { Bytes, Ladder, Width }
-
-// A retreat aims to finish with this many working days to spare before it's due.
-pub const margin_days = 7
 
 // A new width has to be expected to last this many days, so that noise doesn't undo it at once.
 const hold_days = 120
@@ -23,19 +21,21 @@ const hold_days = 120
 // After a conversion, a batch waits this many days before it's widened. A retreat never waits.
 const rest_days = 180
 
-pub type Allowance = Int where 1 <= it
+const no_freezes = Freezes.new([])
 
 // `surprise` is the yearly climb in failure rate that could begin unseen.
 pub data Policy {
   ladder: Ladder,
   allowance: Allowance,
   surprise: F64,
-  freezes: Freezes = Freezes.new([]),
+  freezes: Freezes = no_freezes,
 }
 
 pub fn Policy.allowance_on(self, day: Int) -> Bytes {
   if @freezes.is_frozen(day) { 0 } else { @allowance }
 }
+
+pub fn Policy.pace(self) -> Pace { Pace { allowance: @allowance, freezes: @freezes } }
 
 // `at` is a position among the batches, and `due` is in days from today.
 pub data Retreat { at: Size, due: Int, strain: F64, bytes: Bytes, is_started: Bool }
@@ -97,7 +97,7 @@ fn Policy.plan_retreats(self, batches: [Batch], outlooks: [Outlook], edit draft:
       // A day or two of counts can't tell how high a jump went.
       @ladder.narrowest()
     } else {
-      @lasting_width(batch, outlooks[retreat.at], draft, below: batch.width)
+      @lasting_width(batch, outlooks[retreat.at], draft, at_most: batch.width - 1)
     }
 
     draft.fund(retreat.at, batch, goal)
@@ -151,15 +151,17 @@ fn Policy.pressing(self, retreats: [Retreat], draft: Draft) -> List<Retreat> {
   }
 
   // Most are due so late that they could wait for all of the others, and those needn't be sorted.
-  tomorrow = draft.today + 1
-  last_day = @days_with_margin(draft.backlog, tomorrow)
+  (pace, tomorrow) = (@pace(), draft.today + 1)
+  last_day = pace.days_to_finish(draft.backlog, tomorrow, spare: margin_days)
   var queue = retreats.filter(retreat => retreat.is_started or retreat.due <= last_day)
   queue.sort_by(retreat => @rank(retreat))
 
   var bytes = i128(0), urgent = 0
   for place, retreat in queue {
     bytes += retreat.bytes
-    if retreat.due <= @days_with_margin(bytes, tomorrow) { urgent = place + 1 }
+    if retreat.due <= pace.days_to_finish(bytes, tomorrow, spare: margin_days) {
+      urgent = place + 1
+    }
   }
 
   copy queue[..urgent] + queue[urgent..].filter(retreat => retreat.is_started)
@@ -175,7 +177,7 @@ fn Policy.continue_widenings(self, batches: [Batch], outlooks: [Outlook], edit d
   for at, batch in batches {
     goal = draft.orders[at].goal
     if goal <= batch.width { continue }
-    if @days_safe(batch, outlooks[at], goal) >= @lead(batch, goal, draft, hold: 0) {
+    if @days_safe(batch, outlooks[at], goal) >= @days_needed(batch, goal, draft, hold: 0) {
       if not @is_failing_too_fast(batch, goal) { draft.fund(at, batch, goal) }
       draft.backlog += @added_retreat(batch)
     } else {
@@ -221,60 +223,40 @@ fn Policy.widening(self, batch: Batch, outlook: Outlook, draft: Draft) -> Width?
   if is_resting or is_wearing or not batch.history.is_enough() { return none }
 
   // Reading all of the data isn't worth it for less than a tenth of the parity.
-  goal = @lasting_width(batch, outlook.for_widening(batch.history), draft)
+  goal =
+    @lasting_width(batch, outlook.for_widening(batch.history), draft, at_most: @ladder.widest())
   parity = batch.parity_size(batch.width)
   if parity - batch.parity_size(goal) >= parity / 10 { goal } else { none }
 }
 
-// The widest width under `below` that the batch can reach, hold and leave again in time. If there's
-// none, it's the narrowest.
-fn Policy.lasting_width(
-  self,
-  batch: Batch,
-  outlook: Outlook,
-  draft: Draft,
-  below: Int = 256,
-) -> Width {
+// The widest width, up to `at_most`, that the batch can reach, hold and leave again in time. If
+// there's none, it's the narrowest.
+fn Policy.lasting_width(self, batch: Batch, outlook: Outlook, draft: Draft, at_most: Int) -> Width {
   for rung in reverse @ladder.rungs {
-    if rung.width >= below or outlook.days_until(rung.tolerance) <= hold_days { continue }
+    if rung.width > at_most { continue }
+
+    // This is only for speed. A width that wouldn't outlast the hold would fail the full test too,
+    // which costs much more, and is made for each batch on most days.
+    if outlook.days_until(rung.tolerance) <= hold_days { continue }
+
     days = @days_safe(batch, outlook, rung.width)
-    if days >= @lead(batch, rung.width, draft, hold: hold_days) { return rung.width }
+    if days >= @days_needed(batch, rung.width, draft, hold: hold_days) { return rung.width }
   }
 
   @ladder.narrowest()
 }
 
-// The days needed to reach `goal`, stay for `hold` days and then retreat, behind every other
-// retreat.
-fn Policy.lead(self, batch: Batch, goal: Width, draft: Draft, hold: Int) -> i128 {
+// How long `goal` has to stay safe, for the batch to reach it, hold it for `hold` days and then
+// retreat behind every other retreat.
+fn Policy.days_needed(self, batch: Batch, goal: Width, draft: Draft, hold: Int) -> i128 {
+  // Nothing moves on a frozen day, so whether freezes rule out a widening can wait for a later
+  // forecast.
+  freezes = if @freezes.is_frozen(draft.today) { no_freezes } else { @freezes }
   (there, back) = (batch.remaining(goal), draft.backlog + @added_retreat(batch))
-  days = @days_to_move(there + back) + hold + margin_days
-
-  // Nothing moves today, so whether freezes rule out a widening can wait for a later forecast.
-  if @freezes.is_frozen(draft.today) { return days }
-
-  days_there = @days_to_move(there)
-  delay = @freezes.delay(draft.today, days_there)
-  leaves = draft.today + days_there + delay + hold
-  days + delay + @freezes.delay(leaves, @days_to_move(back) + margin_days)
+  Pace { allowance: @allowance, freezes }.days_for_round_trip(draft.today, there, hold, back)
 }
 
 // What a widening adds to the backlog, which already counts a batch that isn't at the narrowest.
 fn Policy.added_retreat(self, batch: Batch) -> Bytes {
   if batch.width == @ladder.narrowest() { batch.cost(batch.width) } else { 0 }
-}
-
-// This counts only working days.
-pub fn Policy.days_to_move(self, bytes: i128) -> i128 { (bytes + @allowance - 1) / @allowance }
-
-// The days that it takes from the morning of `day`, including any that are frozen.
-pub fn Policy.days_to_finish(self, bytes: i128, day: Int) -> i128 {
-  working_days = @days_to_move(bytes)
-  working_days + @freezes.delay(day, working_days)
-}
-
-// The same, with the working days to spare that follow it.
-fn Policy.days_with_margin(self, bytes: i128, day: Int) -> i128 {
-  working_days = @days_to_move(bytes) + margin_days
-  working_days + @freezes.delay(day, working_days)
 }

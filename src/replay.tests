@@ -3,12 +3,13 @@ import ./curve { Curve, Point }
 import ./helpers { smooth_failures }
 import ./history { Drives }
 import ./make_up
+import ./pace { Allowance }
 import ./stripes { Ladder }
 
 const terabyte = 1_000_000_000_000
 
 // These widths can stand 16%, 7.07% and 2.24% a year.
-fn policy_with(allowance: planner.Allowance) -> Policy {
+fn policy_with(allowance: Allowance) -> Policy {
   Policy { ladder: Ladder.new([6, 10, 20], 3, 0.16), allowance, surprise: 0.02 }
 }
 

@@ -1,7 +1,7 @@
 import ./curve { Curve, Point }
 import ./history { Drives }
 import ./model
-import ./planner { Allowance }
+import ./pace { Allowance }
 import ./stripes { DataBytes, ParityPieces }
 
 type Share = Int where 0 <= it <= 100

@@ -57,6 +57,7 @@ pub fn Ladder.new(widths: [Width], parity: ParityPieces, target: F64) -> Ladder 
 }
 
 pub fn Ladder.narrowest(self) -> Width { @rungs[0].width }
+pub fn Ladder.widest(self) -> Width { @rungs[@rungs.size - 1].width }
 
 pub fn Ladder.tolerance(self, width: Width) -> F64 {
   rung = @rungs.first_where(each => each.width == width) else panic("the width is on the ladder")

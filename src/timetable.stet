@@ -1,7 +1,8 @@
 // When each retreat has to start, and whether it would end in time, if they all ran one after
 // another on the whole allowance of each working day. Days are counted from today, which is day 0.
 import ./forecast
-import ./planner { Policy, Retreat, margin_days }
+import ./pace { margin_days }
+import ./planner { Policy, Retreat }
 import ./pool { Batch }
 import ./stripes { Bytes, Width }
 
@@ -37,7 +38,7 @@ pub fn draw_up(batches: [Batch], policy: Policy, today: Int) -> Timetable {
       bytes: retreat.bytes,
       due: retreat.due,
       start_by: if retreat.is_started { none } else { starts[place] },
-      days_late: max(policy.days_to_finish(moved, today) - retreat.due, 0),
+      days_late: max(policy.pace().days_to_finish(moved, today) - retreat.due, 0),
     })
   }
 
@@ -56,8 +57,10 @@ fn latest_starts(retreats: [Retreat], policy: Policy, today: Int) -> List<Int> {
   for place, retreat in reverse retreats {
     days = policy.freezes.working_days(today, retreat.due) - margin_days
     latest = min(latest, i128(days) * policy.allowance) - retreat.bytes
-    wait = Int(max(latest, 0) / policy.allowance)
-    starts[place] = wait + policy.freezes.delay(today, wait + 1)
+
+    // It can let this many working days go by, and starts on the next one.
+    wait = max(latest, 0) / policy.allowance
+    starts[place] = Int(policy.freezes.calendar_days(today, wait + 1)) - 1
   }
 
   starts
