@@ -1,4 +1,5 @@
 import ./calendar { Ending, Entry }
+import ./drawn_fleets
 import ./fleet { Progress, Stripe }
 import ./freezes { Freeze, Freezes }
 import ./helpers
@@ -130,20 +131,14 @@ fn expect_same_as_replay(fleet: (List<BatchLog>, Policy)) -> List<Entry> {
   outcome.calendar
 }
 
-// Like batches tie for the allowance, and these arrive in the opposite order to the file's.
-fn tied_fleet(seed: Int) -> (List<BatchLog>, Policy) {
-  (logs, policy) = model.any_fleet(seed)
-  (List.filled_by(3, id => BatchLog { ..logs[0], arrives: 2 - id }), policy)
-}
-
 test "following plan every morning gives replay's conversions and daily traffic" (seed: Int) {
   set_time_limit(120s)
   _ = expect_same_as_replay(match each(0..5) {
-    0 => model.any_fleet(seed)
-    1 => model.wrecked_fleet(seed)
-    2 => model.frozen_fleet(seed)
-    3 => model.jolted_fleet(seed)
-    else => tied_fleet(seed)
+    0 => drawn_fleets.any_fleet(seed)
+    1 => drawn_fleets.wrecked_fleet(seed)
+    2 => drawn_fleets.frozen_fleet(seed)
+    3 => drawn_fleets.jolted_fleet(seed)
+    else => drawn_fleets.tied_fleet(seed)
   })
 }
 
@@ -151,7 +146,8 @@ test "and on fleets that between them have every kind of conversion" {
   set_time_limit(120s)
   entries = List
     .filled_by(60, seed => {
-      expect_same_as_replay(model.wrecked_fleet(seed)) + expect_same_as_replay(tied_fleet(seed))
+      expect_same_as_replay(drawn_fleets.wrecked_fleet(seed))
+        + expect_same_as_replay(drawn_fleets.tied_fleet(seed))
     })
     .flat_map(calendar => calendar)
   for ending in Ending.all {

@@ -1,12 +1,12 @@
 import random
 import ./calendar { Entry }
 import ./curve { Curve, Point }
+import ./drawn_fleets
 import ./fleet { BatchLog }
 import ./freezes { Freeze, Freezes }
 import ./helpers { smooth_failures }
 import ./history { Drives }
 import ./make_up
-import ./model
 import ./pool { Conversion }
 import ./replay
 import ./stripes { ParityPieces }
@@ -157,9 +157,9 @@ test "a batch retreats before it has too few drives for its stripes" {
 
 test "on any fleet, conversions keep to the ladder and to the rules in NOTES.md" (seed: Int) {
   (logs, policy) = match each(0..3) {
-    0 => model.any_fleet(seed)
-    1 => model.wrecked_fleet(seed)
-    else => model.frozen_fleet(seed)
+    0 => drawn_fleets.any_fleet(seed)
+    1 => drawn_fleets.wrecked_fleet(seed)
+    else => drawn_fleets.frozen_fleet(seed)
   }
 
   calendar = replay.replay(logs, policy).calendar

@@ -1,6 +1,6 @@
 import ./curve { Curve, Point }
+import ./drawn_fleets
 import ./history { Drives }
-import ./model
 import ./pace { Allowance }
 import ./stripes { DataBytes, ParityPieces }
 
@@ -59,7 +59,7 @@ fn rows_of(section: Str) -> List<List<Text>> {
 }
 
 test "the report leaves out no conversion, no day below the target and no byte" (seed: Int) {
-  (logs, policy) = model.any_fleet(seed)
+  (logs, policy) = drawn_fleets.any_fleet(seed)
   outcome = replay.replay(logs, policy)
   text = report(logs, policy, outcome)
   [_, calendar, batches, lapses, totals] = text.split_text("\n\n").list() else panic("it has five")
