@@ -1,8 +1,6 @@
 import ./freezes { Freezes }
-import ./helpers { batch_lines }
+import ./helpers { batch_lines, petabyte }
 import ./stripes { Ladder }
-
-const petabyte = 1_000_000_000_000_000
 
 fn steps_for(batches: [Text]) -> List<Step> {
   file = fleet.parse("allowance 1\n{batches.join("")}")

@@ -2,18 +2,11 @@ import ./calendar { Ending, Entry }
 import ./drawn_fleets
 import ./fleet { Progress, Stripe }
 import ./freezes { Freeze, Freezes }
-import ./helpers
-import ./history { Drives }
+import ./helpers { Extreme, Share, batch_lines, rows_of }
 import ./model
 import ./pace { Allowance }
 import ./replay
-import ./stripes { DataBytes, ParityPieces, Width }
-
-// The words of each line in a section, without its first `headings` lines.
-fn rows_of(section: Str, headings: Size) -> List<List<Text>> {
-  if section.ends_with("\nnone") { return [] }
-  section.lines()[headings..].map(line => line.words().map(word => Text(word)))
-}
+import ./stripes { ParityPieces, Width }
 
 // A conversion as an operator would write it down. It has the note of its first day, or else the
 // one that it was dropped with.
@@ -53,8 +46,8 @@ fn Operator.logs_on(self, today: Int, logs: [BatchLog], policy: Policy) -> List<
 fn Operator.follow(edit self, printed: Str, today: Int) -> Int {
   [orders, lines, _, _] = printed.split_text("\n\n").list() else panic("it has four sections")
   expect orders.starts_with("Orders for {date_text(today)}\n")
-  moved = rows_of(orders, 2).sum(row => @carry_out(row, today))
-  for row in rows_of(lines, 1) {
+  moved = rows_of(orders).sum(row => @carry_out(row, today))
+  for row in rows_of(lines, headings: 1) {
     @lines[row[0]] = row[1..].join(" ")
     if not row.has("to") {
       for edit job in @jobs {
@@ -157,39 +150,26 @@ test "and on fleets that between them have every kind of conversion" {
   }
 }
 
-type Share = Int where 0 <= it <= 100
 type Place = Int where 0 <= it <= 2
 
 // A batch in any state that a stripe line could give. It has `quiet_days`, and then loses a share
 // of its drives in a day. Its widths are places on the ladder.
-data Extreme {
-  drives: Drives,
-  data: DataBytes,
-  quiet_days: Share,
-  loss: Share,
-  width: Place,
-  to: Place,
-  done: Share,
-}
+data Stated { batch: Extreme, quiet_days: Share, loss: Share, width: Place, to: Place, done: Share }
 
-fn Extreme.log(self, today: Int, widths: [Width], parity: ParityPieces) -> BatchLog {
-  drives = max(@drives, 1)
+fn Stated.log(self, today: Int, widths: [Width], parity: ParityPieces) -> BatchLog {
   (width, to) = (widths[@width], widths[@to])
-  price = stripes.price(@data, to, parity).total()
+  price = stripes.price(@batch.data, to, parity).total()
   done = Int(i128(price - 2) * @done / 100) + 1
   conversion = if to == width { none } else { Progress { to, done } }
   BatchLog {
-    name: "a",
+    ..@batch.log(@quiet_days, [@loss]),
     arrives: today - @quiet_days - 1,
-    drives,
-    data: @data,
     state: State.in_service(Stripe { width, conversion }),
-    failures: List.filled(@quiet_days, Drives(0)) + [drives * @loss / 100],
   }
 }
 
 test "any sizes, states and options give a plan, with no number missing, even after 9999" (
-  batches: [Extreme; 3],
+  batches: [Stated; 3],
   widths: [Width; 3],
   parity: ParityPieces,
   allowance: Allowance,
@@ -222,7 +202,7 @@ fn plain_warning(log: BatchLog, today: Int, policy: Policy) -> Text? {
 }
 
 test "a batch that isn't listed is on the narrowest stripe, fits it and isn't failing too fast" (
-  batches: [Extreme; 5],
+  batches: [Stated; 5],
   widths: [Width; 3],
   parity: ParityPieces,
   target: Share,
@@ -231,7 +211,7 @@ test "a batch that isn't listed is on the narrowest stripe, fits it and isn't fa
   ladder = Ladder.new(widths, parity, F64(target) / 100.0)
   policy = Policy { ladder, allowance: 1, surprise: 0.03 }
   printed = report(logs, policy, morning.plan(logs, policy))
-  rows = rows_of(printed.split_text("\n\n").list()[2], 2)
+  rows = rows_of(printed.split_text("\n\n").list()[2])
 
   var retreating = List<Text>(), warnings = List<Text>()
   for log in logs {
@@ -255,8 +235,7 @@ test lateness {
 }
 
 test "a quiet morning has nothing in any section" {
-  logs =
-    fleet.parse("allowance 1\n{helpers.batch_lines("ash", 5000, "3PB", "6", [(3, 0)])}").batches
+  logs = fleet.parse("allowance 1\n{batch_lines("ash", 5000, "3PB", "6", [(3, 0)])}").batches
   policy = Policy { ladder: Ladder.new([6, 14], 3, 0.16), allowance: 1, surprise: 0.03 }
   expect report(logs, policy, morning.plan(logs, policy)).starts_with(
     "Orders for 2025-03-01\nnone\n\nStripe lines for tomorrow\nnone\n\nRetreats ahead\nnone\n"

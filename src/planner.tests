@@ -4,19 +4,12 @@ import ./curve { Curve, Point }
 import ./drawn_fleets
 import ./fleet { BatchLog }
 import ./freezes { Freeze, Freezes }
-import ./helpers { smooth_failures }
+import ./helpers { petabyte, policy_with, smooth_failures }
 import ./history { Drives }
 import ./make_up
 import ./pool { Conversion }
 import ./replay
 import ./stripes { ParityPieces }
-
-const petabyte = 1_000_000_000_000_000
-
-// These widths can stand 16%, 7.07% and 2.24% a year.
-fn policy_with(allowance: Allowance) -> Policy {
-  Policy { ladder: Ladder.new([6, 10, 20], 3, 0.16), allowance, surprise: 0.02 }
-}
 
 // Runs batches of 10 PB on 200,000 drives through the same failure rates, and returns all of their
 // widths on each day.

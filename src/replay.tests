@@ -1,17 +1,8 @@
 import ./calendar { Ending }
 import ./curve { Curve, Point }
-import ./helpers { smooth_failures }
+import ./helpers { policy_with, smooth_failures, terabyte }
 import ./history { Drives }
 import ./make_up
-import ./pace { Allowance }
-import ./stripes { Ladder }
-
-const terabyte = 1_000_000_000_000
-
-// These widths can stand 16%, 7.07% and 2.24% a year.
-fn policy_with(allowance: Allowance) -> Policy {
-  Policy { ladder: Ladder.new([6, 10, 20], 3, 0.16), allowance, surprise: 0.02 }
-}
 
 // 60 TB on 365,000 drives, so that 10 failures in a day are about 1% a year.
 fn log_of(arrives: DayNumber, failures: List<Drives>) -> BatchLog {

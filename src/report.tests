@@ -1,34 +1,18 @@
 import ./curve { Curve, Point }
 import ./drawn_fleets
-import ./history { Drives }
+import ./helpers { Extreme, Share, rows_of }
 import ./pace { Allowance }
-import ./stripes { DataBytes, ParityPieces }
-
-type Share = Int where 0 <= it <= 100
-
-// Each batch has 90 quiet days, and then loses these percentages of its working drives.
-data Extreme { drives: Drives, data: DataBytes, losses: List<Share> }
-
-fn Extreme.log(self) -> BatchLog {
-  drives = max(@drives, 1)
-  var failures = List.filled(90, Drives(0)), working = drives
-  for share in @losses {
-    failures.push(working * share / 100)
-    working -= working * share / 100
-  }
-
-  BatchLog { name: "a", arrives: 0, drives, data: @data, failures }
-}
+import ./stripes { ParityPieces }
 
 test "any sizes and any options give a report, with no number missing" (
-  batches: [Extreme; 2],
+  batches: [(Extreme, List<Share>); 2],
   widths: [Width; 3],
   parity: ParityPieces,
   allowance: Allowance,
   target: Share,
   surprise: Share,
 ) {
-  logs = batches[..].map(batch => batch.log())
+  logs = batches[..].map(((batch, losses)) => batch.log(quiet_days: 90, losses: losses))
   ladder = Ladder.new(widths, parity, F64(target) / 100.0)
   policy = Policy { ladder, allowance, surprise: F64(surprise) / 100.0 }
   text = report(logs, policy, replay.replay(logs, policy)).lower_ascii()
@@ -50,12 +34,6 @@ test "each kind of entry has its note" {
   expect note(Entry { ..entry, ending: :abandoned }) == "abandoned: the forecast worsened"
   expect note(Entry { ..entry, ending: :too_few_drives }) == "abandoned: too few drives"
   expect note(Entry { ..entry, ending: :retired }) == "unfinished: the batch's counts end"
-}
-
-// The words of each line in one of the report's tables, without its title and heading.
-fn rows_of(section: Str) -> List<List<Text>> {
-  lines = section.lines()
-  lines[min(2, lines.size)..].map(line => line.words().map(word => Text(word)))
 }
 
 test "the report leaves out no conversion, no day below the target and no byte" (seed: Int) {

@@ -34,7 +34,7 @@ type Offset = Int where -5 <= it <= 80
 // A freeze, counted in days from today.
 data Pause { start: Offset, days: Length }
 
-fn policy_with(allowance: Int, pauses: [Pause]) -> Policy {
+fn policy_around(allowance: Int, pauses: [Pause]) -> Policy {
   freezes = Freezes.new(pauses.map(pause => {
     Freeze { first: today + pause.start, last: today + pause.start + pause.days - 1 }
   }))
@@ -94,7 +94,7 @@ test "the figures are those of working through the rows a day at a time" (
   pauses = drawn[..each(0, 3)]
   allowance = megabytes * megabyte + each(-1, 0)
   table =
-    draw_up(List.filled_by(5, id => samples[id].batch(id)), policy_with(allowance, pauses), today)
+    draw_up(List.filled_by(5, id => samples[id].batch(id)), policy_around(allowance, pauses), today)
   rows = table.rows
   expect rows.map(row => row.batch).sorted()
     == List.filled_by(5, id => Size(id)).filter(id => samples[id].is_wide)
@@ -128,7 +128,7 @@ test "the allowance goes down the rows, and none is left waiting past its start"
   drawn: [Pause; 3],
 ) {
   pauses = drawn[..each(0, 3)]
-  policy = policy_with(megabytes * megabyte, pauses)
+  policy = policy_around(megabytes * megabyte, pauses)
   batches = List.filled_by(5, id => samples[id].batch(id))
   orders = planner.plan(batches, policy, today)
   rows = draw_up(batches, policy, today).rows
@@ -157,7 +157,7 @@ test "batches that no stripe fits are set apart, in the file's order" {
     with_drives(1, 6, 8),
     with_drives(0, 10, 1),
   ]
-  table = draw_up(batches, policy_with(1, []), today)
+  table = draw_up(batches, policy_around(1, []), today)
   expect table.stranded.map(each => (each.batch, each.width)) == [(0, 10), (1, 6), (3, 14)]
   expect table.stranded.all(each => each.trouble == :too_few_drives)
   expect table.rows.map(row => row.batch) == [2] and table.allowance_needed is none
