@@ -40,13 +40,27 @@ pub fn history_of(drives: Drives, counts: [Drives]) -> History {
   history
 }
 
-// A fleet file's lines for a batch whose last count is on 2025-02-28. `counts` has runs of equal
-// counts, each as its days and its failures on each of them.
-pub fn batch_lines(name: Str, drives: Int, data: Str, stripe: Str, counts: [(Int, Int)]) -> Text {
+// Counts that are the same on each of these days.
+pub fn days_of(days: Size, failures: Drives) -> List<Drives> { List.filled(days, failures) }
+
+// The way that tests write a batch into a fleet file. Unless it's told when the batch arrives, its
+// last count is on 2025-02-28, so a plan is for 2025-03-01. Among 36,500 drives, one failure a day
+// is 1% a year.
+pub fn batch_lines(
+  name: Str,
+  data: Str,
+  counts: [Drives],
+  drives: Drives = 36_500,
+  stripe: Str? = none,
+  rates: Str? = none,
+  arrives: Str? = none,
+) -> Text {
   today = Date { year: 2025, month: 3, day: 1 }
-  arrives = Date.from_day_number(today.day_number() - counts.sum(run => run.0))
-  failures = counts.map(((days, count)) => " {count}".repeat(days)).join("")
-  "batch {name} {arrives} {drives} {data}\nstripe {stripe}\nfailures{failures}\n"
+  usual_arrival = "{Date.from_day_number(today.day_number() - counts.size)}"
+  var lines = "batch {name} {arrives else usual_arrival} {drives} {data}\n"
+  if stripe is some(words) { lines.add("stripe {words}\n") }
+  if rates is some(points) { lines.add("rates {points}\n") }
+  lines + "failures{counts.map(count => " {count}").join("")}\n"
 }
 
 pub type Share = Int where 0 <= it <= 100

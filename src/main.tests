@@ -1,6 +1,7 @@
 // These tests run the real main on a simulated machine.
 import server/scenarios { CommandResult, run_command, start_command, write_file }
-import ./helpers { batch_lines }
+import ./helpers { batch_lines, days_of, smooth_failures }
+import ./history { Drives }
 
 fn with_tool(scene: fn()) { scenarios.run(main, autostart: false, scene) }
 
@@ -114,61 +115,77 @@ fn expect_report(name: Str, options: Str, lines: [Text]) {
   expect_output(name, "replay fleet.txt {options}", lines)
 }
 
-// A batch that loses one of its 36,500 drives a day, which is 1% a year, for 110 days, and then has
-// these counts.
-fn jumping(name: Str, data: Str, counts: Str, rates: Str = "0:1 109:1 110:12") -> Text {
-  "batch {name} 2020-01-01 36500 {data}\nrates {rates}\nfailures{" 1".repeat(110)} {counts}"
+// The jumps below come after 110 days at 1% a year.
+const calm = days_of(110, 1)
+const jump_rates = "0:1 109:1 110:12"
+const new_year = "2020-01-01"
+
+// Twenty days of counts that go back and forth.
+fn in_turn(first: Drives, second: Drives) -> List<Drives> {
+  List.filled_by(20, day => if day % 2 == 0 { first } else { second })
 }
 
 test "equal batches that jump together retreat one at a time" with scenarios {
+  ash = calm + [30, 30] + in_turn(10, 14)
+  birch = calm + [29, 29] + in_turn(14, 10)
   expect_report("equal_batches.txt", "--widths 6,14", [
     "allowance 2PB",
-    jumping("ash", "10PB", "30 30{" 10 14".repeat(10)}"),
-    jumping("birch", "10PB", "29 29{" 14 10".repeat(10)}"),
+    batch_lines("ash", "10PB", ash, rates: jump_rates, arrives: new_year),
+    batch_lines("birch", "10PB", birch, rates: jump_rates, arrives: new_year),
   ])
 }
 
 test "a small batch doesn't wait behind a large one in much the same danger" with scenarios {
+  ash = calm + [40] + days_of(14, 12)
+  birch = calm + [39] + days_of(14, 12)
   expect_report("small_batch_first.txt", "--widths 6,14", [
     "allowance 2PB",
-    jumping("ash", "10PB", "40{" 12".repeat(14)}"),
-    jumping("birch", "2PB", "39{" 12".repeat(14)}"),
+    batch_lines("ash", "10PB", ash, rates: jump_rates, arrives: new_year),
+    batch_lines("birch", "2PB", birch, rates: jump_rates, arrives: new_year),
   ])
 }
 
 test "a batch in far greater danger interrupts another, which keeps its progress" with scenarios {
+  ash = calm + [30] + days_of(19, 6)
+  birch = calm + [1, 1, 120] + days_of(17, 15)
   expect_report("interrupted.txt", "--widths 6,14", [
     "allowance 2PB",
-    jumping("ash", "8PB", "30{" 6".repeat(19)}", rates: "0:1 109:1 110:6"),
-    jumping("birch", "10PB", "1 1 120{" 15".repeat(17)}", rates: "0:1 111:1 112:15"),
+    batch_lines("ash", "8PB", ash, rates: "0:1 109:1 110:6", arrives: new_year),
+    batch_lines("birch", "10PB", birch, rates: "0:1 111:1 112:15", arrives: new_year),
   ])
 }
 
 test "after a jump, a batch retreats once" with scenarios {
-  expect_report("one_retreat.txt", "", ["allowance 2PB", jumping("ash", "10PB", "12 ".repeat(30))])
+  expect_report("one_retreat.txt", "", [
+    "allowance 2PB",
+    batch_lines("ash", "10PB", calm + days_of(30, 12), rates: jump_rates, arrives: new_year),
+  ])
 }
 
 test "a batch with no drives left takes none of the allowance" with scenarios {
+  ash = calm + [36_390] + days_of(19, 0)
+  birch = calm + [40] + days_of(19, 12)
   expect_report("no_drives_left.txt", "--widths 6,14", [
     "allowance 2PB",
-    jumping("ash", "10PB", "36390{" 0".repeat(19)}", rates: "0:1"),
-    jumping("birch", "10PB", "40{" 12".repeat(19)}"),
+    batch_lines("ash", "10PB", ash, rates: "0:1", arrives: new_year),
+    batch_lines("birch", "10PB", birch, rates: jump_rates, arrives: new_year),
   ])
 }
 
 test "a retreat to 6+3 is dropped with 8 drives left, and finished with 9" with scenarios {
   (name, failures) = each(("too_few_drives.txt", 36_318), ("just_enough_drives.txt", 36_317))
+  ash = calm + [40, 12, 12, failures] + days_of(10, 0)
   expect_report(name, "--widths 6,14", [
     "allowance 2PB",
-    jumping("ash", "10PB", "40 12 12 {failures}{" 0".repeat(10)}"),
+    batch_lines("ash", "10PB", ash, rates: jump_rates, arrives: new_year),
   ])
 }
 
 test "the summary says when a clean record is an estimate" with scenarios {
   expect_report("estimated.txt", "", [
     "allowance 1PB",
-    "batch ash 2020-01-01 500 1PB\nfailures 0 0 0",
-    "batch birch 2020-01-01 500 1PB\nrates 0:1\nfailures 0 0 0",
+    batch_lines("ash", "1PB", [0, 0, 0], drives: 500, arrives: new_year),
+    batch_lines("birch", "1PB", [0, 0, 0], drives: 500, rates: "0:1", arrives: new_year),
   ])
 }
 
@@ -203,46 +220,48 @@ fn expect_plan(name: Str, options: Str, lines: [Text]) {
 test "a plan starts the retreat that can't wait, and gives the others their dates" with scenarios {
   expect_plan("plan_first_morning.txt", "", [
     "allowance 4PB",
-    batch_lines("ash", 36_500, "14PB", "6", [(200, 1)]),
-    batch_lines("birch", 76_000, "6PB", "14", [(100, 7)]),
-    batch_lines("cedar", 36_500, "30PB", "14 since 2024-09-20", [(300, 1)]),
-    batch_lines("fir", 120, "1PB", "6", [(150, 0)]),
-    "batch oak 2020-12-29 5000 3PB\nstripe retired\nfailures 0 1 0",
+    batch_lines("ash", "14PB", days_of(200, 1), stripe: "6"),
+    batch_lines("birch", "6PB", days_of(100, 7), drives: 76_000, stripe: "14"),
+    batch_lines("cedar", "30PB", days_of(300, 1), stripe: "14 since 2024-09-20"),
+    batch_lines("fir", "1PB", days_of(150, 0), drives: 120, stripe: "6"),
+    batch_lines("oak", "3PB", [0, 1, 0], drives: 5000, stripe: "retired", arrives: "2020-12-29"),
   ])
 }
 
 test "the next morning, it finishes that and widens with what's left" with scenarios {
+  birch = days_of(100, 7)
   expect_plan("plan_next_morning.txt", "", [
     "allowance 4PB",
-    batch_lines("ash", 36_500, "14PB", "6", [(200, 1)]) + "failures 1",
-    batch_lines("birch", 76_000, "6PB", "14 to 10 done 4000000000000000", [(100, 7)])
+    batch_lines("ash", "14PB", days_of(200, 1), stripe: "6") + "failures 1",
+    batch_lines("birch", "6PB", birch, drives: 76_000, stripe: "14 to 10 done 4000000000000000")
       + "failures 7",
-    batch_lines("cedar", 36_500, "30PB", "14 since 2024-09-20", [(300, 1)]) + "failures 1",
-    batch_lines("fir", 120, "1PB", "6", [(150, 0)]) + "failures 0",
-    "batch oak 2020-12-29 5000 3PB\nstripe retired\nfailures 0 1 0",
+    batch_lines("cedar", "30PB", days_of(300, 1), stripe: "14 since 2024-09-20") + "failures 1",
+    batch_lines("fir", "1PB", days_of(150, 0), drives: 120, stripe: "6") + "failures 0",
+    batch_lines("oak", "3PB", [0, 1, 0], drives: 5000, stripe: "retired", arrives: "2020-12-29"),
   ])
 }
 
 test "after a shock, a plan pauses a retreat and says how late the others are" with scenarios {
   expect_plan("plan_after_shock.txt", "", [
     "allowance 2PB",
-    batch_lines("ash", 36_500, "10PB", "14 to 10 done 4PB", [(196, 1), (4, 12)]),
-    batch_lines("birch", 36_500, "1PB", "14", [(196, 1), (4, 12)]),
-    batch_lines("cedar", 36_500, "6PB", "14", [(196, 1), (4, 9)]),
-    batch_lines("elm", 36_500, "12PB", "14 to 10 done 1PB", [(200, 2)]),
-    batch_lines("hazel", 76_000, "60PB", "14", [(100, 6)]),
+    batch_lines("ash", "10PB", days_of(196, 1) + days_of(4, 12), stripe: "14 to 10 done 4PB"),
+    batch_lines("birch", "1PB", days_of(196, 1) + days_of(4, 12), stripe: "14"),
+    batch_lines("cedar", "6PB", days_of(196, 1) + days_of(4, 9), stripe: "14"),
+    batch_lines("elm", "12PB", days_of(200, 2), stripe: "14 to 10 done 1PB"),
+    batch_lines("hazel", "60PB", days_of(100, 6), drives: 76_000, stripe: "14"),
   ])
 }
 
 test "a plan says why each conversion is dropped" with scenarios {
+  birch = days_of(196, 1) + days_of(4, 9)
   expect_plan("plan_dropped.txt", "", [
     "allowance 3PB",
-    batch_lines("ash", 365_000, "6PB", "6 to 14 done 5PB", [(89, 10)]),
-    batch_lines("birch", 36_500, "6PB", "6 since 2024-09-01 to 14 done 2PB", [(196, 1), (4, 9)]),
-    batch_lines("cedar", 14, "600TB", "14 to 10 done 100TB", [(9, 0), (1, 2)]),
-    batch_lines("elm", 20, "2PB", "10 to 6 done 1PB", [(9, 0), (1, 12)]),
-    batch_lines("hazel", 365_000, "12PB", "6 to 14 done 1PB", [(90, 10)]),
-    batch_lines("larch", 365_000, "3PB", "14", [(30, 10)]),
+    batch_lines("ash", "6PB", days_of(89, 10), drives: 365_000, stripe: "6 to 14 done 5PB"),
+    batch_lines("birch", "6PB", birch, stripe: "6 since 2024-09-01 to 14 done 2PB"),
+    batch_lines("cedar", "600TB", days_of(9, 0) + [2], drives: 14, stripe: "14 to 10 done 100TB"),
+    batch_lines("elm", "2PB", days_of(9, 0) + [12], drives: 20, stripe: "10 to 6 done 1PB"),
+    batch_lines("hazel", "12PB", days_of(90, 10), drives: 365_000, stripe: "6 to 14 done 1PB"),
+    batch_lines("larch", "3PB", days_of(30, 10), drives: 365_000, stripe: "14"),
   ])
 }
 
@@ -252,9 +271,8 @@ test "a plan takes replay's options, and ignores the true rates" with scenarios 
     "--allowance 20PB --widths 4,8 --parity 2 --target 12 --surprise 2",
     [
       "allowance 1TB",
-      batch_lines("ash", 36_500, "8PB", "4 since 2024-09-03", [(250, 1)]),
-      batch_lines("birch", 36_500, "8PB", "4 since 2024-09-02", [(250, 1)]),
-      "rates 0:50",
+      batch_lines("ash", "8PB", days_of(250, 1), stripe: "4 since 2024-09-03"),
+      batch_lines("birch", "8PB", days_of(250, 1), stripe: "4 since 2024-09-02", rates: "0:50"),
     ],
   )
 }
@@ -270,7 +288,7 @@ test "a plan that would have to guess exits with 1, and names the batch" with sc
     ("3PB\nstripe 6", "this batch has no failure counts"),
   )
 
-  ash = batch_lines("ash", 5000, "3PB", "6", [(3, 0)])
+  ash = batch_lines("ash", "3PB", days_of(3, 0), drives: 5000, stripe: "6")
   with_tool(() => {
     expect run_command("plan", input: "allowance 2PB\n{ash}batch birch 2025-02-26 5000 {birch}")
       == CommandResult { exit_code: 1, stderr: "parity: batch birch: {message}\n" }
@@ -278,7 +296,7 @@ test "a plan that would have to guess exits with 1, and names the batch" with sc
 }
 
 test "a plan needs a batch in service, and has no daily rows" with scenarios {
-  fleet = "allowance 2PB\n{batch_lines("ash", 5000, "3PB", "retired", [(3, 0)])}"
+  fleet = "allowance 2PB\n" + batch_lines("ash", "3PB", [0, 0, 0], drives: 5000, stripe: "retired")
   with_tool(() => {
     expect run_command("plan -", input: fleet)
       == CommandResult { exit_code: 1, stderr: "parity: no batch is in service\n" }
@@ -305,16 +323,11 @@ test "a freeze that's backward or has one date exits with 1, and names the line"
   })
 }
 
-// The lines of a batch that loses one of its 36,500 drives a day.
-fn steady(name: Str, arrives: Str, data: Str, line: Str, days: Size) -> Text {
-  "batch {name} {arrives} 36500 {data}\n{line}\nfailures{" 1".repeat(days)}"
-}
-
 test "a conversion waits through a freeze, and keeps its progress" with scenarios {
   expect_report("freeze_pauses.txt", "", [
     "allowance 2PB",
     "freeze 2020-04-03 2020-04-07",
-    steady("ash", "2020-01-01", "10PB", "rates 0:1", 120),
+    batch_lines("ash", "10PB", days_of(120, 1), rates: "0:1", arrives: new_year),
   ])
 }
 
@@ -322,7 +335,7 @@ test "frozen days have no traffic whatever the allowance, and none is carried ov
   expect_report("freeze_daily.csv", "--daily --allowance 5PB", [
     "freeze 2020-04-04 2020-04-04",
     "allowance 2PB",
-    steady("ash", "2020-01-01", "10PB", "rates 0:1", 50),
+    batch_lines("ash", "10PB", days_of(50, 1), rates: "0:1", arrives: new_year),
     "freeze 2020-03-30 2020-04-02  # overlaps the next",
     "failures{" 1".repeat(50)}",
     "freeze 2020-03-25 2020-03-31",
@@ -334,7 +347,7 @@ test "even a retreat that's due at once waits, and its days are below the target
   expect_report("freeze_after_shock.txt", "", [
     "allowance 2PB",
     "freeze 2020-04-18 2020-04-27",
-    jumping("ash", "10PB", "12 ".repeat(30)),
+    batch_lines("ash", "10PB", calm + days_of(30, 12), rates: jump_rates, arrives: new_year),
   ])
 }
 
@@ -344,24 +357,32 @@ test "a frozen plan pauses or abandons, and says when the freeze ends" with scen
     "freeze 2024-12-27 2025-01-05",
     "freeze 2025-01-07 2025-01-08",
     "freeze 2024-12-20 2024-12-26",
-    steady("ash", "2024-09-01", "10PB", "stripe 6 to 14 done 4PB", 112),
-    "batch birch 2024-12-02 5000 3PB\nstripe 6 to 10 done 1PB\nfailures{" 0".repeat(20)}",
+    batch_lines("ash", "10PB", days_of(112, 1), stripe: "6 to 14 done 4PB", arrives: "2024-09-01"),
+    batch_lines(
+      "birch",
+      "3PB",
+      days_of(20, 0),
+      drives: 5000,
+      stripe: "6 to 10 done 1PB",
+      arrives: "2024-12-02",
+    ),
   ])
 }
 
 test "the morning after a freeze, a plan carries on" with scenarios {
+  counts = days_of(127, 1)
   expect_plan("plan_thawed.txt", "", [
     "allowance 2PB",
     "freeze 2024-12-20 2025-01-05",
-    steady("ash", "2024-09-01", "10PB", "stripe 6 to 14 done 4PB", 127),
-    steady("cedar", "2024-09-01", "5PB", "stripe 14 since 2024-12-05", 127),
+    batch_lines("ash", "10PB", counts, stripe: "6 to 14 done 4PB", arrives: "2024-09-01"),
+    batch_lines("cedar", "5PB", counts, stripe: "14 since 2024-12-05", arrives: "2024-09-01"),
   ])
 }
 
 test "a plan begins nothing in a freeze of one day" with scenarios {
   expect_plan("plan_one_frozen_day.txt", "", [
     "allowance 2PB",
-    steady("ash", "2024-09-01", "10PB", "stripe 6", 90),
+    batch_lines("ash", "10PB", days_of(90, 1), stripe: "6", arrives: "2024-09-01"),
     "freeze 2024-11-30 2024-11-30",
   ])
 }
@@ -377,83 +398,87 @@ test "the retreats ahead count only on days that aren't frozen" with scenarios {
     "allowance 4PB",
     "freeze {freeze}",
     "freeze 2025-12-01 2026-01-05",
-    batch_lines("birch", 76_000, "6PB", "14", [(100, 7)]),
-    batch_lines("cedar", 36_500, "30PB", "14 since 2024-09-20", [(300, 1)]),
+    batch_lines("birch", "6PB", days_of(100, 7), drives: 76_000, stripe: "14"),
+    batch_lines("cedar", "30PB", days_of(300, 1), stripe: "14 since 2024-09-20"),
   ])
 }
 
-// The failures line of a batch of this many drives, whose counts are the expected ones, rounded.
-fn expected_counts(drives: Int, days: Size, rate_at: fn(Int) -> F64) -> Text {
-  counts = helpers.smooth_failures(drives, days, rate_at, carried: 0.5)
-  "failures{counts.map(count => " {count}").join("")}"
+// The rate is level until the age of `knee`, and then climbs 3% a year.
+fn wearing(age: Int, level: F64, knee: Int) -> F64 {
+  level + 0.03 * F64(max(age - knee, 0)) / 365.0
 }
 
 test "wear-out that falls due in a long freeze is dealt with before it" with scenarios {
+  ash = smooth_failures(100_000, 1131, age => wearing(age, 0.007, 631), carried: 0.5)
+  birch = smooth_failures(100_000, 1131, age => wearing(age, 0.019, 671), carried: 0.5)
   expect_report("long_freeze.txt", "", [
     "allowance 2PB",
     "freeze 2022-01-01 2022-08-28",
-    "batch ash 2020-01-01 100000 20PB\nrates 631:0.7 1361:6.7",
-    expected_counts(100_000, 1131, age => 0.007 + 0.03 * F64(max(age - 631, 0)) / 365.0),
-    "batch birch 2020-01-01 100000 40PB\nrates 671:1.9 1401:7.9",
-    expected_counts(100_000, 1131, age => 0.019 + 0.03 * F64(max(age - 671, 0)) / 365.0),
+    batch_lines("ash", "20PB", ash, drives: 100_000, rates: "631:0.7 1361:6.7", arrives: new_year),
+    batch_lines(
+      "birch",
+      "40PB",
+      birch,
+      drives: 100_000,
+      rates: "671:1.9 1401:7.9",
+      arrives: new_year,
+    ),
   ])
 }
 
 test "start by leaves five days' work and a week to spare before a freeze" with scenarios {
+  counts = smooth_failures(100_000, 680, _ => 0.06, carried: 0.5)
   expect_plan("plan_long_freeze.txt", "", [
     "allowance 2PB",
     "freeze 2021-12-06 2022-05-31",
-    "batch ash 2020-01-01 100000 6660TB\nstripe 10",
-    expected_counts(100_000, 680, _ => 0.06),
+    batch_lines("ash", "6660TB", counts, drives: 100_000, stripe: "10", arrives: new_year),
   ])
 }
 
 test "a widening doesn't finish after a plain jump" with scenarios {
+  counts = smooth_failures(100_000, 120, age => if age < 94 { 0.01 } else { 0.09 }, carried: 0.5)
   expect_report("jump_in_widening.txt", "", [
     "allowance 2PB",
-    "batch ash 2020-01-01 100000 10PB\nrates 93:1 94:9",
-    expected_counts(100_000, 120, age => if age < 94 { 0.01 } else { 0.09 }),
+    batch_lines("ash", "10PB", counts, drives: 100_000, rates: "93:1 94:9", arrives: new_year),
   ])
 }
 
 test "a plan pauses a widening after a plain jump, and gives the allowance to another"
     with scenarios {
+  ash = smooth_failures(100_000, 402, age => if age < 400 { 0.01 } else { 0.09 }, carried: 0.5)
+  birch = smooth_failures(100_000, 401, _ => 0.01, carried: 0.5) + [6]
   expect_plan("plan_jump_in_widening.txt", "", [
     "allowance 2PB",
-    "batch ash 2024-01-24 100000 10PB\nstripe 6 to 14 done 11PB",
-    expected_counts(100_000, 402, age => if age < 400 { 0.01 } else { 0.09 }),
-    "batch birch 2024-01-24 100000 5PB\nstripe 6 to 14 done 1PB",
-    expected_counts(100_000, 401, _ => 0.01) + " 6",
+    batch_lines("ash", "10PB", ash, drives: 100_000, stripe: "6 to 14 done 11PB"),
+    batch_lines("birch", "5PB", birch, drives: 100_000, stripe: "6 to 14 done 1PB"),
   ])
 }
 
 test "a plan lists the batches that even the narrowest stripe doesn't protect" with scenarios {
+  ash = smooth_failures(10_000, 120, age => if age < 90 { 0.01 } else { 0.6 }, carried: 0.5)
+  fir = smooth_failures(100_000, 60, _ => 0.22, carried: 0.5)
   expect_plan("plan_worst_batches.txt", "", [
     "allowance 2PB",
-    "batch ash 2024-11-01 10000 10PB\nstripe 6",
-    expected_counts(10_000, 120, age => if age < 90 { 0.01 } else { 0.6 }),
-    batch_lines("birch", 500, "1PB", "6", [(20, 0), (1, 500), (40, 0)]),
-    batch_lines("cedar", 36_500, "5PB", "14 since 2025-02-01", [(130, 1)]),
-    batch_lines("elm", 100, "1PB", "6", [(2, 0), (1, 2)]),
-    "batch fir 2024-12-31 100000 10PB\nstripe 6",
-    expected_counts(100_000, 60, _ => 0.22),
+    batch_lines("ash", "10PB", ash, drives: 10_000, stripe: "6"),
+    batch_lines("birch", "1PB", days_of(20, 0) + [500] + days_of(40, 0), drives: 500, stripe: "6"),
+    batch_lines("cedar", "5PB", days_of(130, 1), stripe: "14 since 2025-02-01"),
+    batch_lines("elm", "1PB", [0, 0, 2], drives: 100, stripe: "6"),
+    batch_lines("fir", "10PB", fir, drives: 100_000, stripe: "6"),
   ])
 }
 
 test "hindsight counts a burst that lasts one day" with scenarios {
+  counts = smooth_failures(10_000, 740, age => if age == 709 { 0.45 } else { 0.02 }, carried: 0.5)
   expect_report("one_day_burst.txt", "", [
     "allowance 2PB",
-    "batch ash 2020-01-01 10000 10PB",
-    expected_counts(10_000, 740, age => if age == 709 { 0.45 } else { 0.02 }),
+    batch_lines("ash", "10PB", counts, drives: 10_000, arrives: new_year),
   ])
 }
 
 test "an allowance in bits exits with 2" with scenarios {
   with_tool(() => {
-    write_file(
-      "fleet.txt",
-      "allowance 2PB\n{batch_lines("ash", 5000, "3PB", "6", [(1, 0), (1, 1), (1, 0)])}",
-    )
+    ash = batch_lines("ash", "3PB", [0, 1, 0], drives: 5000, stripe: "6")
+    write_file("fleet.txt", "allowance 2PB\n{ash}")
     result = run_command("plan --allowance 10Gb fleet.txt")
     expect result.exit_code == 2 and result.stdout == "" and result.stderr.contains("bits")
   })
@@ -462,7 +487,7 @@ test "an allowance in bits exits with 2" with scenarios {
 test "sizes may be in EB, as a report prints them" with scenarios {
   expect_report("exabytes.txt", "", [
     "allowance 1EB",
-    "batch ash 2025-02-26 5000 0.5EB\nrates 0:1\nfailures 0 1 0",
+    batch_lines("ash", "0.5EB", [0, 1, 0], drives: 5000, rates: "0:1"),
   ])
 }
 
@@ -479,7 +504,7 @@ test "a rate above 36,500% exits with 1, and names the line" with scenarios {
 test "a conversion is left unfinished when its batch's counts end" with scenarios {
   expect_report("counts_end.txt", "", [
     "allowance 2PB",
-    steady("ash", "2024-11-28", "10PB", "rates 0:1", 93),
+    batch_lines("ash", "10PB", days_of(93, 1), rates: "0:1"),
   ])
 }
 
@@ -488,7 +513,7 @@ test "a widening is kept if its way there and its way back only fit by sharing a
     with scenarios {
   expect_plan("plan_shared_day.txt", "", [
     "allowance 2PB",
-    steady("ash", "2024-08-13", "294PB", "stripe 6 to 14 done 202PB", 200),
+    batch_lines("ash", "294PB", days_of(200, 1), stripe: "6 to 14 done 202PB"),
   ])
 }
 
@@ -501,14 +526,14 @@ test "a plan abandons a widening that a freeze would trap, unless today is froze
   expect_plan(name, "", [
     "allowance 2PB",
     "freeze {first_day} 2026-03-01",
-    steady("ash", "2024-08-13", "14PB", "stripe 6 to 14 done 4PB", 200),
+    batch_lines("ash", "14PB", days_of(200, 1), stripe: "6 to 14 done 4PB"),
   ])
 }
 
 test "a retreat may fall due after the year 9999" with scenarios {
   expect_plan("plan_after_9999.txt", "", [
     "allowance 2PB",
-    steady("ash", "9999-05-15", "14PB", "stripe 14", 200),
+    batch_lines("ash", "14PB", days_of(200, 1), stripe: "14", arrives: "9999-05-15"),
   ])
 }
 

@@ -1,5 +1,5 @@
 import ./freezes { Freezes }
-import ./helpers { batch_lines, petabyte }
+import ./helpers { batch_lines, days_of, petabyte }
 import ./stripes { Ladder }
 
 fn steps_for(batches: [Text]) -> List<Step> {
@@ -11,7 +11,7 @@ fn steps_for(batches: [Text]) -> List<Step> {
 
 test "a batch is widened once it has rested for 180 days, or if it gives no date" {
   (line, goal) = each(("6 since 2024-09-03", 6), ("6 since 2024-09-02", 14), ("6", 14))
-  expect steps_for([batch_lines("ash", 36_500, "6PB", line, [(200, 1)])])[0].goal == goal
+  expect steps_for([batch_lines("ash", "6PB", days_of(200, 1), stripe: line)])[0].goal == goal
 }
 
 test "only finishing changes since" {
@@ -21,14 +21,14 @@ test "only finishing changes since" {
   )
 
   line = "14 since 2024-09-01 to 6 done {done}"
-  step = steps_for([batch_lines("ash", 36_500, "6PB", line, [(200, 1)])])[0]
+  step = steps_for([batch_lines("ash", "6PB", days_of(200, 1), stripe: line)])[0]
   expect step.bytes == petabyte and fleet.State.in_service(step.after).line() == after
 }
 
 // The batch loses this many of its 36,500 drives on the last of its days.
 fn drop_after(days: Int, failures: Int) -> Drop? {
-  counts = [(days - 1, 1), (1, failures)]
-  steps_for([batch_lines("ash", 36_500, "6PB", "6 to 14 done 1PB", counts)])[0].dropped
+  counts = days_of(days - 1, 1) + [failures]
+  steps_for([batch_lines("ash", "6PB", counts, stripe: "6 to 14 done 1PB")])[0].dropped
 }
 
 test drop_after {
@@ -42,34 +42,39 @@ test drop_after {
 }
 
 test "a widening on too little history takes nothing from the others" {
-  others = batch_lines("birch", 36_500, "6PB", "6", [(200, 1)])
-  steps = steps_for([batch_lines("ash", 365_000, "900PB", "6 to 14 done 1", [(89, 10)]), others])
+  others = batch_lines("birch", "6PB", days_of(200, 1), stripe: "6")
+  steps = steps_for([
+    batch_lines("ash", "900PB", days_of(89, 10), drives: 365_000, stripe: "6 to 14 done 1"),
+    others,
+  ])
   expect steps[0].bytes == 0 and steps[0].after == Stripe { width: 6 }
   expect steps[1] == Step { ..steps_for([others])[0], batch: 1 } and steps[1].bytes == petabyte
 }
 
 test "a wide batch with too little history stays until its forecast says" {
   (failures, goal) = each((10, 14), (100, 6))
-  expect steps_for([batch_lines("ash", 365_000, "3PB", "14", [(30, failures)])])[0].goal == goal
+  expect steps_for([
+    batch_lines("ash", "3PB", days_of(30, failures), drives: 365_000, stripe: "14"),
+  ])[0].goal == goal
 }
 
 test "a tie goes to the earlier arrival, though the steps are in the file's order" {
   steps = steps_for([
-    batch_lines("ash", 36_500, "6PB", "6", [(200, 1)]),
-    batch_lines("birch", 36_500, "6PB", "6", [(201, 1)]),
+    batch_lines("ash", "6PB", days_of(200, 1), stripe: "6"),
+    batch_lines("birch", "6PB", days_of(201, 1), stripe: "6"),
   ])
 
   expect steps.map(step => (step.batch, step.bytes)) == [(0, 0), (1, petabyte)]
 }
 
 test "frozen days count toward a batch's history and its rest" {
-  ash = batch_lines("ash", 36_500, "6PB", "6 since 2024-09-02", [(200, 1)])
+  ash = batch_lines("ash", "6PB", days_of(200, 1), stripe: "6 since 2024-09-02")
   expect steps_for(["freeze 2024-01-01 2025-02-28\n", ash])[0].bytes == petabyte
 }
 
 // As `drop_after`, on a frozen day. Returns any reason for a drop, and tomorrow's line.
 fn frozen_after(line: Str, failures: Int) -> (Drop?, Text) {
-  ash = batch_lines("ash", 36_500, "6PB", line, [(89, 1), (1, failures)])
+  ash = batch_lines("ash", "6PB", days_of(89, 1) + [failures], stripe: line)
   step = steps_for(["freeze 2025-03-01 9999-12-31\n", ash])[0]
   (step.dropped, fleet.State.in_service(step.after).line())
 }

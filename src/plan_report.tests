@@ -2,7 +2,7 @@ import ./calendar { Ending, Entry }
 import ./drawn_fleets
 import ./fleet { Progress, Stripe }
 import ./freezes { Freeze, Freezes }
-import ./helpers { Extreme, Share, batch_lines, rows_of }
+import ./helpers { Extreme, Share, batch_lines, days_of, rows_of }
 import ./model
 import ./pace { Allowance }
 import ./replay
@@ -235,7 +235,9 @@ test lateness {
 }
 
 test "a quiet morning has nothing in any section" {
-  logs = fleet.parse("allowance 1\n{batch_lines("ash", 5000, "3PB", "6", [(3, 0)])}").batches
+  logs = fleet.parse(
+    "allowance 1\n{batch_lines("ash", "3PB", days_of(3, 0), drives: 5000, stripe: "6")}"
+  ).batches
   policy = Policy { ladder: Ladder.new([6, 14], 3, 0.16), allowance: 1, surprise: 0.03 }
   expect report(logs, policy, morning.plan(logs, policy)).starts_with(
     "Orders for 2025-03-01\nnone\n\nStripe lines for tomorrow\nnone\n\nRetreats ahead\nnone\n"
