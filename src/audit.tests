@@ -78,7 +78,7 @@ test "in a large batch, hindsight is good to a tenth on every day, however the r
 }
 
 // The counts can't place a jump more exactly than the gaps between failures.
-test "in a small one too, for a rate that lasts 100 failures, but for a few days at each jump" (
+test "in a small batch, hindsight is good to a tenth if a rate lasts 100 failures, except near a jump" (
   stretches: Stretches,
 ) {
   truth = rates_of(stretches, (level, days) => days + (4.0 / level.rate).to_int_clamped(0, 800))

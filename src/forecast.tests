@@ -64,7 +64,11 @@ test days_until_too_few {
   0, 100, 0.5, 1000   => 0
 }
 
-test "how far ahead it looks makes no other difference" (working: u16, needed: u8, limit: u16) {
+test "the limit on days until too few drives only caps the answer" (
+  working: u16,
+  needed: u8,
+  limit: u16,
+) {
   expect days_until_too_few(working, needed, 0.5, limit)
     == min(days_until_too_few(working, needed, 0.5, 100_000), limit)
 }

@@ -196,15 +196,19 @@ test "a replay agrees with the plain version, for any widths, parity and target"
   _ = compare(any_fleet(seed))
 }
 
-test "and when a batch loses nearly all of its drives during a conversion" (seed: Int) {
+test "a replay agrees with the plain version when a conversion loses its drives" (seed: Int) {
   _ = compare(wrecked_fleet(seed))
 }
 
-test "and when failures jump during a widening" (seed: Int) { _ = compare(jolted_fleet(seed)) }
+test "a replay agrees with the plain version when failures jump during a widening" (seed: Int) {
+  _ = compare(jolted_fleet(seed))
+}
 
-test "and with freezes" (seed: Int) { _ = compare(frozen_fleet(seed)) }
+test "a replay agrees with the plain version around freezes" (seed: Int) {
+  _ = compare(frozen_fleet(seed))
+}
 
-test "and on fleets that between them have every kind of conversion and lapse" {
+test "a replay agrees with the plain version on every kind of conversion and lapse" {
   set_time_limit(120s)
   outcomes = List.filled_by(60, seed => compare(any_fleet(seed)))
     + List.filled_by(60, seed => compare(wrecked_fleet(seed)))
@@ -219,7 +223,7 @@ test "and on fleets that between them have every kind of conversion and lapse" {
   expect outcomes.any(outcome => outcome.scores.any(score => score.lapses.size > 1))
 }
 
-test "and on frozen fleets that between them pause conversions with every kind of ending" {
+test "a replay agrees with the plain version however a conversion ends after a freeze" {
   set_time_limit(120s)
   paused = List.filled_by(100, seed => frozen_fleet(seed)).flat_map(fleet => {
     compare(fleet).calendar.filter(entry => fleet.1.freezes.is_frozen(entry.last_day + 1))
@@ -228,7 +232,7 @@ test "and on frozen fleets that between them pause conversions with every kind o
   for ending in Ending.all { expect paused.any(entry => entry.ending == ending) }
 }
 
-test "and on jolted fleets that between them pause a widening, and then finish or abandon it" {
+test "a replay agrees with the plain version whether a paused widening finishes or is abandoned" {
   set_time_limit(120s)
   paused = List.filled_by(60, seed => jolted_fleet(seed)).flat_map(fleet => {
     (logs, policy) = fleet
@@ -242,7 +246,9 @@ test "and on jolted fleets that between them pause a widening, and then finish o
   for ending in [Ending.finished, :abandoned] { expect paused.any(entry => entry.ending == ending) }
 }
 
-test "and in hindsight" (seed: Int) { _ = compare(bursty_fleet(seed)) }
+test "a replay agrees with the plain version on bursts that are judged in hindsight" (seed: Int) {
+  _ = compare(bursty_fleet(seed))
+}
 
 test "without true rates, every day whose own count is plainly too high is below the target" {
   set_time_limit(120s)

@@ -14,7 +14,7 @@ test "a batch is widened once it has rested for 180 days, or if it gives no date
   expect steps_for([batch_lines("ash", "6PB", days_of(200, 1), stripe: line)])[0].goal == goal
 }
 
-test "only finishing changes since" {
+test "only finishing a conversion changes a stripe line's since" {
   (done, after) = each(
     ("7999999999999999", "stripe 14 since 2024-09-01 to 6 done 8999999999999999"),
     ("8PB", "stripe 6 since 2025-03-01"),

@@ -20,7 +20,7 @@ test "a plan starts the retreat that can't wait, and gives the others their date
   ])
 }
 
-test "the next morning, it finishes that and widens with what's left" with scenarios {
+test "a plan finishes yesterday's retreat, and widens with what's left" with scenarios {
   birch = days_of(100, 7)
   expect_plan("plan_next_morning.txt", "", [
     "allowance 4PB",

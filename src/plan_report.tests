@@ -135,7 +135,7 @@ test "following plan every morning gives replay's conversions and daily traffic"
   })
 }
 
-test "and on fleets that between them have every kind of conversion" {
+test "following plan agrees with replay on every kind of conversion" {
   set_time_limit(120s)
   entries = List
     .filled_by(60, seed => {

@@ -32,8 +32,40 @@ fn widths_by_day(
   widths
 }
 
-// Half a percent for 500 days, and then a climb of 4% a year.
-fn wearing(age: Int) -> F64 { 0.005 + 0.04 * F64(max(age - 500, 0)) / 365.0 }
+// --- Any fleet ---
+
+test "an empty pool needs no orders" { expect plan([], policy_with(1), 0).is_empty() }
+
+test "on any fleet, widenings rest and save a tenth, and retreats are kept and go far enough" (
+  seed: Int,
+) {
+  (logs, policy) = match each(0..3) {
+    0 => drawn_fleets.any_fleet(seed)
+    1 => drawn_fleets.wrecked_fleet(seed)
+    else => drawn_fleets.frozen_fleet(seed)
+  }
+
+  calendar = replay.replay(logs, policy).calendar
+  for at, entry in calendar {
+    expect policy.ladder.rungs.any(rung => rung.width == entry.to)
+    if entry.to < entry.from {
+      expect entry.ending != :abandoned
+      expect entry.days_in_hand > 0 or entry.to == policy.ladder.rungs[0].width
+      continue
+    }
+
+    before = stripes.parity_bytes(logs[entry.batch].data, entry.from, policy.ladder.parity)
+    after = stripes.parity_bytes(logs[entry.batch].data, entry.to, policy.ladder.parity)
+    expect 10 * after <= 9 * before
+    for earlier in calendar[..at] {
+      if earlier.batch == entry.batch and earlier.ending == :finished {
+        expect entry.first_day - earlier.last_day >= 180
+      }
+    }
+  }
+}
+
+// --- Widening ---
 
 test "a dependable batch is widened as soon as it has enough history, and then left alone" {
   widths = widths_by_day(1, policy_with(petabyte), 600, _ => 0.005)
@@ -44,23 +76,6 @@ test "a dependable batch is widened as soon as it has enough history, and then l
 
 test "a batch that fails often is never widened" {
   expect widths_by_day(1, policy_with(petabyte), 600, _ => 0.07).all(day => day == [6])
-}
-
-test "batches that wear out together all retreat in time" {
-  policy = policy_with(each(petabyte / 2, petabyte, 10 * petabyte))
-  widths = widths_by_day(4, policy, 1300, wearing)
-  expect widths[499].all(width => width > 6) and widths[1299].all(width => width == 6)
-  for age, day in widths {
-    expect day.all(width => wearing(age) <= policy.ladder.tolerance(width))
-  }
-}
-
-test "a smaller allowance starts the retreat sooner" {
-  slow = widths_by_day(4, policy_with(petabyte), 1300, wearing)
-  fast = widths_by_day(4, policy_with(10 * petabyte), 1300, wearing)
-  expect slow.count(day => day.all(width => width == 20)) > 0
-  expect (slow.find_last_where(day => day.all(width => width == 20)) else 0)
-    < (fast.find_last_where(day => day.all(width => width == 20)) else 0)
 }
 
 test "nothing is widened if there wouldn't be time to come back" {
@@ -78,8 +93,6 @@ test "a small gain isn't worth a conversion" {
   for _ in 0..200 { batches[0].record(0) }
   expect plan(batches, policy, 0)[0].goal == if batches[0].width == 6 { 20 } else { 19 }
 }
-
-test "an empty pool needs no orders" { expect plan([], policy_with(1), 0).is_empty() }
 
 test "a batch whose rate is climbing isn't widened, even while it's low" {
   var batches: List<Batch> = [Batch.new(0, 2_000_000, petabyte, 6, 3)]
@@ -105,6 +118,34 @@ test "a few quiet weeks don't get a worn batch widened" {
 
   expect forecast.outlook(batches[0].history, 0.02).ceiling < 0.06
   expect plan(batches, policy_with(petabyte), 0) == [Order { goal: 6, bytes: 0 }]
+}
+
+// --- Wear-out ---
+
+// Half a percent for 500 days, and then a climb of 4% a year.
+fn wearing(age: Int) -> F64 { 0.005 + 0.04 * F64(max(age - 500, 0)) / 365.0 }
+
+test "batches that wear out together all retreat in time" {
+  policy = policy_with(each(petabyte / 2, petabyte, 10 * petabyte))
+  widths = widths_by_day(4, policy, 1300, wearing)
+  expect widths[499].all(width => width > 6) and widths[1299].all(width => width == 6)
+  for age, day in widths {
+    expect day.all(width => wearing(age) <= policy.ladder.tolerance(width))
+  }
+}
+
+test "a smaller allowance starts the retreat sooner" {
+  slow = widths_by_day(4, policy_with(petabyte), 1300, wearing)
+  fast = widths_by_day(4, policy_with(10 * petabyte), 1300, wearing)
+  expect slow.count(day => day.all(width => width == 20)) > 0
+  expect (slow.find_last_where(day => day.all(width => width == 20)) else 0)
+    < (fast.find_last_where(day => day.all(width => width == 20)) else 0)
+}
+
+test "a retreat that's foreseen still stops at a width that will last" {
+  var widths = widths_by_day(1, policy_with(petabyte), 1300, wearing)
+  widths.dedup()
+  expect widths == [[6], [20], [10], [6]]
 }
 
 // Four batches of 10 PB that fail by chance at 1% a year for 500 days, and then all climb by
@@ -134,46 +175,7 @@ test "on noisy counts, batches that wear out together all retreat in time" {
   }
 }
 
-test "a batch retreats before it has too few drives for its stripes" {
-  // 5% a year is far less than either width can stand, but it leaves under 123 drives in 18 years.
-  rates = Curve.of_points([Point { age: 0, percent: 5.0 }]) else panic("it's valid")
-  var rng = random.new(each(1, 2, 3))
-  failures = make_up.draw_failures(edit rng, 300, 8200, rates)
-  log = BatchLog { name: "a", arrives: 0, drives: 300, data: petabyte, rates, failures }
-  policy = Policy { ..policy_with(petabyte / 10), ladder: Ladder.new([80, 120], 3, 0.6) }
-  outcome = replay.replay([log], policy)
-
-  expect 83 <= 300 - failures.sum(count => Int(count)) < 123
-  expect outcome.calendar.map(entry => (entry.from, entry.to)) == [(80, 120), (120, 80)]
-  expect outcome.scores[0].lapses.is_empty()
-}
-
-test "on any fleet, conversions keep to the ladder and to the rules in NOTES.md" (seed: Int) {
-  (logs, policy) = match each(0..3) {
-    0 => drawn_fleets.any_fleet(seed)
-    1 => drawn_fleets.wrecked_fleet(seed)
-    else => drawn_fleets.frozen_fleet(seed)
-  }
-
-  calendar = replay.replay(logs, policy).calendar
-  for at, entry in calendar {
-    expect policy.ladder.rungs.any(rung => rung.width == entry.to)
-    if entry.to < entry.from {
-      expect entry.ending != :abandoned
-      expect entry.days_in_hand > 0 or entry.to == policy.ladder.rungs[0].width
-      continue
-    }
-
-    before = stripes.parity_bytes(logs[entry.batch].data, entry.from, policy.ladder.parity)
-    after = stripes.parity_bytes(logs[entry.batch].data, entry.to, policy.ladder.parity)
-    expect 10 * after <= 9 * before
-    for earlier in calendar[..at] {
-      if earlier.batch == entry.batch and earlier.ending == :finished {
-        expect entry.first_day - earlier.last_day >= 180
-      }
-    }
-  }
-}
+// --- Retreats that are due at once ---
 
 // Yesterday's failures among 200,000 drives. A jump makes the last 8 days average 12% a year or
 // more.
@@ -289,10 +291,20 @@ test "one jump never costs a batch two retreats" (percent: Jump, days_to_convert
   expect widths == [[6], [20], [6]]
 }
 
-test "a retreat that's foreseen still stops at a width that will last" {
-  var widths = widths_by_day(1, policy_with(petabyte), 1300, wearing)
-  widths.dedup()
-  expect widths == [[6], [20], [10], [6]]
+// --- Too few drives ---
+
+test "a batch retreats before it has too few drives for its stripes" {
+  // 5% a year is far less than either width can stand, but it leaves under 123 drives in 18 years.
+  rates = Curve.of_points([Point { age: 0, percent: 5.0 }]) else panic("it's valid")
+  var rng = random.new(each(1, 2, 3))
+  failures = make_up.draw_failures(edit rng, 300, 8200, rates)
+  log = BatchLog { name: "a", arrives: 0, drives: 300, data: petabyte, rates, failures }
+  policy = Policy { ..policy_with(petabyte / 10), ladder: Ladder.new([80, 120], 3, 0.6) }
+  outcome = replay.replay([log], policy)
+
+  expect 83 <= 300 - failures.sum(count => Int(count)) < 123
+  expect outcome.calendar.map(entry => (entry.from, entry.to)) == [(80, 120), (120, 80)]
+  expect outcome.scores[0].lapses.is_empty()
 }
 
 fn with_survivors(take batch: Batch, survivors: Drives) -> Batch {
@@ -355,6 +367,8 @@ test "a retreat keeps its goal while that fits, and otherwise starts again the s
   expect retreats[1..].map(entry => (entry.first_day, entry.from, entry.to, entry.traffic.read))
     == if survivors == 8 { [] } else { [(day, 20, 6, 10 * petabyte)] }
 }
+
+// --- Freezes ---
 
 fn frozen(policy: Policy, first: Int, days: Int) -> Policy {
   Policy { ..policy, freezes: Freezes.new([Freeze { first, last: first + days - 1 }]) }
@@ -459,6 +473,8 @@ test "a width is chosen or kept just when its way back leaves seven working days
       == if day_after(leaves, 30 + 7, stated) <= due { 20 } else { 6 }
   }
 }
+
+// --- Failing too fast ---
 
 // A batch on 6+3 that has lost 3 of its 200,000 drives a day, until yesterday. From 25 in a day
 // it's failing too fast for 20+3, and from 60 for 10+3.

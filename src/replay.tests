@@ -118,7 +118,7 @@ test "what's decided for a day doesn't depend on that day's failures, or any lat
     == decisions_through(replay(logs, policy), today)
 }
 
-test "nor on the very day that a made-up fleet starts a conversion" {
+test "a made-up fleet starts each conversion without seeing that day's failures" {
   set_time_limit(120s)
   made = make_up.make_up(1, 2, 0, 1)
   policy = policy_with(20 * made.allowance)

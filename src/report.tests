@@ -110,7 +110,7 @@ test "the verdict says how many batches it guessed at, if any" (last: Bool, othe
   expect verdict_on(has_rates) == "below target  0 of 1 day{caveat}"
 }
 
-test "and says it of one batch, or of thousands" {
+test "the verdict counts one estimated batch, or thousands, in the right words" {
   expect verdict_on([false]).ends_with(" (1 of 1 batch estimated in hindsight)")
   expect verdict_on(List.filled(1000, false) + [true])
     .ends_with(" (1,000 of 1,001 batches estimated in hindsight)")

@@ -86,7 +86,7 @@ fn range_of(rows: [Row]) -> List<Int> { List.filled_by(rows.size, at => at) }
 
 type Megabytes = Int where 1 <= it <= 30
 
-test "the figures are those of working through the rows a day at a time" (
+test "a timetable's figures are those of working through its rows a day at a time" (
   samples: [Sample; 5],
   megabytes: Megabytes,
   drawn: [Pause; 3],
