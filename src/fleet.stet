@@ -6,6 +6,7 @@ import ./history { Drives }
 import ./pace { Allowance }
 import ./sizes
 import ./stripes { Bytes, DataBytes }
+import ./wording
 
 // What a stripe line says of a batch this morning. Only its form has been checked, so its numbers
 // may make no sense for the batch.
@@ -210,11 +211,11 @@ const counts_per_line = 40
 pub fn Fleet.file_text(self) -> Text {
   var text = "allowance {exact_size(@allowance)}\n"
   for freeze in @freezes {
-    text.add("freeze {date_text(freeze.first)} {date_text(freeze.last)}\n")
+    text.add("freeze {wording.date(freeze.first)} {wording.date(freeze.last)}\n")
   }
 
   for batch in @batches {
-    arrives = Date.from_day_number(batch.arrives)
+    arrives = wording.date(batch.arrives)
     text.add("\nbatch {batch.name} {arrives} {batch.drives} {exact_size(batch.data)}\n")
     if batch.state is some(state) { text.add("{state.line()}\n") }
     if batch.rates is some(rates) {
@@ -236,19 +237,10 @@ pub fn Fleet.file_text(self) -> Text {
 pub fn State.line(self) -> Text {
   :in_service(stripe) = self else return "stripe retired"
   var line = "stripe {stripe.width}"
-  if stripe.since is some(day) { line.add(" since {date_text(day)}") }
+  if stripe.since is some(day) { line.add(" since {wording.date(day)}") }
   if stripe.conversion is some(work) { line.add(" to {work.to} done {work.done}") }
   line
 }
-
-// A plan's dates can be after 9999, where a Date ends. The calendar repeats every 400 years.
-pub fn date_text(day: Int) -> Text {
-  if DayNumber.of(day) is some(number) { return "{Date.from_day_number(number)}" }
-  earlier = Date.from_day_number(day - days_in_400_years)
-  "{earlier.year + 400}-{earlier.month.zero_pad(2)}-{earlier.day.zero_pad(2)}"
-}
-
-const days_in_400_years = 146_097
 
 // A size in the largest unit that divides it.
 fn exact_size(bytes: Int) -> Text {

@@ -209,10 +209,3 @@ test "every stripe line reads back the same" (
 
   expect parse_state(state.line().words().list()[1..]) == state
 }
-
-test date_text {
-  0         => "1970-01-01"
-  2_932_896 => "9999-12-31"
-  2_932_897 => "10000-01-01"
-  2_932_956 => "10000-02-29"
-}

@@ -1,15 +1,15 @@
 // Puts a morning's plan into words and tables.
 import unicode
-import ./fleet { BatchLog, State, date_text }
+import ./fleet { BatchLog, State }
 import ./morning { Drop, Plan, Step }
 import ./planner { Policy }
-import ./report { rate, size, stripe }
 import ./stripes { Ladder }
 import ./timetable { Trouble }
+import ./wording { date, rate, size, stripe }
 
 pub fn report(logs: [BatchLog], policy: Policy, plan: Plan) -> Text {
   sections = [
-    "Orders for {date_text(plan.today)}\n{orders_table(logs, policy.ladder, plan.steps)}",
+    "Orders for {date(plan.today)}\n{orders_table(logs, policy.ladder, plan.steps)}",
     "Stripe lines for tomorrow\n{lines_table(logs, plan.steps)}",
     "Retreats ahead\n{retreats_table(logs, policy.ladder, plan)}",
     "Summary\n{summary(logs, policy, plan)}",
@@ -37,14 +37,14 @@ fn orders_table(logs: [BatchLog], ladder: Ladder, steps: [Step]) -> Text {
 }
 
 table drop_note(reason: Drop) -> Str {
-  :too_few_drives     => report.too_few_drives
+  :too_few_drives     => wording.too_few_drives
   :too_little_history => "abandoned: too little history"
-  :forecast_worsened  => report.forecast_worsened
+  :forecast_worsened  => wording.forecast_worsened
 }
 
 fn work_note(step: Step) -> Text {
   if step.bytes == 0 { return "paused" }
-  report.purpose(step.before.width, step.goal, step.days_in_hand)
+  wording.purpose(step.before.width, step.goal, step.days_in_hand)
 }
 
 fn lines_table(logs: [BatchLog], steps: [Step]) -> Text {
@@ -69,8 +69,8 @@ fn retreats_table(logs: [BatchLog], ladder: Ladder, plan: Plan) -> Text {
       rate(row.ceiling),
       rate(ladder.tolerance(row.width)),
       size(F64(row.bytes)),
-      date_text(plan.today + row.due),
-      if row.start_by is some(day) { date_text(plan.today + day) } else { "under way" },
+      date(plan.today + row.due),
+      if row.start_by is some(day) { date(plan.today + day) } else { "under way" },
       lateness(row.days_late),
     ])
   }
@@ -107,7 +107,7 @@ fn summary(logs: [BatchLog], policy: Policy, plan: Plan) -> Text {
   in_service = plan.steps.size
   moved = size(F64(plan.steps.sum(step => step.bytes)))
   traffic = if policy.freezes.frozen_through(plan.today) is some(last) {
-    "{moved}, frozen through {date_text(last)}"
+    "{moved}, frozen through {date(last)}"
   } else {
     "{moved} of the {size(F64(policy.allowance))} allowed"
   }

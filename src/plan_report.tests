@@ -45,7 +45,7 @@ fn Operator.logs_on(self, today: Int, logs: [BatchLog], policy: Policy) -> List<
 // Does what a plan says, and returns the bytes that it moved.
 fn Operator.follow(edit self, printed: Str, today: Int) -> Int {
   [orders, lines, _, _] = printed.split_text("\n\n").list() else panic("it has four sections")
-  expect orders.starts_with("Orders for {date_text(today)}\n")
+  expect orders.starts_with("Orders for {date(today)}\n")
   moved = rows_of(orders).sum(row => @carry_out(row, today))
   for row in rows_of(lines, headings: 1) {
     @lines[row[0]] = row[1..].join(" ")
@@ -96,7 +96,7 @@ fn job_of(entry: Entry, logs: [BatchLog], ladder: Ladder) -> Job {
     note: match entry.ending else panic("it has ended") {
       :abandoned => "abandoned: the forecast worsened"
       :too_few_drives => "abandoned: too few drives"
-      :finished | :retired => report.purpose(entry.from, entry.to, entry.days_in_hand)
+      :finished | :retired => wording.purpose(entry.from, entry.to, entry.days_in_hand)
     },
     is_over: entry.ending != :retired,
   }

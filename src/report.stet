@@ -1,12 +1,12 @@
 // Puts a replay's outcome into words and tables.
-import time { Date, DayNumber }
 import unicode
 import ./calendar { Entry }
 import ./fleet { BatchLog }
 import ./planner { Policy }
 import ./replay { Outcome }
 import ./schedule { Space }
-import ./stripes { Ladder, Width }
+import ./stripes { Ladder }
+import ./wording { date, percent, rate, size, stripe }
 
 pub fn report(logs: [BatchLog], policy: Policy, outcome: Outcome) -> Text {
   sections = [
@@ -62,23 +62,10 @@ fn calendar_table(logs: [BatchLog], ladder: Ladder, outcome: Outcome) -> Text {
 
 fn note(entry: Entry) -> Text {
   match entry.ending else panic("every batch has retired, so every conversion has ended") {
-    :finished => purpose(entry.from, entry.to, entry.days_in_hand)
-    :abandoned => forecast_worsened
-    :too_few_drives => too_few_drives
+    :finished => wording.purpose(entry.from, entry.to, entry.days_in_hand)
+    :abandoned => wording.forecast_worsened
+    :too_few_drives => wording.too_few_drives
     :retired => "unfinished: the batch's counts end"
-  }
-}
-
-pub const forecast_worsened = "abandoned: the forecast worsened"
-pub const too_few_drives = "abandoned: too few drives"
-
-pub fn purpose(from: Width, to: Width, days_in_hand: Int) -> Text {
-  if to > from {
-    "saves space"
-  } else if days_in_hand == 0 {
-    "due at once"
-  } else {
-    "due in {days_in_hand.with_noun("day", "days")}"
   }
 }
 
@@ -173,31 +160,4 @@ fn caveat(logs: [BatchLog]) -> Text {
 
 fn share_saved(space: Space) -> Text {
   percent(F64(space.baseline - space.stored) / F64(space.baseline))
-}
-
-fn date(day: DayNumber) -> Text { "{Date.from_day_number(day)}" }
-pub fn stripe(ladder: Ladder, width: Width) -> Text { "{width}+{ladder.parity}" }
-fn percent(share: F64) -> Text { "{(100.0 * share).to_fixed(1)}%" }
-pub fn rate(share: F64) -> Text { "{(100.0 * share).to_fixed(2)}%" }
-
-// This takes a float because a fleet's totals can be too large for an Int.
-pub fn size(bytes: F64) -> Text {
-  if bytes.abs() < 999.5 { return "{bytes.to_fixed(0)} B" }
-  var scaled = bytes / 1000.0, unit = "kB"
-  for larger in ["MB", "GB", "TB", "PB", "EB", "ZB"] {
-    if scaled.abs() < 999.95 { break }
-    scaled /= 1000.0
-    unit = larger
-  }
-
-  "{scaled.to_fixed(1)} {unit}"
-}
-
-test size {
-  0.0       => "0 B"
-  999.0     => "999 B"
-  1000.0    => "1.0 kB"
-  999_960.0 => "1.0 MB"
-  -2.5e15   => "-2.5 PB"
-  3e22      => "30.0 ZB"
 }

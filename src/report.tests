@@ -1,8 +1,9 @@
+import time { Date }
 import ./curve { Curve, Point }
 import ./drawn_fleets
 import ./helpers { Extreme, Share, rows_of }
 import ./pace { Allowance }
-import ./stripes { ParityPieces }
+import ./stripes { ParityPieces, Width }
 
 test "any sizes and any options give a report, with no number missing" (
   batches: [(Extreme, List<Share>); 2],
