@@ -3,6 +3,8 @@ import cli
 import io
 import system
 import ./fleet { BatchLog }
+import ./fleet_reader
+import ./fleet_writer
 import ./freezes { Freezes }
 import ./make_up { BatchCount, Years }
 import ./morning
@@ -59,7 +61,7 @@ fn parse_widths(list: Str) -> List<Width>? {
 }
 
 fn read_allowance(size: Str) -> Allowance {
-  allowance = fleet.parse_allowance(size) catch _ {
+  allowance = fleet_reader.parse_allowance(size) catch _ {
     fail cli.invalid("parity", "--allowance: {sizes.bits_message}")
   }
 
@@ -71,7 +73,7 @@ fn load(file: cli.FileOrDash?, options: Rules) -> (List<BatchLog>, Policy) {
   widths = parse_widths(options.widths)
     else fail cli.invalid("parity", "--widths has to be numbers from 1 to 250, as in 6,10,20")
   allowance = options.allowance.map(size => read_allowance(size))
-  loaded = fleet.parse(io.reader_or_stdin(file?.path()).read_all())
+  loaded = fleet_reader.parse(io.reader_or_stdin(file?.path()).read_all())
   policy = Policy {
     ladder: Ladder.new(widths, options.parity, options.target / 100.0),
     allowance: allowance else loaded.allowance,
@@ -82,6 +84,11 @@ fn load(file: cli.FileOrDash?, options: Rules) -> (List<BatchLog>, Policy) {
   (take loaded.batches, policy)
 }
 
+fn run_make_up(options: MakeUp) -> Text {
+  made = make_up.make_up(options.seed, options.batches, options.years, options.shocks)
+  fleet_writer.file_text(made)
+}
+
 fn run_replay(file: cli.FileOrDash?, rules: Rules, options: Replay) -> Text {
   (logs, policy) = load(file, rules)
   outcome = replay.replay(logs, policy)
@@ -89,7 +96,7 @@ fn run_replay(file: cli.FileOrDash?, rules: Rules, options: Replay) -> Text {
 }
 
 fn run_plan(file: cli.FileOrDash?, rules: Rules) -> Text {
-  (logs, policy) = load(file, rules) catch fleet.Invalid {
+  (logs, policy) = load(file, rules) catch fleet_reader.Invalid {
     problem: :no_counts,
     batch: some(name),
     ..,
@@ -102,8 +109,7 @@ fn run_plan(file: cli.FileOrDash?, rules: Rules) -> Text {
 
 fn run() -> Text {
   match cli.read<Command>("parity") {
-    :make_up(options) =>
-      make_up.make_up(options.seed, options.batches, options.years, options.shocks).file_text()
+    :make_up(options) => run_make_up(options)
     :replay(file, rules, options) => run_replay(file, rules, options)
     :plan(file, rules) => run_plan(file, rules)
   }
@@ -113,7 +119,7 @@ fn main() -> u8 {
   output = run() catch e {
     return match e {
       cli.Error(reason) => cli.report(reason)
-      fleet.Invalid(reason) => io.report(1, "parity: {system.unquoted_line(reason.text())}")
+      fleet_reader.Invalid(reason) => io.report(1, "parity: {system.unquoted_line(reason.text())}")
       standing.Refusal(reason) => io.report(1, "parity: {system.unquoted_line(reason.text())}")
       io.Error(reason) => io.report(2, "parity: {reason}")
     }

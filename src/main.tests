@@ -34,7 +34,7 @@ pub fn shocked_fleet() -> Text {
 test "make-up prints the fleet that its options describe" with scenarios {
   with_tool(() => {
     expect run_command("make-up --seed 7 --batches 2 --years 1 --shocks 1")
-      == CommandResult { stdout: make_up.make_up(7, 2, 1, 1).file_text() }
+      == CommandResult { stdout: fleet_writer.file_text(make_up.make_up(7, 2, 1, 1)) }
   })
 }
 

@@ -1,10 +1,13 @@
+import ./fleet_reader
+import ./fleet_writer
+
 test "a made-up fleet is a valid file, and its seed repeats it" (
   seed: Int,
   years: Years,
   shocks: u8,
 ) {
   made = make_up(seed, 2, years, shocks)
-  expect fleet.parse(made.file_text()) == made
+  expect fleet_reader.parse(fleet_writer.file_text(made)) == made
   expect make_up(seed, 2, years, shocks) == made
 }
 

@@ -1,9 +1,11 @@
+import ./fleet_reader
+import ./fleet_writer { stripe_line }
 import ./freezes { Freezes }
 import ./helpers { batch_lines, days_of, petabyte }
 import ./stripes { Ladder }
 
 fn steps_for(batches: [Text]) -> List<Step> {
-  file = fleet.parse("allowance 1\n{batches.join("")}")
+  file = fleet_reader.parse("allowance 1\n{batches.join("")}")
   freezes = Freezes.new(file.freezes)
   ladder = Ladder.new([6, 10, 14], 3, 0.16)
   plan(file.batches, Policy { ladder, allowance: petabyte, surprise: 0.03, freezes }).steps
@@ -22,7 +24,7 @@ test "only finishing a conversion changes a stripe line's since" {
 
   line = "14 since 2024-09-01 to 6 done {done}"
   step = steps_for([batch_lines("ash", "6PB", days_of(200, 1), stripe: line)])[0]
-  expect step.bytes == petabyte and fleet.State.in_service(step.after).line() == after
+  expect step.bytes == petabyte and stripe_line(:in_service(step.after)) == after
 }
 
 // The batch loses this many of its 36,500 drives on the last of its days.
@@ -76,7 +78,7 @@ test "frozen days count toward a batch's history and its rest" {
 fn frozen_after(line: Str, failures: Int) -> (Drop?, Text) {
   ash = batch_lines("ash", "6PB", days_of(89, 1) + [failures], stripe: line)
   step = steps_for(["freeze 2025-03-01 9999-12-31\n", ash])[0]
-  (step.dropped, fleet.State.in_service(step.after).line())
+  (step.dropped, stripe_line(:in_service(step.after)))
 }
 
 test frozen_after {

@@ -1,6 +1,7 @@
 // Puts a morning's plan into words and tables.
 import unicode
 import ./fleet { BatchLog, State }
+import ./fleet_writer
 import ./morning { Drop, Plan, Step }
 import ./planner { Policy }
 import ./stripes { Ladder }
@@ -51,7 +52,7 @@ fn lines_table(logs: [BatchLog], steps: [Step]) -> Text {
   var rows = List<List<Text>>()
   for step in steps {
     if step.after == step.before { continue }
-    rows.push([logs[step.batch].name, State.in_service(step.after).line()])
+    rows.push([logs[step.batch].name, fleet_writer.stripe_line(State.in_service(step.after))])
   }
 
   if rows.is_empty() { return "none\n" }

@@ -1,6 +1,7 @@
 import ./calendar { Ending, Entry }
 import ./drawn_fleets
 import ./fleet { Progress, Stripe }
+import ./fleet_reader
 import ./freezes { Freeze, Freezes }
 import ./helpers { Extreme, Share, batch_lines, days_of, rows_of }
 import ./model
@@ -33,7 +34,7 @@ fn Operator.logs_on(self, today: Int, logs: [BatchLog], policy: Policy) -> List<
       @lines.get(log.name) else "stripe {policy.ladder.narrowest()}"
     }
 
-    file = fleet.parse("allowance 1\nbatch a 2020-01-01 1 1\nfailures 0\n{line}") catch _ {
+    file = fleet_reader.parse("allowance 1\nbatch a 2020-01-01 1 1\nfailures 0\n{line}") catch _ {
       panic("the line is valid")
     }
 
@@ -235,7 +236,7 @@ test lateness {
 }
 
 test "a quiet morning has nothing in any section" {
-  logs = fleet.parse(
+  logs = fleet_reader.parse(
     "allowance 1\n{batch_lines("ash", "3PB", days_of(3, 0), drives: 5000, stripe: "6")}"
   ).batches
   policy = Policy { ladder: Ladder.new([6, 14], 3, 0.16), allowance: 1, surprise: 0.03 }

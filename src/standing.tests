@@ -1,8 +1,12 @@
 import time { Date }
+import ./fleet_reader
 import ./helpers { batch_lines, days_of }
 
 fn standing_of(batches: [Text]) -> Standing {
-  loaded = fleet.parse("allowance 1\n{batches.join("")}") catch _ { panic("the file is valid") }
+  loaded = fleet_reader.parse("allowance 1\n{batches.join("")}") catch _ {
+    panic("the file is valid")
+  }
+
   read(loaded.batches, Ladder.new([6, 10, 14], 3, 0.16))
 }
 

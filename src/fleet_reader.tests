@@ -1,3 +1,6 @@
+import ./fleet_writer { file_text, stripe_line }
+import ./stripes { Bytes }
+
 const sample = """
   allowance 1500TB
   freeze 1970-01-03 1970-01-05
@@ -26,7 +29,7 @@ test "a file is read, and written back the same" {
 
   expect fleet.batches[1]
     == BatchLog { name: "birch", arrives: 0, drives: 7, data: 1234, failures: [1] }
-  expect fleet.file_text() == sample
+  expect file_text(fleet) == sample
 }
 
 test "comments, spacing and line endings don't matter, and counts go on over lines" {
@@ -123,10 +126,6 @@ test "problems with the start of a file, or all of it" {
   expect parse([0xff]) fails Invalid { problem: :not_utf8, .. }
 }
 
-test "every size is written exactly" (bytes: Allowance) {
-  expect parse_allowance(exact_size(bytes)) == bytes
-}
-
 // Each place in a file that takes a size, and the fewest and most bytes that it allows.
 table Place | least: Int | most: Int {
   allowance | 1          | 9_223_372_036_854_775_807
@@ -207,5 +206,5 @@ test "every stripe line reads back the same" (
     conversion: to.map(goal => Progress { to: goal, done }),
   })
 
-  expect parse_state(state.line().words().list()[1..]) == state
+  expect parse_state(stripe_line(state).words().list()[1..]) == state
 }

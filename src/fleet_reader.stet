@@ -1,0 +1,174 @@
+// Reads a fleet file, and checks its form. README.md has the format.
+import time { Date, DayNumber }
+import ./curve { Curve, Point }
+import ./fleet { BatchLog, Fleet, Progress, State, Stripe }
+import ./freezes { Freeze }
+import ./history { Drives }
+import ./pace { Allowance }
+import ./sizes
+import ./stripes { DataBytes }
+
+pub table Problem   | message: Str {
+  not_utf8          | "it isn't UTF-8"
+  unknown_line      | "a line has to begin with allowance, freeze, batch, stripe, rates or failures"
+  bad_allowance     | "expected a size of at least 1 byte, as in: allowance 2PB"
+  size_in_bits      | sizes.bits_message
+  second_allowance  | "the allowance was already given"
+  bad_freeze        | "expected a first and a last day, as in: freeze 2024-12-20 2025-01-05"
+  backward_freeze   | "this freeze ends before it begins"
+  bad_batch         | "expected a name, a date, drives and data, as in: batch ash 2020-01-06 5000 30PB"
+  bad_date          | "expected a date, such as 2020-01-06"
+  bad_drives        | "a batch has from 1 to 1,000,000,000 drives"
+  bad_data          | "a batch holds from 1 byte to 1000PB"
+  same_name         | "another batch has this name"
+  outside_batch     | "a batch line has to come first"
+  bad_stripe        | "expected retired or a width, as in: stripe 14 since 2024-09-20 to 10 done 4PB"
+  second_stripe     | "this batch's stripe was already given"
+  bad_rates         | "expected AGE:PERCENT pairs with rising ages, as in: rates 0:4.5 90:1"
+  rate_too_high     | "a rate is at most 36,500%, which is every drive failing in a day"
+  second_rates      | "this batch's rates were already given"
+  bad_count         | "a failure count has to be a whole number, 0 or more"
+  too_many_failures | "more drives fail than the batch has"
+  too_late          | "the counts go past the year 9999"
+  no_counts         | "this batch has no failure counts"
+  no_allowance      | "there's no allowance line"
+  no_batches        | "there's no batch line"
+}
+
+// A problem with the file as a whole has no line. One with a batch as a whole has its name.
+pub data Invalid { line: Int?, problem: Problem, batch: Text? = none }
+
+Invalid is Shown {
+  fn text(self) -> Text {
+    if @line is some(line) { "line {line}: {@problem.message}" } else { @problem.message }
+  }
+}
+
+pub fn parse_allowance(text: Str) -> Allowance? { Allowance.of(try sizes.parse(text)) }
+
+pub fn parse(input: [u8]) -> Fleet {
+  var parser = Parser {}, number = 0
+  unmarked = input.strip_prefix("\u{feff}") else input
+  for line in unmarked.split('\n') {
+    number += 1
+    parser.read_line(line.cut('#').0, number) catch e {
+      problem = match e {
+        Problem(found) => found
+        sizes.InBits(_) => Problem.size_in_bits
+      }
+
+      fail Invalid { line: number, problem }
+    }
+  }
+
+  if parser.batches.first_where(batch => batch.failures.is_empty()) is some(batch) {
+    fail Invalid { line: parser.name_lines.get(batch.name), problem: :no_counts, batch: batch.name }
+  }
+
+  if parser.batches.is_empty() { fail Invalid { line: none, problem: :no_batches } }
+  allowance = parser.allowance else fail Invalid { line: none, problem: :no_allowance }
+  Fleet { allowance, freezes: take parser.freezes, batches: take parser.batches }
+}
+
+type Parser {
+  allowance: Allowance? = none,
+  freezes: List<Freeze> = [],
+  batches: List<BatchLog> = [],
+  name_lines: Map<Text, Int> = Map(),
+  working: Drives = 0,  // The latest batch's drives that haven't failed yet.
+}
+
+fn Parser.read_line(edit self, line: [u8], number: Int) {
+  text = line.utf8() else fail Problem.not_utf8
+  words = text.words().list()
+  keyword = words.first() else return
+  values = words[1..]
+  match keyword {
+    "allowance" => @read_allowance(values)
+    "freeze" => @read_freeze(values)
+    "batch" => @read_batch(values, number)
+    "stripe" => @read_stripe(values)
+    "rates" => @read_rates(values)
+    "failures" => @read_failures(values)
+    else => fail Problem.unknown_line
+  }
+}
+
+fn Parser.read_allowance(edit self, values: [Str]) {
+  if @allowance is not none { fail Problem.second_allowance }
+  [size] = values else fail Problem.bad_allowance
+  allowance = parse_allowance(size) else fail Problem.bad_allowance
+  @allowance = allowance
+}
+
+fn Parser.read_freeze(edit self, values: [Str]) {
+  [from, through] = values else fail Problem.bad_freeze
+  first = Date.parse(from)?.day_number() else fail Problem.bad_date
+  last = Date.parse(through)?.day_number() else fail Problem.bad_date
+  if last < first { fail Problem.backward_freeze }
+  @freezes.push(Freeze { first, last })
+}
+
+fn Parser.read_batch(edit self, values: [Str], number: Int) {
+  [name, date, count, size] = values else fail Problem.bad_batch
+  arrives = Date.parse(date) else fail Problem.bad_date
+  drives = count.parse_digits(10) else fail Problem.bad_drives
+  if drives == 0 { fail Problem.bad_drives }
+  @working = Drives.of(drives) else fail Problem.bad_drives
+  bytes = sizes.parse(size) else fail Problem.bad_data
+  data = DataBytes.of(bytes) else fail Problem.bad_data
+  if @name_lines.has(name) { fail Problem.same_name }
+
+  @name_lines[name] = number
+  @batches.push(BatchLog { name, arrives: arrives.day_number(), drives: @working, data })
+}
+
+fn Parser.read_stripe(edit self, values: [Str]) {
+  edit batch = @batches.last() else fail Problem.outside_batch
+  if batch.state is not none { fail Problem.second_stripe }
+  state = parse_state(values) else fail Problem.bad_stripe
+  batch.state = state
+}
+
+fn parse_state(values: [Str]) -> State? {
+  if values is ["retired"] { return State.retired }
+  var stripe = Stripe { width: try (try values.first()).parse_digits(10) }, rest = values[1..]
+  if rest is ["since", date, ..] {
+    stripe.since = (try Date.parse(date)).day_number()
+    rest = rest[2..]
+  }
+
+  if not rest.is_empty() {
+    ["to", to, "done", size] = rest else return none
+    done = try sizes.parse(size)
+    stripe.conversion = Progress { to: try to.parse_digits(10), done }
+  }
+
+  State.in_service(stripe)
+}
+
+fn Parser.read_rates(edit self, values: [Str]) {
+  edit batch = @batches.last() else fail Problem.outside_batch
+  if batch.rates is not none { fail Problem.second_rates }
+  points = values.map(pair => parse_point(pair) else fail Problem.bad_rates)
+  if points.any(point => point.percent > curve.max_percent) { fail Problem.rate_too_high }
+  rates = Curve.of_points(points) else fail Problem.bad_rates
+  batch.rates = rates
+}
+
+fn parse_point(pair: Str) -> Point? {
+  (age, percent) = pair.cut(':')
+  Point { age: try Size.of(try age.parse_digits(10)), percent: try (try percent).to_float() }
+}
+
+fn Parser.read_failures(edit self, values: [Str]) {
+  edit batch = @batches.last() else fail Problem.outside_batch
+  for value in values {
+    count = value.parse_digits(10) else fail Problem.bad_count
+    if count > @working { fail Problem.too_many_failures }
+    @working -= count
+    batch.failures.push(count)
+  }
+
+  if DayNumber.of(batch.retires() - 1) is none and not values.is_empty() { fail Problem.too_late }
+}
