@@ -35,18 +35,25 @@ pub table Problem   | message: Str {
   no_batches        | "there's no batch line"
 }
 
-// A problem with the file as a whole has no line. One with a batch as a whole has its name.
-pub data Invalid { line: Int?, problem: Problem, batch: Text? = none }
+pub type Location = whole_file | line(Int) | batch(name: Text)
+pub data Invalid { location: Location, problem: Problem }
 
 Invalid is Shown {
   fn text(self) -> Text {
-    if @line is some(line) { "line {line}: {@problem.message}" } else { @problem.message }
+    match @location {
+      :whole_file => @problem.message
+      :line(number) => "line {number}: {@problem.message}"
+      :batch(name) => "batch {name}: {@problem.message}"
+    }
   }
 }
 
+// How to point to a batch that has a problem as a whole, and not on any one of its lines.
+pub type Citation = by_line | by_name
+
 pub fn parse_allowance(text: Str) -> Allowance? { Allowance.of(try sizes.parse(text)) }
 
-pub fn parse(input: [u8]) -> Fleet {
+pub fn parse(input: [u8], citation: Citation = :by_line) -> Fleet {
   var parser = Parser {}, number = 0
   unmarked = input.strip_prefix("\u{feff}") else input
   for line in unmarked.split('\n') {
@@ -57,16 +64,16 @@ pub fn parse(input: [u8]) -> Fleet {
         sizes.InBits(_) => Problem.size_in_bits
       }
 
-      fail Invalid { line: number, problem }
+      fail Invalid { location: :line(number), problem }
     }
   }
 
   if parser.batches.first_where(batch => batch.failures.is_empty()) is some(batch) {
-    fail Invalid { line: parser.name_lines.get(batch.name), problem: :no_counts, batch: batch.name }
+    fail Invalid { location: parser.location_of(batch.name, citation), problem: :no_counts }
   }
 
-  if parser.batches.is_empty() { fail Invalid { line: none, problem: :no_batches } }
-  allowance = parser.allowance else fail Invalid { line: none, problem: :no_allowance }
+  if parser.batches.is_empty() { fail Invalid { location: :whole_file, problem: :no_batches } }
+  allowance = parser.allowance else fail Invalid { location: :whole_file, problem: :no_allowance }
   Fleet { allowance, freezes: take parser.freezes, batches: take parser.batches }
 }
 
@@ -76,6 +83,13 @@ type Parser {
   batches: List<BatchLog> = [],
   name_lines: Map<Text, Int> = Map(),
   working: Drives = 0,  // The latest batch's drives that haven't failed yet.
+}
+
+fn Parser.location_of(self, name: Str, citation: Citation) -> Location {
+  match citation {
+    :by_line => :line(@name_lines.get(name) else panic("the batch has been read"))
+    :by_name => :batch(name)
+  }
 }
 
 fn Parser.read_line(edit self, line: [u8], number: Int) {

@@ -54,7 +54,7 @@ test "a freeze can be anywhere, and doesn't end a batch" {
 // The lines come after a valid file of three lines.
 fn problem_after(lines: Str) -> Problem? {
   _ = parse("allowance 1\nbatch a 9999-12-29 5 1\nfailures 1\n{lines}") catch invalid {
-    expect invalid.line == 3 + lines.lines().size
+    expect invalid.location == Location.line(3 + lines.lines().size)
     return invalid.problem
   }
 
@@ -111,7 +111,7 @@ test problem_after {
 }
 
 test "problems with the start of a file, or all of it" {
-  expect parse("") fails Invalid { line: none, problem: :no_batches, batch: none }
+  expect parse("") fails Invalid { location: :whole_file, problem: :no_batches }
   expect parse("batch a 2020-01-01 5 1\nfailures 0") fails Invalid { problem: :no_allowance, .. }
   expect parse(each("allowance 0", "allowance", "allowance lots")) fails Invalid {
     problem: :bad_allowance,
@@ -124,6 +124,12 @@ test "problems with the start of a file, or all of it" {
   }
 
   expect parse([0xff]) fails Invalid { problem: :not_utf8, .. }
+}
+
+test "a batch with no counts is cited as the caller asks, even if the allowance is missing too" {
+  file = "\nbatch ash 2020-01-01 5 1\nstripe retired"
+  expect parse(file, :by_line) fails Invalid { location: :line(2), problem: :no_counts }
+  expect parse(file, :by_name) fails Invalid { location: :batch("ash"), problem: :no_counts }
 }
 
 // Each place in a file that takes a size, and the fewest and most bytes that it allows.
@@ -177,7 +183,7 @@ test "wherever a size is, it's read to the byte within its limits, and refused i
 
 fn is_refused_as_bits(place: Place, size: Str) -> Bool {
   _ = place.read(size) catch invalid {
-    return invalid.line == Int(place) + 1 and invalid.text().contains("bits")
+    return invalid.location == Location.line(Int(place) + 1) and invalid.text().contains("bits")
   }
 
   false

@@ -3,7 +3,7 @@ import cli
 import io
 import system
 import ./fleet { BatchLog }
-import ./fleet_reader
+import ./fleet_reader { Citation }
 import ./fleet_writer
 import ./freezes { Freezes }
 import ./make_up { BatchCount, Years }
@@ -69,11 +69,11 @@ fn read_allowance(size: Str) -> Allowance {
     else fail cli.invalid("parity", "--allowance has to be a size of at least 1 byte, as in 2PB")
 }
 
-fn load(file: cli.FileOrDash?, options: Rules) -> (List<BatchLog>, Policy) {
+fn load(file: cli.FileOrDash?, options: Rules, citation: Citation) -> (List<BatchLog>, Policy) {
   widths = parse_widths(options.widths)
     else fail cli.invalid("parity", "--widths has to be numbers from 1 to 250, as in 6,10,20")
   allowance = options.allowance.map(size => read_allowance(size))
-  loaded = fleet_reader.parse(io.reader_or_stdin(file?.path()).read_all())
+  loaded = fleet_reader.parse(io.reader_or_stdin(file?.path()).read_all(), citation)
   policy = Policy {
     ladder: Ladder.new(widths, options.parity, options.target / 100.0),
     allowance: allowance else loaded.allowance,
@@ -90,20 +90,14 @@ fn run_make_up(options: MakeUp) -> Text {
 }
 
 fn run_replay(file: cli.FileOrDash?, rules: Rules, options: Replay) -> Text {
-  (logs, policy) = load(file, rules)
+  (logs, policy) = load(file, rules, :by_line)
   outcome = replay.replay(logs, policy)
   if options.daily { report.daily(outcome) } else { report.report(logs, policy, outcome) }
 }
 
 fn run_plan(file: cli.FileOrDash?, rules: Rules) -> Text {
-  (logs, policy) = load(file, rules) catch fleet_reader.Invalid {
-    problem: :no_counts,
-    batch: some(name),
-    ..,
-  } {
-    fail standing.Refusal.flawed(name, :no_counts)
-  }
-
+  // Plan names the batch in each of its refusals, so the reader does too.
+  (logs, policy) = load(file, rules, :by_name)
   plan_report.report(logs, policy, morning.plan(logs, policy))
 }
 

@@ -11,7 +11,6 @@ pub data Standing { today: Int, batches: List<Batch> }
 
 pub table Flaw  | message: Str {
   no_stripe     | "this batch has no stripe line"
-  no_counts     | "this batch has no failure counts"
   counts_stop   | "this batch's counts stop before another's in service"
   unknown_width | "a width in its stripe line isn't in --widths"
   same_width    | "`to` is the width that it already has"
