@@ -6,13 +6,13 @@ import ./freezes { Freeze }
 import ./history { Drives }
 import ./pace { Allowance }
 import ./sizes
-import ./stripes { DataBytes }
+import ./stripes { Bytes, DataBytes }
 
 pub table Problem   | message: Str {
   not_utf8          | "it isn't UTF-8"
   unknown_line      | "a line has to begin with allowance, freeze, batch, stripe, rates or failures"
   bad_allowance     | "expected a size of at least 1 byte, as in: allowance 2PB"
-  size_in_bits      | sizes.bits_message
+  size_in_bits      | "a small b means bits, so give this size in bytes, as in 2PB"
   second_allowance  | "the allowance was already given"
   bad_freeze        | "expected a first and a last day, as in: freeze 2024-12-20 2025-01-05"
   backward_freeze   | "this freeze ends before it begins"
@@ -51,19 +51,12 @@ Invalid is Shown {
 // How to point to a batch that has a problem as a whole, and not on any one of its lines.
 pub type Citation = by_line | by_name
 
-pub fn parse_allowance(text: Str) -> Allowance? { Allowance.of(try sizes.parse(text)) }
-
 pub fn parse(input: [u8], citation: Citation = :by_line) -> Fleet {
   var parser = Parser {}, number = 0
   unmarked = input.strip_prefix("\u{feff}") else input
   for line in unmarked.split('\n') {
     number += 1
-    parser.read_line(line.cut('#').0, number) catch e {
-      problem = match e {
-        Problem(found) => found
-        sizes.InBits(_) => Problem.size_in_bits
-      }
-
+    parser.read_line(line.cut('#').0, number) catch problem {
       fail Invalid { location: :line(number), problem }
     }
   }
@@ -111,8 +104,20 @@ fn Parser.read_line(edit self, line: [u8], number: Int) {
 fn Parser.read_allowance(edit self, values: [Str]) {
   if @allowance is not none { fail Problem.second_allowance }
   [size] = values else fail Problem.bad_allowance
-  allowance = parse_allowance(size) else fail Problem.bad_allowance
-  @allowance = allowance
+  @allowance = parse_allowance(size)
+}
+
+pub fn parse_allowance(text: Str) -> Allowance {
+  Allowance.of(parse_size(text, if_unreadable: :bad_allowance)) else fail Problem.bad_allowance
+}
+
+fn parse_size(text: Str, if_unreadable: Problem) -> Bytes {
+  sizes.parse(text) catch reason {
+    fail match reason {
+      :in_bits => Problem.size_in_bits
+      :unreadable => if_unreadable
+    }
+  }
 }
 
 fn Parser.read_freeze(edit self, values: [Str]) {
@@ -129,8 +134,7 @@ fn Parser.read_batch(edit self, values: [Str], number: Int) {
   drives = count.parse_digits(10) else fail Problem.bad_drives
   if drives == 0 { fail Problem.bad_drives }
   @working = Drives.of(drives) else fail Problem.bad_drives
-  bytes = sizes.parse(size) else fail Problem.bad_data
-  data = DataBytes.of(bytes) else fail Problem.bad_data
+  data = DataBytes.of(parse_size(size, if_unreadable: :bad_data)) else fail Problem.bad_data
   if @name_lines.has(name) { fail Problem.same_name }
 
   @name_lines[name] = number
@@ -140,25 +144,27 @@ fn Parser.read_batch(edit self, values: [Str], number: Int) {
 fn Parser.read_stripe(edit self, values: [Str]) {
   edit batch = @batches.last() else fail Problem.outside_batch
   if batch.state is not none { fail Problem.second_stripe }
-  state = parse_state(values) else fail Problem.bad_stripe
-  batch.state = state
+  batch.state = parse_state(values)
 }
 
-fn parse_state(values: [Str]) -> State? {
-  if values is ["retired"] { return State.retired }
-  var stripe = Stripe { width: try (try values.first()).parse_digits(10) }, rest = values[1..]
+fn parse_state(values: [Str]) -> State {
+  if values is ["retired"] { return :retired }
+  width = values.first()?.parse_digits(10) else fail Problem.bad_stripe
+  var stripe = Stripe { width }, rest = values[1..]
   if rest is ["since", date, ..] {
-    stripe.since = (try Date.parse(date)).day_number()
+    since = Date.parse(date) else fail Problem.bad_stripe
+    stripe.since = since.day_number()
     rest = rest[2..]
   }
 
   if not rest.is_empty() {
-    ["to", to, "done", size] = rest else return none
-    done = try sizes.parse(size)
-    stripe.conversion = Progress { to: try to.parse_digits(10), done }
+    ["to", digits, "done", size] = rest else fail Problem.bad_stripe
+    done = parse_size(size, if_unreadable: :bad_stripe)
+    to = digits.parse_digits(10) else fail Problem.bad_stripe
+    stripe.conversion = Progress { to, done }
   }
 
-  State.in_service(stripe)
+  :in_service(stripe)
 }
 
 fn Parser.read_rates(edit self, values: [Str]) {

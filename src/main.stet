@@ -13,7 +13,6 @@ import ./plan_report
 import ./planner { Policy }
 import ./replay
 import ./report
-import ./sizes
 import ./standing
 import ./stripes { Ladder, ParityPieces, Width }
 
@@ -61,12 +60,12 @@ fn parse_widths(list: Str) -> List<Width>? {
 }
 
 fn read_allowance(size: Str) -> Allowance {
-  allowance = fleet_reader.parse_allowance(size) catch _ {
-    fail cli.invalid("parity", "--allowance: {sizes.bits_message}")
+  fleet_reader.parse_allowance(size) catch problem {
+    fail cli.invalid("parity", match problem {
+      :size_in_bits => "--allowance: {problem.message}"
+      else => "--allowance has to be a size of at least 1 byte, as in 2PB"
+    })
   }
-
-  allowance
-    else fail cli.invalid("parity", "--allowance has to be a size of at least 1 byte, as in 2PB")
 }
 
 fn load(file: cli.FileOrDash?, options: Rules, citation: Citation) -> (List<BatchLog>, Policy) {

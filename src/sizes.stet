@@ -5,14 +5,16 @@ import ./stripes { Bytes }
 const exabyte = 1_000_000_000_000_000_000
 const exbibyte = 1 << 60
 
-// The size ends in a small b.
-pub data InBits {}
+// A size is `in_bits` if it ends in a small b, and `unreadable` if it isn't a size at all or is too
+// large for an Int.
+pub type BadSize = in_bits | unreadable
 
-pub const bits_message = "a small b means bits, so give this size in bytes, as in 2PB"
+pub fn parse(text: Str) -> Bytes {
+  if text.ends_with("b") { fail BadSize.in_bits }
+  in_bytes(text) else fail BadSize.unreadable
+}
 
-// Returns none if the text isn't a size, or is too large for an Int.
-pub fn parse(text: Str) -> Bytes? {
-  if text.ends_with("b") { fail InBits {} }
+fn in_bytes(text: Str) -> Bytes? {
   lower = text.lower_ascii()
   if lower.strip_suffix("eb") is some(number) { return exabytes(number) }
   if lower.strip_suffix("eib") is some(number) {
@@ -29,7 +31,7 @@ fn exabytes(number: Str) -> Bytes? {
   try SizeBase.decimal.parse_size("{digits}e{i128(exponent) + 3}PB")
 }
 
-test parse {
+test in_bytes {
   "1EB"                     => exabyte
   "1 EiB"                   => exbibyte
   "0.000000000000000001EB"  => 1
@@ -44,3 +46,7 @@ test parse {
   "10gB"                    => 10_000_000_000
   "1E3"                     => 1000
 }
+
+expect parse("10GB") == 10_000_000_000
+expect parse("10Gb") fails BadSize.in_bits
+expect parse("lots") fails BadSize.unreadable
