@@ -5,7 +5,7 @@ part proofs/fleet
 import time { DayNumber }
 import ./curve { Curve }
 import ./freezes { Freeze }
-import ./history { Drives }
+import ./history { Drives, History }
 import ./pace { Allowance }
 import ./stripes { Bytes, DataBytes }
 
@@ -33,6 +33,15 @@ pub data BatchLog {
 
 // The day after its last.
 pub fn BatchLog.retires(self) -> Int { @arrives + @failures.size }
+
+// The history that all of its counts add up to.
+pub fn BatchLog.history(self) -> History {
+  claim is_history_of(result, self, @failures.size)
+
+  var history = History.new(@drives)
+  for failures in @failures { history.record(failures) }
+  history
+}
 
 // What its stripe line says, if that has it in service.
 pub fn BatchLog.stripe(self) -> Stripe? {

@@ -1,14 +1,16 @@
 // Compares the whole of a replay's outcome with a plain version's, to the byte. The plain version
-// asks the real planner what to do, and the audit for its estimates, but works out the rest by
+// asks the real planner what to do, and hindsight for its estimates, but works out the rest by
 // itself, so keep it apart from the code.
-import ./audit
+import ./audit { Cause, Lapse }
 import ./calendar { Ending, Entry }
 import ./drawn_fleets { any_fleet, bursty_fleet, frozen_fleet, jolted_fleet, wrecked_fleet }
 import ./fleet { BatchLog }
 import ./forecast
+import ./helpers { history_of }
+import ./hindsight
 import ./planner { Policy }
 import ./pool { Batch, Order }
-import ./replay { Day, Lapse, Outcome, Score }
+import ./replay { Day, Outcome, Score }
 import ./schedule { Space }
 import ./stripes { Traffic }
 
@@ -99,7 +101,7 @@ fn plain_space(calendar: [Entry], id: Size, log: BatchLog, policy: Policy) -> Sp
   }
 }
 
-// Joins single days below the target into runs.
+// Joins single days below the target into runs. Drives are only blamed if no day's rate is.
 fn joined(days: [Lapse]) -> List<Lapse> {
   var runs = List<Lapse>()
   for at, day in days {
@@ -110,6 +112,7 @@ fn joined(days: [Lapse]) -> List<Lapse> {
     edit run = runs[runs.size - 1]
     run.days += 1
     run.worst_rate = max(run.worst_rate, day.worst_rate)
+    if day.cause != :too_few_drives { run.cause = day.cause }
   }
 
   runs
@@ -124,9 +127,15 @@ fn plain_rate(log: BatchLog, age: Size, estimate: F64, width: Int, policy: Polic
   F64(log.failures[age]) / (F64(working) / 365.0)
 }
 
+// Why a day was below the target, given that it was.
+fn plain_cause(log: BatchLog, rate: F64, width: Int, policy: Policy) -> Cause {
+  if rate <= policy.ladder.tolerance(width) { return :too_few_drives }
+  if log.rates is none { :estimated_rate } else { :true_rate }
+}
+
 // Every batch has to be in service only between days 0 and 999.
 fn plain_replay(logs: [BatchLog], policy: Policy) -> Outcome {
-  estimates = logs.map(log => audit.actual_rates(log))
+  estimates = logs.map(log => hindsight.estimates(history_of(log.drives, log.failures)))
   var outcome = Outcome { scores: List.filled(logs.size, Score {}) }
   var batches = List<Batch>()  // These are only for the planner to look at.
   for today in 0..1000 {
@@ -149,7 +158,8 @@ fn plain_replay(logs: [BatchLog], policy: Policy) -> Outcome {
       working = log.drives - log.failures[..age].sum(count => Int(count))
       edit score = outcome.scores[batch.id]
       if rate > policy.ladder.tolerance(width) or working < width + policy.ladder.parity {
-        score.lapses.push(Lapse { first_day: today, days: 1, width, worst_rate: rate })
+        cause = plain_cause(log, rate, width, policy)
+        score.lapses.push(Lapse { first_day: today, days: 1, width, worst_rate: rate, cause })
         day.batches_below_target += 1
       }
 

@@ -62,7 +62,7 @@ spec fn is_safe(step: Step, logs: [BatchLog], parity: Int) -> Bool {
 spec fn heeds_jumps(step: Step, logs: [BatchLog], policy: Policy) -> Bool {
   log = logs.get(step.batch) else return false
   if step.bytes > 0 and step.goal > step.before.width {
-    if standing.history_in(log) returns history { policy.allows_widening(history, step.goal) }
+    if log.history() returns history { policy.allows_widening(history, step.goal) }
   }
 }
 

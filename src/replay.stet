@@ -1,18 +1,15 @@
 // Replays a fleet one day at a time: tells the schedule each day's failures once that day is over,
-// and judges how well the batches were protected.
+// and has the audit judge how well the batches were protected.
 part no_foresight
 
 import time { DayNumber }
-import ./audit
+import ./audit { Audit, Lapse }
 import ./calendar { Entry }
 import ./fleet { BatchLog }
 import ./planner { Policy }
 import ./pool { Batch }
 import ./schedule { Arrival, News, Schedule, Space }
-import ./stripes { Traffic, Width }
-
-// Days in a row that a batch spent below the target, on one width.
-pub data Lapse { first_day: DayNumber, days: Int, width: Width, worst_rate: F64 }
+import ./stripes { Traffic }
 
 pub data Score { space: Space = Space {}, lapses: List<Lapse> = [] }
 
@@ -57,7 +54,7 @@ pub fn replay(logs: [BatchLog], policy: Policy) -> Outcome {
   claim is_replay(result, logs, policy)
 
   var schedule = Schedule.new(arrivals_in(logs), policy), days = List<Day>()
-  var judge = Judge { rates: List.filled(logs.size, []), scores: List.filled(logs.size, Score {}) }
+  var audit = Audit.new(logs.size)
   while not schedule.batches.is_empty() {
     invariant identical(schedule.policy, policy)
     invariant schedule_after(logs, policy, days.size) is some(now) and identical(now, schedule)
@@ -79,14 +76,15 @@ pub fn replay(logs: [BatchLog], policy: Policy) -> Outcome {
       number: schedule.today,
       traffic: schedule.work.traffic,
       space: schedule.work.space,
-      batches_below_target: judge.count_below_target(schedule, logs),
+      batches_below_target: audit.judge_day(schedule, logs),
     })
 
     schedule.next_day(news_of(schedule.batches, logs))
   }
 
-  for id, space in schedule.spaces { judge.scores[id].space = space }
-  Outcome { days, calendar: schedule.calendar.entries, scores: take judge.scores }
+  scores =
+    List.filled_by(logs.size, id => Score { space: schedule.spaces[id], lapses: audit.lapses[id] })
+  Outcome { days, calendar: schedule.calendar.entries, scores }
 }
 
 spec fn is_still_if_frozen(day: Day, policy: Policy) -> Bool {
@@ -135,44 +133,4 @@ fn news_of(batches: [Batch], logs: [BatchLog]) -> List<News> {
     age = batch.history.age()
     News { failures: failures[age], is_last_day: age + 1 == failures.size }
   })
-}
-
-// Each list has an item for each batch in the fleet.
-type Judge {
-  rates: List<List<F64>>,  // While it's in service, its actual failure rate at each age.
-  scores: List<Score>,
-}
-
-// Notes each batch that's below the target today, and returns how many there are.
-fn Judge.count_below_target(edit self, schedule: Schedule, logs: [BatchLog]) -> Int {
-  ladder = schedule.policy.ladder
-  var count = 0
-  for at, batch in schedule.batches {
-    edit rates = @rates[batch.id]
-    age = batch.history.age()
-    if age == 0 { rates = audit.actual_rates(logs[batch.id]) }
-
-    width = schedule.work.widths[at]
-    rate = audit.judged_rate(logs[batch.id], batch.history, rates[age], ladder.tolerance(width))
-    if audit.is_below_target(ladder, width, rate, batch.history.working) {
-      @scores[batch.id].add_lapse(schedule.today, width, rate)
-      count += 1
-    }
-
-    if age + 1 == rates.size { rates = [] }
-  }
-
-  count
-}
-
-fn Score.add_lapse(edit self, today: DayNumber, width: Width, rate: F64) {
-  if edit @lapses.last() is some(last)
-      and last.first_day + last.days == today
-      and last.width == width {
-    last.days += 1
-    last.worst_rate = max(last.worst_rate, rate)
-    return
-  }
-
-  @lapses.push(Lapse { first_day: today, days: 1, width, worst_rate: rate })
 }

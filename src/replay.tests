@@ -22,7 +22,7 @@ test "a widening and a shock, worked by hand" {
   expect outcome.calendar.all(entry => entry.ending == :finished)
   expect outcome.days[89..94].map(day => day.space.stored / terabyte) == [90, 93, 96, 69, 69]
   expect outcome.scores[0].lapses
-    == [Lapse { first_day: 1120, days: 5, width: 20, worst_rate: 0.1 }]
+    == [Lapse { first_day: 1120, days: 5, width: 20, worst_rate: 0.1, cause: :true_rate }]
   expect outcome.days.count(day => day.batches_below_target == 1) == 5
   expect outcome.scores[0].space.baseline == 150 * 90 * terabyte
 }

@@ -1,5 +1,6 @@
 // Puts a replay's outcome into words and tables.
 import unicode
+import ./audit { Cause }
 import ./calendar { Entry }
 import ./fleet { BatchLog }
 import ./planner { Policy }
@@ -94,14 +95,6 @@ fn lapses_table(logs: [BatchLog], ladder: Ladder, outcome: Outcome) -> Text {
   var rows: List<List<Text>> = [["start", "end", "batch", "days", "stripe", "worst rate", "note"]]
   for at, log in logs {
     for lapse in outcome.scores[at].lapses {
-      note = if lapse.worst_rate <= ladder.tolerance(lapse.width) {
-        "fewer drives than pieces"
-      } else if log.rates is none {
-        "rate estimated in hindsight"
-      } else {
-        ""
-      }
-
       rows.push([
         date(lapse.first_day),
         date(lapse.first_day + lapse.days - 1),
@@ -109,13 +102,19 @@ fn lapses_table(logs: [BatchLog], ladder: Ladder, outcome: Outcome) -> Text {
         lapse.days.with_commas(),
         stripe(ladder, lapse.width),
         rate(lapse.worst_rate),
-        note,
+        cause_note(lapse.cause),
       ])
     }
   }
 
   if rows.size == 1 { return "none\n" }
   unicode.format_table(rows, [:left, :left, :left, :right, :right, :right])
+}
+
+table cause_note(cause: Cause) -> Str {
+  :true_rate      => ""
+  :estimated_rate => "rate estimated in hindsight"
+  :too_few_drives => "fewer drives than pieces"
 }
 
 fn summary(logs: [BatchLog], policy: Policy, outcome: Outcome) -> Text {

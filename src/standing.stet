@@ -1,7 +1,6 @@
 // The fleet as its stripe lines and counts say that it stands this morning. Nothing is guessed, so
 // a line that's missing or makes no sense for its batch is refused.
 import ./fleet { BatchLog, Stripe }
-import ./history { History }
 import ./pool { Batch, Conversion }
 import ./stripes { Ladder, Width }
 
@@ -34,8 +33,8 @@ Refusal is Shown {
 pub spec fn is_as_stated(batch: Batch, logs: [BatchLog], parity: Int) -> Bool {
   log = logs.get(batch.id) else return false
   some(:in_service(stripe)) = log.state else return false
-  is_history_of(batch.history, log, log.failures.size)
-    and (if history_in(log) returns history { identical(batch.history, history) })
+  fleet.is_history_of(batch.history, log, log.failures.size)
+    and (if log.history() returns history { identical(batch.history, history) })
     and batch.data == log.data
     and batch.parity == parity
     and batch.width == stripe.width
@@ -46,12 +45,6 @@ pub spec fn is_as_stated(batch: Batch, logs: [BatchLog], parity: Int) -> Bool {
         stated.to > stripe.width and not batch.history.is_enough()
       }
     }
-}
-
-spec fn is_history_of(history: History, log: BatchLog, age: Int) -> Bool {
-  history.age() == age
-    and history.working == fleet.working(log, age)
-    and history.drive_days() == fleet.drive_days(log, age)
 }
 
 pub fn read(logs: [BatchLog], ladder: Ladder) -> Standing {
@@ -97,18 +90,10 @@ fn resume(id: Size, log: BatchLog, stripe: Stripe, ladder: Ladder, today: Int) -
   }
 
   converted_at = stripe.since.map(day => day - log.arrives)
-  Batch.resume(id, history_in(log), log.data, width, ladder.parity, converted_at, begun)
+  Batch.resume(id, log.history(), log.data, width, ladder.parity, converted_at, begun)
 }
 
 fn width_on(ladder: Ladder, stated: Int) -> Width {
   rung = ladder.rungs.first_where(each => each.width == stated) else fail Flaw.unknown_width
   rung.width
-}
-
-pub fn history_in(log: BatchLog) -> History {
-  claim is_history_of(result, log, log.failures.size)
-
-  var history = History.new(log.drives)
-  for failures in log.failures { history.record(failures) }
-  history
 }

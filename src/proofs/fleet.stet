@@ -9,3 +9,9 @@ pub spec fn working(log: BatchLog, age: Int) -> Int {
 pub spec fn drive_days(log: BatchLog, age: Int) -> Int {
   if age <= 0 { 0 } else { drive_days(log, age - 1) + working(log, age - 1) }
 }
+
+pub spec fn is_history_of(history: History, log: BatchLog, age: Int) -> Bool {
+  history.age() == age
+    and history.working == working(log, age)
+    and history.drive_days() == drive_days(log, age)
+}
