@@ -5,11 +5,11 @@ import time { DayNumber }
 import ./forecast
 import ./freezes { Freezes }
 import ./planner { Policy }
-import ./pool { Batch }
+import ./pool { Batch, Drop }
 import ./stripes { Traffic, Width }
 
-// A conversion is `abandoned` when the forecast turns against it.
-pub type Ending = finished | abandoned | too_few_drives | retired
+// A conversion ends as `retired` if its batch leaves service first.
+pub type Ending = finished | dropped(Drop) | retired
 
 // One conversion. `batch` is a position in the fleet.
 pub data Entry {
@@ -187,8 +187,8 @@ pub fn Calendar.note(
   }
 
   to = batch.goal()
-  if @open[batch.id] is some(at) and @entries[at].to != to {
-    @end(batch.id, if batch.fits(@entries[at].to) { :abandoned } else { :too_few_drives })
+  if @open[batch.id] is some(at) and batch.drop_of(@entries[at].to) is some(reason) {
+    @end(batch.id, :dropped(reason))
   }
 
   if batch.traffic.total() == 0 { return }

@@ -1,5 +1,6 @@
 // Helpers that the tests of several modules share.
 import time { Date }
+import ./calendar { Ending }
 import ./fleet { BatchLog }
 import ./history { Drives, History }
 import ./pace { Allowance }
@@ -8,6 +9,14 @@ import ./stripes { DataBytes, Ladder }
 
 pub const terabyte = 1_000_000_000_000
 pub const petabyte = 1000 * terabyte
+
+// Only a plan can drop a conversion for too little history, since a replay would never begin it.
+pub const replay_endings: List<Ending> = [
+  :finished,
+  :dropped(:forecast_worsened),
+  :dropped(:too_few_drives),
+  :retired,
+]
 
 // These widths can stand 16%, 7.07% and 2.24% a year.
 pub fn policy_with(allowance: Allowance) -> Policy {

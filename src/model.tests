@@ -6,7 +6,7 @@ import ./calendar { Ending, Entry }
 import ./drawn_fleets { any_fleet, bursty_fleet, frozen_fleet, jolted_fleet, wrecked_fleet }
 import ./fleet { BatchLog }
 import ./forecast
-import ./helpers { history_of }
+import ./helpers { history_of, replay_endings }
 import ./hindsight
 import ./planner { Policy }
 import ./pool { Batch, Order }
@@ -57,9 +57,9 @@ fn plain_work(
   for edit entry in calendar {
     if entry.batch != batch.id or entry.ending is not none { continue }
     if working < entry.to + policy.ladder.parity {
-      entry.ending = :too_few_drives
+      entry.ending = :dropped(:too_few_drives)
     } else if entry.to != order.goal {
-      entry.ending = :abandoned
+      entry.ending = :dropped(:forecast_worsened)
     }
   }
 
@@ -223,10 +223,10 @@ test "a replay agrees with the plain version on every kind of conversion and lap
   outcomes = List.filled_by(60, seed => compare(any_fleet(seed)))
     + List.filled_by(60, seed => compare(wrecked_fleet(seed)))
   entries = outcomes.flat_map(outcome => outcome.calendar)
-  for ending in Ending.all {
+  for ending in replay_endings {
     expect entries.any(entry => entry.ending == ending and entry.to > entry.from)
     expect entries.any(entry => entry.ending == ending and entry.to < entry.from)
-      == (ending != :abandoned)
+      == (ending != :dropped(:forecast_worsened))
   }
 
   expect outcomes.any(outcome => outcome.days.any(day => day.batches_below_target > 1))
@@ -239,7 +239,7 @@ test "a replay agrees with the plain version however a conversion ends after a f
     compare(fleet).calendar.filter(entry => fleet.1.freezes.is_frozen(entry.last_day + 1))
   })
 
-  for ending in Ending.all { expect paused.any(entry => entry.ending == ending) }
+  for ending in replay_endings { expect paused.any(entry => entry.ending == ending) }
 }
 
 test "a replay agrees with the plain version whether a paused widening finishes or is abandoned" {
@@ -253,7 +253,9 @@ test "a replay agrees with the plain version whether a paused widening finishes 
     })
   })
 
-  for ending in [Ending.finished, :abandoned] { expect paused.any(entry => entry.ending == ending) }
+  for ending in [Ending.finished, :dropped(:forecast_worsened)] {
+    expect paused.any(entry => entry.ending == ending)
+  }
 }
 
 test "a replay agrees with the plain version on bursts that are judged in hindsight" (seed: Int) {

@@ -3,13 +3,10 @@
 import ./fleet { BatchLog, Progress, State, Stripe }
 import ./forecast
 import ./planner { Policy }
-import ./pool { Batch }
+import ./pool { Batch, Drop }
 import ./standing
 import ./stripes { Width }
 import ./timetable { Timetable }
-
-// Why a conversion that was under way goes no further.
-pub type Drop = too_few_drives | too_little_history | forecast_worsened
 
 // Today's work on one batch, which is a position in the file. If it has none, `goal` is the width
 // that it already has.
@@ -101,7 +98,7 @@ fn step_of(batch: Batch, log: BatchLog, today: Int, policy: Policy) -> Step {
   Step {
     batch: batch.id,
     before,
-    dropped: drop_of(batch, before),
+    dropped: if before.conversion is some(work) { batch.drop_of(work.to) } else { none },
     goal: batch.goal(),
     bytes: batch.traffic.total(),
     days_in_hand: policy.days_safe(batch, outlook, before.width),
@@ -111,11 +108,4 @@ fn step_of(batch: Batch, log: BatchLog, today: Int, policy: Policy) -> Step {
       conversion: batch.conversion.map(work => Progress { to: work.to, done: work.done }),
     },
   }
-}
-
-fn drop_of(batch: Batch, before: Stripe) -> Drop? {
-  work = try before.conversion
-  if work.to == batch.goal() { return none }
-  if not batch.fits(work.to) { return :too_few_drives }
-  if batch.history.is_enough() { :forecast_worsened } else { :too_little_history }
 }

@@ -2,7 +2,7 @@
 import unicode
 import ./fleet { BatchLog, State }
 import ./fleet_writer
-import ./morning { Drop, Plan, Step }
+import ./morning { Plan, Step }
 import ./planner { Policy }
 import ./stripes { Ladder }
 import ./timetable { Trouble }
@@ -25,7 +25,7 @@ fn orders_table(logs: [BatchLog], ladder: Ladder, steps: [Step]) -> Text {
     name = logs[step.batch].name
     from = stripe(ladder, step.before.width)
     if step.before.conversion is some(work) and step.dropped is some(reason) {
-      rows.push([name, from, stripe(ladder, work.to), "0", drop_note(reason)])
+      rows.push([name, from, stripe(ladder, work.to), "0", wording.drop_note(reason)])
     }
 
     if step.goal != step.before.width {
@@ -35,12 +35,6 @@ fn orders_table(logs: [BatchLog], ladder: Ladder, steps: [Step]) -> Text {
 
   if rows.size == 1 { return "none\n" }
   unicode.format_table(rows, [:left, :right, :right, :right])
-}
-
-table drop_note(reason: Drop) -> Str {
-  :too_few_drives     => wording.too_few_drives
-  :too_little_history => "abandoned: too little history"
-  :forecast_worsened  => wording.forecast_worsened
 }
 
 fn work_note(step: Step) -> Text {

@@ -1,9 +1,9 @@
-import ./calendar { Ending, Entry }
+import ./calendar { Entry }
 import ./drawn_fleets
 import ./fleet { Progress, Stripe }
 import ./fleet_reader
 import ./freezes { Freeze, Freezes }
-import ./helpers { Extreme, Share, batch_lines, days_of, rows_of }
+import ./helpers { Extreme, Share, batch_lines, days_of, replay_endings, rows_of }
 import ./model
 import ./pace { Allowance }
 import ./replay
@@ -95,8 +95,9 @@ fn job_of(entry: Entry, logs: [BatchLog], ladder: Ladder) -> Job {
     last_day: entry.last_day,
     bytes: entry.traffic.total(),
     note: match entry.ending else panic("it has ended") {
-      :abandoned => "abandoned: the forecast worsened"
-      :too_few_drives => "abandoned: too few drives"
+      :dropped(:forecast_worsened) => "abandoned: the forecast worsened"
+      :dropped(:too_few_drives) => "abandoned: too few drives"
+      :dropped(:too_little_history) => panic("a replay begins no conversion that early")
       :finished | :retired => wording.purpose(entry.from, entry.to, entry.days_in_hand)
     },
     is_over: entry.ending != :retired,
@@ -144,10 +145,10 @@ test "following plan agrees with replay on every kind of conversion" {
         + expect_same_as_replay(drawn_fleets.tied_fleet(seed))
     })
     .flat_map(calendar => calendar)
-  for ending in Ending.all {
+  for ending in replay_endings {
     expect entries.any(entry => entry.ending == ending and entry.to > entry.from)
     expect entries.any(entry => entry.ending == ending and entry.to < entry.from)
-      == (ending != :abandoned)
+      == (ending != :dropped(:forecast_worsened))
   }
 }
 

@@ -49,7 +49,7 @@ test "on any fleet, widenings rest and save a tenth, and retreats are kept and g
   for at, entry in calendar {
     expect policy.ladder.rungs.any(rung => rung.width == entry.to)
     if entry.to < entry.from {
-      expect entry.ending != :abandoned
+      expect entry.ending != :dropped(:forecast_worsened)
       expect entry.days_in_hand > 0 or entry.to == policy.ladder.rungs[0].width
       continue
     }
@@ -363,7 +363,8 @@ test "a retreat keeps its goal while that fits, and otherwise starts again the s
     return
   }
 
-  expect retreats[0].ending == :too_few_drives and retreats[0].traffic.total() == 2 * petabyte
+  expect retreats[0].ending == :dropped(:too_few_drives)
+    and retreats[0].traffic.total() == 2 * petabyte
   expect retreats[1..].map(entry => (entry.first_day, entry.from, entry.to, entry.traffic.read))
     == if survivors == 8 { [] } else { [(day, 20, 6, 10 * petabyte)] }
 }

@@ -6,6 +6,9 @@ import ./stripes { Bytes, DataBytes, ParityPieces, Traffic, Width }
 // New parity that's being written beside the old. `done` counts the bytes read and written for it.
 pub data Conversion { to: Width, done: Bytes }
 
+// Why a conversion that was under way goes no further.
+pub type Drop = too_few_drives | too_little_history | forecast_worsened
+
 pub type Batch {
   pub readonly id: Size,
   pub readonly data: DataBytes,
@@ -57,6 +60,15 @@ pub fn Batch.goal(self) -> Width { @conversion?.to else @width }
 
 // Whether there's a working drive for each piece of a stripe of this width.
 pub fn Batch.fits(self, width: Width) -> Bool { @history.working >= width + @parity }
+
+// After the day's work, returns why this morning's conversion to the width `to` was dropped, or
+// none if it was kept or finished. The pool drops one for the first two reasons, and the planner
+// only for the last.
+pub fn Batch.drop_of(self, to: Width) -> Drop? {
+  if to == @goal() { return none }
+  if not @fits(to) { return :too_few_drives }
+  if @history.is_enough() { :forecast_worsened } else { :too_little_history }
+}
 
 pub fn Batch.parity_size(self, width: Width) -> Bytes {
   stripes.parity_bytes(@data, width, @parity)

@@ -30,7 +30,7 @@ test "a widening and a shock, worked by hand" {
 test "a conversion that's cut short is listed with what it had moved" {
   retiring = log_of(0, List.filled(92, 5))
   failing = log_of(0, List.filled(91, 5) + [900, 900])
-  for (log, ending) in [(retiring, Ending.retired), (failing, Ending.abandoned)] {
+  for (log, ending) in [(retiring, Ending.retired), (failing, Ending.dropped(:forecast_worsened))] {
     [entry] = replay([log], policy_with(23 * terabyte)).calendar else panic("there's one")
     expect entry.ending == ending
       and entry.last_day == 91

@@ -64,8 +64,7 @@ fn calendar_table(logs: [BatchLog], ladder: Ladder, outcome: Outcome) -> Text {
 fn note(entry: Entry) -> Text {
   match entry.ending else panic("every batch has retired, so every conversion has ended") {
     :finished => wording.purpose(entry.from, entry.to, entry.days_in_hand)
-    :abandoned => wording.forecast_worsened
-    :too_few_drives => wording.too_few_drives
+    :dropped(reason) => wording.drop_note(reason)
     :retired => "unfinished: the batch's counts end"
   }
 }

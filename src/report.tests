@@ -32,8 +32,9 @@ test "each kind of entry has its note" {
   }
 
   expect note(entry) == "due in 1 day"
-  expect note(Entry { ..entry, ending: :abandoned }) == "abandoned: the forecast worsened"
-  expect note(Entry { ..entry, ending: :too_few_drives }) == "abandoned: too few drives"
+  expect note(Entry { ..entry, ending: :dropped(:forecast_worsened) })
+    == "abandoned: the forecast worsened"
+  expect note(Entry { ..entry, ending: :dropped(:too_few_drives) }) == "abandoned: too few drives"
   expect note(Entry { ..entry, ending: :retired }) == "unfinished: the batch's counts end"
 }
 

@@ -1,5 +1,6 @@
 // How dates, numbers and notes are put into words, wherever they're printed.
 import time { Date, DayNumber }
+import ./pool { Drop }
 import ./stripes { Ladder, Width }
 
 // A plan's dates can be after 9999, where a Date ends. The calendar repeats every 400 years.
@@ -44,8 +45,11 @@ test size {
   3e22      => "30.0 ZB"
 }
 
-pub const forecast_worsened = "abandoned: the forecast worsened"
-pub const too_few_drives = "abandoned: too few drives"
+pub table drop_note(reason: Drop) -> Str {
+  :too_few_drives     => "abandoned: too few drives"
+  :too_little_history => "abandoned: too little history"
+  :forecast_worsened  => "abandoned: the forecast worsened"
+}
 
 // The note on a conversion that's going ahead.
 pub fn purpose(from: Width, to: Width, days_in_hand: Int) -> Text {
