@@ -14,10 +14,12 @@ import ./stripes { Bytes, DataBytes }
 pub type State = in_service(Stripe) | retired
 
 // `since` is the day that the batch's last conversion finished.
-pub data Stripe { width: Int, since: Int? = none, conversion: Progress? = none }
+pub data Stripe { width: Int, since: Int? = none, conversion: StatedConversion? = none }
 
-// A conversion that's under way, and the bytes read and written for it so far.
-pub data Progress { to: Int, done: Bytes }
+// A conversion that a stripe line says is under way, and the bytes read and written for it so far.
+// It can't be a pool.Conversion, whose `to` is a Width. A replay accepts any whole number here, and
+// a plan has to refuse a wrong one by its batch's name, so only standing.stet turns it into one.
+pub data StatedConversion { to: Int, done: Bytes }
 
 // One batch's whole life. It's in service from the day it arrives, for as many days as it has
 // counts.

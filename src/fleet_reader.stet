@@ -1,7 +1,7 @@
 // Reads a fleet file, and checks its form. README.md has the format.
 import time { Date, DayNumber }
 import ./curve { Curve, Point }
-import ./fleet { BatchLog, Fleet, Progress, State, Stripe }
+import ./fleet { BatchLog, Fleet, State, StatedConversion, Stripe }
 import ./freezes { Freeze }
 import ./history { Drives }
 import ./pace { Allowance }
@@ -161,7 +161,7 @@ fn parse_state(values: [Str]) -> State {
     ["to", digits, "done", size] = rest else fail Problem.bad_stripe
     done = parse_size(size, if_unreadable: :bad_stripe)
     to = digits.parse_digits(10) else fail Problem.bad_stripe
-    stripe.conversion = Progress { to, done }
+    stripe.conversion = StatedConversion { to, done }
   }
 
   :in_service(stripe)

@@ -24,7 +24,7 @@ test "a file is read, and written back the same" {
   expect fleet.batches[0].state == State.in_service(Stripe {
     width: 14,
     since: 11,
-    conversion: Progress { to: 10, done: 4000 },
+    conversion: StatedConversion { to: 10, done: 4000 },
   })
 
   expect fleet.batches[1]
@@ -209,7 +209,7 @@ test "every stripe line reads back the same" (
   state = State.in_service(Stripe {
     width,
     since: since.map(day => Int(day)),
-    conversion: to.map(goal => Progress { to: goal, done }),
+    conversion: to.map(goal => StatedConversion { to: goal, done }),
   })
 
   expect parse_state(stripe_line(state).words().list()[1..]) == state

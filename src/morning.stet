@@ -1,6 +1,6 @@
 // Plans one morning from the fleet as it stands. The planner and the pool do what they would on
 // that day of a replay, and this module writes down what came of it.
-import ./fleet { BatchLog, Progress, State, Stripe }
+import ./fleet { BatchLog, State, StatedConversion, Stripe }
 import ./forecast
 import ./planner { Policy }
 import ./pool { Batch, Drop }
@@ -105,7 +105,7 @@ fn step_of(batch: Batch, log: BatchLog, today: Int, policy: Policy) -> Step {
     after: Stripe {
       width: batch.width,
       since: if batch.width == before.width { before.since } else { today },
-      conversion: batch.conversion.map(work => Progress { to: work.to, done: work.done }),
+      conversion: batch.conversion.map(work => StatedConversion { to: work.to, done: work.done }),
     },
   }
 }

@@ -1,6 +1,6 @@
 import ./calendar { Entry }
 import ./drawn_fleets
-import ./fleet { Progress, Stripe }
+import ./fleet { StatedConversion, Stripe }
 import ./fleet_reader
 import ./freezes { Freeze, Freezes }
 import ./helpers { Extreme, Share, batch_lines, days_of, replay_endings, rows_of }
@@ -162,7 +162,7 @@ fn Stated.log(self, today: Int, widths: [Width], parity: ParityPieces) -> BatchL
   (width, to) = (widths[@width], widths[@to])
   price = stripes.price(@batch.data, to, parity).total()
   done = Int(i128(price - 2) * @done / 100) + 1
-  conversion = if to == width { none } else { Progress { to, done } }
+  conversion = if to == width { none } else { StatedConversion { to, done } }
   BatchLog {
     ..@batch.log(@quiet_days, [@loss]),
     arrives: today - @quiet_days - 1,

@@ -14,14 +14,17 @@ pub type Batch {
   pub readonly data: DataBytes,
   pub readonly parity: ParityPieces,
   pub readonly history: History,
-  pub readonly first_width: Width,
+
+  // The width that it entered the pool with. In a replay that's the narrowest, which it arrived on.
+  // In a plan it's the one that its stripe line gives this morning.
+  pub readonly starting_width: Width,
   pub readonly width: Width,  // The width of the complete parity, which is what protects the data.
   pub readonly converted_at: Int? = none,  // Its age when it last changed width.
   pub readonly conversion: Conversion? = none,
   pub readonly traffic: Traffic = Traffic {},  // What its conversions moved on the latest day.
 }
-  // Without enough history, a batch is neither on wider stripes than it came with, nor on its way.
-  claim @history.is_enough() or @width <= @first_width
+  // Without enough history, a batch is neither wider than its starting width, nor being widened.
+  claim @history.is_enough() or @width <= @starting_width
   claim if @conversion is some(work) { @history.is_enough() or work.to <= @width }
   claim if @conversion is some(work) { work.done < @cost(work.to) and work.to != @width }
 
@@ -32,7 +35,7 @@ pub fn Batch.new(
   width: Width,
   parity: ParityPieces,
 ) -> Batch {
-  Batch { id, data, parity, history: History.new(drives), first_width: width, width }
+  Batch { id, data, parity, history: History.new(drives), starting_width: width, width }
 }
 
 // A batch that's taken over partway through its life. If it was being widened on too little
@@ -52,7 +55,7 @@ pub fn Batch.resume(
 
   is_allowed = begun is some(work) and (work.to < width or history.is_enough())
   conversion = if is_allowed { begun } else { none }
-  Batch { id, data, parity, history, first_width: width, width, converted_at, conversion }
+  Batch { id, data, parity, history, starting_width: width, width, converted_at, conversion }
 }
 
 // The width that it's being converted to, or else the one that it has.
@@ -90,8 +93,8 @@ pub fn Batch.stored(self) -> i128 {
   i128(@data) + @parity_size(@width) + unfinished
 }
 
-// The space that it took when it arrived.
-pub fn Batch.first_stored(self) -> i128 { i128(@data) + @parity_size(@first_width) }
+// The space that it took at its starting width.
+pub fn Batch.stored_at_start(self) -> i128 { i128(@data) + @parity_size(@starting_width) }
 
 // Splits the first `done` bytes of a conversion into reads and writes, which advance in step.
 fn Batch.traffic_of(self, to: Width, done: Bytes) -> Traffic {

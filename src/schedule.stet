@@ -332,7 +332,7 @@ fn Schedule.convert(edit self) {
 fn measure(batches: [Batch], edit spaces: [Space]) -> Space {
   var total = Space {}
   for batch in batches {
-    space = Space { stored: batch.stored(), baseline: batch.first_stored() }
+    space = Space { stored: batch.stored(), baseline: batch.stored_at_start() }
     spaces[batch.id].add(space)
     total.add(space)
   }
