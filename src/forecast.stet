@@ -5,10 +5,11 @@ import ./history { History, Tally, days_per_year }
 // The spans of recent days that are compared. A long one has less noise, and a short one less lag.
 const windows = [8, 16, 32, 64, 128, 256, 512]
 
-// How many standard deviations of chance are allowed for. A jump is looked for every day in every
-// window, so it takes stronger evidence, or chance alone would keep raising the alarm.
+// How many standard deviations of chance are allowed for. The alarm, which sets aside the longer
+// windows, is tried every day in every window, so it takes stronger evidence, or chance alone would
+// keep raising it.
 const ceiling_deviations = 2.0
-const jump_deviations = 3.0
+const alarm_deviations = 3.0
 
 // The windows in which a climb is looked for, each with the standard deviations that it must pass.
 // Chance alone makes steep climbs in a short one, and acting on those would waste conversions.
@@ -92,20 +93,20 @@ fn evident_climb(history: History) -> F64 {
 
 // Each window gives a ceiling for today: the most that its mean rate could be, plus the climb since
 // its middle. The lowest of them wins, unless a shorter window shows that the rate is already above
-// it. Then the rate has jumped, and only the window that shows the jump best is believed.
+// it. That raises the alarm, and only the window that shows the higher rate best is believed.
 fn ceiling(history: History, climb: F64) -> F64 {
   age = history.age()
-  var lowest = F64.infinity(), floor = 0.0, after_jump = F64.infinity()
+  var lowest = F64.infinity(), floor = 0.0, if_alarmed = F64.infinity()
   for window in windows {
     days = min(window, age)
     recent = history.between(age - days, age)
     if recent.drive_days == 0 { break }
 
     bound = highest_rate(recent) + climb * years(days) / 2.0
-    if bound < floor { return after_jump }
+    if bound < floor { return if_alarmed }
     lowest = min(lowest, bound)
     least = lowest_rate(recent)
-    if least > floor { (floor, after_jump) = (least, bound) }
+    if least > floor { (floor, if_alarmed) = (least, bound) }
   }
 
   lowest
@@ -121,6 +122,6 @@ fn highest_rate(tally: Tally) -> F64 {
 }
 
 fn lowest_rate(tally: Tally) -> F64 {
-  root = max(F64(tally.failures).sqrt() - jump_deviations / 2.0, 0.0)
+  root = max(F64(tally.failures).sqrt() - alarm_deviations / 2.0, 0.0)
   root * root / tally.drive_years()
 }

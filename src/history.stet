@@ -65,7 +65,7 @@ pub fn History.between(self, from: Int, to: Int) -> Tally {
 }
 
 // Whether its latest counts are plainly too high for a stripe that stands `tolerance`. This can
-// show a jump days before the forecast does.
+// be so days before the forecast raises its alarm.
 pub fn History.is_failing_too_fast(self, tolerance: F64) -> Bool {
   age = @age()
   recent_windows.any(days => @between(max(age - days, 0), age).is_plainly_too_high(tolerance))

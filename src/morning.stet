@@ -32,7 +32,7 @@ pub fn plan(logs: [BatchLog], policy: Policy) -> Plan {
 
   // No byte goes toward a wider stripe that the batch is failing too fast for.
   claim if succeeds {
-    every step in result.steps { heeds_jumps(step, logs, policy) }
+    every step in result.steps { waits_if_too_fast(step, logs, policy) }
   }
 
   claim if succeeds and policy.freezes.covers(result.today) {
@@ -56,10 +56,10 @@ spec fn is_safe(step: Step, logs: [BatchLog], parity: Int) -> Bool {
     and (step.bytes == 0 or may_move(step, log, parity))
 }
 
-spec fn heeds_jumps(step: Step, logs: [BatchLog], policy: Policy) -> Bool {
+spec fn waits_if_too_fast(step: Step, logs: [BatchLog], policy: Policy) -> Bool {
   log = logs.get(step.batch) else return false
   if step.bytes > 0 and step.goal > step.before.width {
-    if log.history() returns history { policy.allows_widening(history, step.goal) }
+    if log.history() returns history { policy.is_not_too_fast_for(history, step.goal) }
   }
 }
 

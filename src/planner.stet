@@ -47,7 +47,9 @@ data Draft { today: Int, orders: List<Order>, left: Bytes, backlog: i128 = 0 }
 pub fn plan(batches: [Batch], policy: Policy, today: Int) -> List<Order> {
   claim result.size == batches.size
   claim every at, batch in batches { policy.goes_far_enough(batch, result[at].goal) }
-  claim every at, batch in batches { policy.heeds_jumps(batch, result[at].goal, result[at].bytes) }
+  claim every at, batch in batches {
+    policy.waits_if_too_fast(batch, result[at].goal, result[at].bytes)
+  }
 
   outlooks = batches.map(batch => forecast.outlook(batch.history, policy.surprise))
   var draft = Draft {
@@ -81,8 +83,8 @@ fn Draft.fund(edit self, at: Size, batch: Batch, goal: Width) {
 }
 
 fn Policy.plan_retreats(self, batches: [Batch], outlooks: [Outlook], edit draft: Draft) {
-  claim if @all_keep_rules(batches, outlooks, old draft.orders) {
-    @all_keep_rules(batches, outlooks, draft.orders)
+  claim if @all_go_far_enough_and_wait(batches, outlooks, old draft.orders) {
+    @all_go_far_enough_and_wait(batches, outlooks, draft.orders)
   }
 
   retreats = @retreats(batches, outlooks)
@@ -107,7 +109,7 @@ fn Policy.plan_retreats(self, batches: [Batch], outlooks: [Outlook], edit draft:
 // A retreat that hasn't started is priced at the dearest that it could be. One whose goal no longer
 // fits has to start again, and a batch that no stripe fits has none.
 fn Policy.retreats(self, batches: [Batch], outlooks: [Outlook]) -> List<Retreat> {
-  claim every retreat in result { @is_true_retreat(retreat, batches, outlooks) }
+  claim every retreat in result { @agrees_with_its_batch(retreat, batches, outlooks) }
 
   var retreats = List<Retreat>()
   for at, batch in batches {
@@ -170,8 +172,8 @@ fn Policy.pressing(self, retreats: [Retreat], draft: Draft) -> List<Retreat> {
 // A widening that has begun comes before any new one, unless the forecast has turned against it.
 // It's paused while the batch is failing too fast, and time is still kept for its way back.
 fn Policy.continue_widenings(self, batches: [Batch], outlooks: [Outlook], edit draft: Draft) {
-  claim if @all_keep_rules(batches, outlooks, old draft.orders) {
-    @all_keep_rules(batches, outlooks, draft.orders)
+  claim if @all_go_far_enough_and_wait(batches, outlooks, old draft.orders) {
+    @all_go_far_enough_and_wait(batches, outlooks, draft.orders)
   }
 
   for at, batch in batches {
@@ -188,8 +190,8 @@ fn Policy.continue_widenings(self, batches: [Batch], outlooks: [Outlook], edit d
 
 // Those that free the most space for each byte that they move go first.
 fn Policy.start_widenings(self, batches: [Batch], outlooks: [Outlook], edit draft: Draft) {
-  claim if @all_keep_rules(batches, outlooks, old draft.orders) {
-    @all_keep_rules(batches, outlooks, draft.orders)
+  claim if @all_go_far_enough_and_wait(batches, outlooks, old draft.orders) {
+    @all_go_far_enough_and_wait(batches, outlooks, draft.orders)
   }
 
   var queue = List<(Size, F64)>()

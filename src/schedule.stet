@@ -103,10 +103,10 @@ pub spec fn Schedule.is_still_if_frozen(self) -> Bool {
 }
 
 // No byte went today toward a wider stripe that its batch is failing too fast for.
-pub spec fn Schedule.has_heeded_jumps(self) -> Bool {
+pub spec fn Schedule.has_waited_if_too_fast(self) -> Bool {
   @work.widths.size == @batches.size and every at, batch in @batches {
     if batch.traffic.read + batch.traffic.written > 0 and batch.goal() > @work.widths[at] {
-      @policy.allows_widening(batch.history, batch.goal())
+      @policy.is_not_too_fast_for(batch.history, batch.goal())
     }
   }
 }
@@ -119,7 +119,7 @@ pub fn Schedule.new(take arrivals: List<Arrival>, take policy: Policy) -> Schedu
   claim result.had_drives_since([])
   claim result.has_moved_since(0)
   claim result.is_still_if_frozen()
-  claim result.has_heeded_jumps()
+  claim result.has_waited_if_too_fast()
 
   var queue = List.filled_by(arrivals.size, id => Size(id))
   queue.sort_by_int(id => arrivals[id].day)
@@ -148,7 +148,7 @@ pub fn Schedule.next_day(edit self, news: [News]) {
   claim @had_drives_since(old @calendar.entries)
   claim @has_moved_since(bytes_moved(old @calendar.entries))
   claim @is_still_if_frozen()
-  claim @has_heeded_jumps()
+  claim @has_waited_if_too_fast()
 
   @turn_day(news)
   @convert()
@@ -283,7 +283,7 @@ fn Schedule.convert(edit self) {
   claim @had_drives_since(old @calendar.entries)
   claim @has_moved_since(bytes_moved(old @calendar.entries))
   claim @is_still_if_frozen()
-  claim @has_heeded_jumps()
+  claim @has_waited_if_too_fast()
   claim if @batches.is_empty() { @calendar.entries == old @calendar.entries }
 
   widths = @batches.map(batch => batch.width)

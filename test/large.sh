@@ -18,7 +18,7 @@ cat fleet freezes | "$PROGRAM" replay --daily > report
 awk -F, '$2 + $3 > 0 { worked = 1; day = substr($1, 9) + 0; if (day % 2 && day < 28) thawed = 1 }
   END { exit !worked || thawed }' report
 
-# Without the true rates, every batch's life is searched for jumps.
+# Without the true rates, every batch's life is cut into stretches.
 grep -v '^rates' fleet | "$PROGRAM" replay > report
 grep -q '^pine200 ' report
 

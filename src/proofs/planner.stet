@@ -15,17 +15,20 @@ spec fn Policy.goes_far_enough_for(self, batch: Batch, outlook: Outlook, goal: I
 }
 
 // No byte goes toward a wider stripe that the batch is failing too fast for.
-pub spec fn Policy.heeds_jumps(self, batch: Batch, goal: Width, bytes: Int) -> Bool {
-  if bytes > 0 and goal > batch.width { @allows_widening(batch.history, goal) }
+pub spec fn Policy.waits_if_too_fast(self, batch: Batch, goal: Width, bytes: Int) -> Bool {
+  if bytes > 0 and goal > batch.width { @is_not_too_fast_for(batch.history, goal) }
 }
 
-pub spec fn Policy.allows_widening(self, history: History, goal: Width) -> Bool {
+// The batch isn't failing too fast for this width. That's only one of the rules for widening.
+pub spec fn Policy.is_not_too_fast_for(self, history: History, goal: Width) -> Bool {
   if @ladder.tolerance(goal) returns tolerance {
     if history.is_failing_too_fast(tolerance) returns is_too_fast { not is_too_fast }
   }
 }
 
-spec fn Policy.all_keep_rules(
+// There's an order for each batch, and each goes far enough and waits if its batch is failing too
+// fast.
+spec fn Policy.all_go_far_enough_and_wait(
   self,
   batches: [Batch],
   outlooks: [Outlook],
@@ -34,10 +37,12 @@ spec fn Policy.all_keep_rules(
   orders.size == batches.size
     and outlooks.size == batches.size
     and every at, batch in batches { @goes_far_enough_for(batch, outlooks[at], orders[at].goal) }
-    and every at, batch in batches { @heeds_jumps(batch, orders[at].goal, orders[at].bytes) }
+    and every at, batch in batches { @waits_if_too_fast(batch, orders[at].goal, orders[at].bytes) }
 }
 
-spec fn Policy.is_true_retreat(
+// The retreat's batch is wider than the narrowest, it's only marked as started if the batch is on
+// its way back, and it's due when the batch's forecast says.
+spec fn Policy.agrees_with_its_batch(
   self,
   retreat: Retreat,
   batches: [Batch],

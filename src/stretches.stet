@@ -1,14 +1,14 @@
-// Finds the days on which a batch's failure rate jumped, from the counts of its whole life. This is
-// only for hindsight. Evidence is measured in standard deviations, squared.
+// Cuts a batch's whole life into stretches, at the days on which its failure rate changed suddenly.
+// This is only for hindsight. Evidence is measured in standard deviations, squared.
 import ./history { History, Tally, days_per_year }
 
-// Every day is tried in many spans, so with less than this, chance would keep passing for a jump.
-const jump_evidence = 25.0
+// Every day is tried in many spans, so with less than this, chance would keep passing for a cut.
+const cut_evidence = 25.0
 
 // A change is gradual if it's slower than this, in rate per year.
 const steepest_climb = 0.06
 
-// So is one in a long span, unless a jump explains it this much better than a straight line does.
+// So is one in a long span, unless a cut explains it this much better than a straight line does.
 const lead_over_line = 9.0
 const long_span_days = 32
 
@@ -16,28 +16,28 @@ const long_span_days = 32
 pub data Stretch { from: Int, to: Int }
 
 // The first day at a new rate.
-data Jump { age: Int, evidence: F64 }
+data Cut { age: Int, evidence: F64 }
 
-// Cuts the whole life at each jump. Short spans are searched first, so that a brief burst is found
-// before the quiet days around it can dilute it.
-pub fn stretches(life: History) -> List<Stretch> {
+// Cuts the whole life at each sudden change. Short spans are searched first, so that a brief burst
+// is found before the quiet days around it can dilute it.
+pub fn of_life(life: History) -> List<Stretch> {
   var found: List<Stretch> = [Stretch { from: 0, to: life.age() }], span_days = 2
   while span_days < 2 * life.age() {
-    found = found.flat_map(stretch => stretch.cut_at_jumps(life, span_days))
+    found = found.flat_map(stretch => stretch.divide(life, span_days))
     span_days *= 2
   }
 
   found
 }
 
-// Looks for a jump in each span of this many days. The spans overlap by half.
-fn Stretch.cut_at_jumps(self, life: History, span_days: Int) -> List<Stretch> {
+// Looks for a cut in each span of this many days. The spans overlap by half.
+fn Stretch.divide(self, life: History, span_days: Int) -> List<Stretch> {
   var pieces = List<Stretch>(), last_cut = @from, from = @from
   while from < @to {
     span = Stretch { from, to: min(from + span_days, @to) }
-    if span.likeliest_jump(life) is some(jump) and not span.is_gradual(life, jump) {
-      pieces.push(Stretch { from: last_cut, to: jump.age })
-      (last_cut, from) = (jump.age, jump.age)
+    if span.likeliest_cut(life) is some(cut) and not span.is_gradual(life, cut) {
+      pieces.push(Stretch { from: last_cut, to: cut.age })
+      (last_cut, from) = (cut.age, cut.age)
     } else {
       from += span_days / 2
     }
@@ -48,12 +48,12 @@ fn Stretch.cut_at_jumps(self, life: History, span_days: Int) -> List<Stretch> {
 }
 
 // The day that best divides the stretch into two rates, if chance can't explain their difference.
-fn Stretch.likeliest_jump(self, life: History) -> Jump? {
+fn Stretch.likeliest_cut(self, life: History) -> Cut? {
   whole = life.between(@from, @to)
-  var best: Jump? = none
+  var best: Cut? = none
   for age in @from + 1..@to {
     evidence = excess(life.between(@from, age), whole) + excess(life.between(age, @to), whole)
-    if evidence > (best?.evidence else jump_evidence) { best = Jump { age, evidence } }
+    if evidence > (best?.evidence else cut_evidence) { best = Cut { age, evidence } }
   }
 
   best
@@ -67,12 +67,12 @@ fn excess(part: Tally, whole: Tally) -> F64 {
 
 // Wear-out also divides a stretch into a lower rate and a higher one. Cutting it there would make
 // the days just after the cut look worse than they were.
-fn Stretch.is_gradual(self, life: History, jump: Jump) -> Bool {
+fn Stretch.is_gradual(self, life: History, cut: Cut) -> Bool {
   days = @to - @from
-  change = life.between(jump.age, @to).rate() - life.between(@from, jump.age).rate()
+  change = life.between(cut.age, @to).rate() - life.between(@from, cut.age).rate()
   years_between_middles = F64(days) / 2.0 / F64(days_per_year)
   change.abs() <= steepest_climb * years_between_middles
-    or (days > long_span_days and jump.evidence <= @line_evidence(life) + lead_over_line)
+    or (days > long_span_days and cut.evidence <= @line_evidence(life) + lead_over_line)
 }
 
 // The evidence that the rate rises or falls in a straight line, rather than staying level.
