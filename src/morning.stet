@@ -45,6 +45,11 @@ pub fn plan(logs: [BatchLog], policy: Policy) -> Plan {
   _ = pool.run_day(edit now.batches, orders, policy.allowance_on(now.today))
 
   var steps = now.batches.map(batch => step_of(batch, logs[batch.id], now.today, policy))
+
+  // The steps' bytes are the pool's traffic, which it keeps within the allowance.
+  prove steps.sum(step => step.bytes)
+    == now.batches.sum(batch => batch.traffic.read)
+      + now.batches.sum(batch => batch.traffic.written)
   steps.sort_by_int(step => step.batch)
   Plan { today: now.today, steps, ahead }
 }
@@ -93,6 +98,8 @@ spec fn may_move(step: Step, log: BatchLog, parity: Int) -> Bool {
 
 // Compares a batch that has had today's work with what its stripe line says.
 fn step_of(batch: Batch, log: BatchLog, today: Int, policy: Policy) -> Step {
+  claim result.bytes == batch.traffic.read + batch.traffic.written
+
   before = log.stripe() else panic("the batch is in service")
   outlook = forecast.outlook(batch.history, policy.surprise)
   Step {
