@@ -266,7 +266,9 @@ fn Calendar.end(edit self, id: Size, ending: Ending) {
   @entries[at].ending = ending
   @open[id] = none
 
-  // The earlier entries give the same widths as before, and no later one is this batch's.
+  // The earlier entries give the same widths as before.
   proof same_widths(old @entries, @entries, at, id, @first_width)
+
+  // No later entry is this batch's, so this one settles its width.
   proof width_lasts(@entries, at + 1, @entries.size, id, @first_width)
 }
