@@ -67,8 +67,8 @@ These are the ones that neither SPEC.md nor README.md gives.
 - A day is also below the target if the batch has fewer working drives than its stripe has pieces.
 - Hindsight takes each count as that day's own failures, so a log that puts a week's failures on one day can
   show that day below target.
-- The estimate passes a day if its rate is no more than the stripe stands. So a day with a plain burst is
-  judged at its own rate even if it also has too few drives.
+- The estimate passes a day if its rate is no more than the stripe stands. So such a day whose count is
+  plainly too high is judged at its own rate even if it also has too few drives.
 - The summary counts a day once, however many batches were below the target, and leaves out days on
   which no batch was in service.
 - "Due in" in the calendar is the forecast on the day that the conversion started.
