@@ -105,7 +105,7 @@ fn ceiling(history: History, climb: F64) -> F64 {
     bound = highest_rate(recent) + climb * years(days) / 2.0
     if bound < floor { return if_alarmed }
     lowest = min(lowest, bound)
-    least = recent.lowest_rate(alarm_deviations)
+    least = lowest_rate(recent)
     if least > floor { (floor, if_alarmed) = (least, bound) }
   }
 
@@ -114,9 +114,16 @@ fn ceiling(history: History, climb: F64) -> F64 {
 
 fn years(days: Int) -> F64 { F64(days) / F64(days_per_year) }
 
-// The most that the true rate could be. It's worked out like `Tally.lowest_rate`, from the other
-// side.
+// Failures are a Poisson count, whose square root has a standard deviation of about a half,
+// whatever its mean. These two bounds come from that.
 fn highest_rate(tally: Tally) -> F64 {
   root = F64(tally.failures + 1).sqrt() + ceiling_deviations / 2.0
+  root * root / tally.drive_years()
+}
+
+// This is only for the alarm. It needn't agree with `Tally.is_plainly_too_high`, though it does
+// today.
+fn lowest_rate(tally: Tally) -> F64 {
+  root = max(F64(tally.failures).sqrt() - alarm_deviations / 2.0, 0.0)
   root * root / tally.drive_years()
 }

@@ -5,10 +5,10 @@ pub const days_per_year = 365
 const min_days = 90
 const min_drive_days = 1000 * days_per_year
 
-// These define "plainly too high", as README.md gives it: its 1.5 is half of the deviations, and
-// fewer failures than this have a lowest rate of 0. The forecast's alarm also takes 3 deviations,
-// but the two needn't agree. That one can be tuned, and this is a rule that users are promised.
-const plain_deviations = 3.0
+// These define "plainly too high", as README.md gives it. The square root of a count has a standard
+// deviation of about a half, so the margin leaves three of those for chance. With fewer failures
+// than the minimum, the root would be below the margin.
+const plain_root_margin = 1.5
 const min_plain_failures = 3
 
 // The spans of recent days that can show a batch to be failing too fast.
@@ -24,17 +24,13 @@ pub fn Tally.drive_years(self) -> F64 { F64(@drive_days) / F64(days_per_year) }
 // Failures for each drive-year.
 pub fn Tally.rate(self) -> F64 { F64(@failures) / @drive_years() }
 
-// The least that the true rate could be, with this many standard deviations left for chance.
-// Failures are a Poisson count, whose square root has a standard deviation of about a half,
-// whatever its mean.
-pub fn Tally.lowest_rate(self, deviations: F64) -> F64 {
-  root = max(F64(@failures).sqrt() - deviations / 2.0, 0.0)
-  root * root / @drive_years()
-}
-
 // Whether there are too many failures for chance to explain, at a yearly rate of `tolerance`.
+// `forecast.lowest_rate` does the same sum, but the two needn't agree. That one may be tuned, and
+// this is a rule that users are promised.
 pub fn Tally.is_plainly_too_high(self, tolerance: F64) -> Bool {
-  @failures >= min_plain_failures and @lowest_rate(plain_deviations) > tolerance
+  if @failures < min_plain_failures { return false }
+  root = F64(@failures).sqrt() - plain_root_margin
+  root * root / @drive_years() > tolerance
 }
 
 // `totals[age]` is the tally of the batch's first `age` days.
